@@ -1,0 +1,29 @@
+// A small team for the tests of the rules.
+import time { Date }
+import ./team { Person, PersonId, System, SystemId }
+
+pub fn january(day: Int) -> Date { Date.of(2027, 1, day) else panic("January has no such day") }
+
+pub const pix = System { id: SystemId(1), name: "Pix", usual_limit: 5, holiday_limit: 0 }
+
+pub const ledger = System {
+  id: SystemId(2),
+  name: "Ledger",
+  usual_limit: 20,
+  month_end_limit: 10,
+  holiday_limit: 60,
+}
+
+// No two sets of waits add up to the same number, so a wrong sum can't pass for the right one.
+pub const ana = Person { id: PersonId(3), name: "Ana", wait: 5, knows: [pix.id] }
+pub const bruno = Person { id: PersonId(4), name: "Bruno", wait: 11, knows: [ledger.id] }
+pub const carla = Person { id: PersonId(5), name: "Carla", wait: 20 }
+pub const davi = Person { id: PersonId(6), name: "Davi", wait: 2, knows: [pix.id, ledger.id] }
+
+pub const trainee = Person {
+  id: PersonId(7),
+  name: "Téo",
+  wait: 1,
+  knows: [pix.id, ledger.id],
+  is_shadowing: true,
+}

@@ -1,0 +1,59 @@
+// The people who take calls, and the systems that they look after.
+import time { Date }
+
+pub type PersonId = distinct Int
+pub type SystemId = distinct Int
+
+// No night lasts longer than a day, and so no wait or limit does.
+pub type Wait = Int where 1 <= it <= 1440, "Enter from 1 to 1440 minutes."
+pub type Limit = Int where 0 <= it <= 1440, "Enter from 0 to 1440 minutes."
+
+// The nights that someone is away, by the dates that they start on. Both ends are included.
+pub data Leave { first: Date, last: Date } where first <= last
+
+pub data Person {
+  key id: PersonId,
+  name: Text,
+  phone: Text = "",
+  // How long the operator waits on this person before calling the next.
+  wait: Wait,
+  knows: List<SystemId> = [],
+  is_shadowing: Bool = false,
+  leaves: List<Leave> = [],
+}
+
+pub fn Person.is_away(self, date: Date) -> Bool {
+  @leaves.any(leave => leave.first <= date and date <= leave.last)
+}
+
+pub fn Person.is_expert(self, system: SystemId) -> Bool { @knows.has(system) and not @is_shadowing }
+
+pub fn Person.can_fix(self, system: SystemId, date: Date) -> Bool {
+  @is_expert(system) and not @is_away(date)
+}
+
+// A limit is how soon the system needs an expert. One that's none is the same as the usual limit.
+pub data System {
+  key id: SystemId,
+  name: Text,
+  usual_limit: Limit,
+  month_end_limit: Limit? = none,
+  holiday_limit: Limit? = none,
+}
+
+pub fn System.limit(self, has_month_end: Bool, is_holiday: Bool) -> Limit {
+  claim if not has_month_end and not is_holiday { result == @usual_limit }
+
+  // When a night is both, neither kind relaxes what the other asks for.
+  claim if has_month_end { result <= (@month_end_limit else @usual_limit) }
+  claim if is_holiday { result <= (@holiday_limit else @usual_limit) }
+
+  at_month_end = @month_end_limit else @usual_limit
+  on_holiday = @holiday_limit else @usual_limit
+  match (has_month_end, is_holiday) {
+    (false, false) => @usual_limit
+    (true, false) => at_month_end
+    (false, true) => on_holiday
+    (true, true) => min(at_month_end, on_holiday)
+  }
+}
