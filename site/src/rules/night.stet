@@ -1,0 +1,66 @@
+// One night: who is called in which order, and what else the night carries.
+import ./team { PersonId }
+
+pub table Place | label: Str    | ordinal: Str {
+  first         | "First call"  | "1st"
+  second        | "Second call" | "2nd"
+  third         | "Third call"  | "3rd"
+}
+
+// Nobody has two places on one night.
+pub data CallOrder { first: PersonId? = none, second: PersonId? = none, third: PersonId? = none }
+  where (first is none or (first != second and first != third))
+    and (second is none or second != third)
+
+pub fn CallOrder.at(self, place: Place) -> PersonId? {
+  match place {
+    :first => @first
+    :second => @second
+    :third => @third
+  }
+}
+
+pub fn CallOrder.has(self, person: PersonId) -> Bool {
+  @first == person or @second == person or @third == person
+}
+
+// An empty place is left out, since there's nobody to wait for.
+pub fn CallOrder.people(self) -> List<PersonId> { Place.all.filter_map(place => @at(place)) }
+
+pub fn CallOrder.is_empty(self) -> Bool { self == CallOrder {} }
+
+pub fn CallOrder.empty_places(self) -> List<Place> { Place.all.filter(place => @at(place) is none) }
+
+// If the person already has another place, whoever they displace takes that one.
+pub fn CallOrder.placing(self, person: PersonId?, place: Place) -> CallOrder {
+  claim result.at(place) == person
+
+  CallOrder {
+    first: @holder_after(:first, person, place),
+    second: @holder_after(:second, person, place),
+    third: @holder_after(:third, person, place),
+  }
+}
+
+fn CallOrder.holder_after(self, asked: Place, person: PersonId?, place: Place) -> PersonId? {
+  if asked == place { return person }
+  if person is not none and @at(asked) == person { @at(place) } else { @at(asked) }
+}
+
+pub fn CallOrder.without(self, person: PersonId) -> CallOrder {
+  CallOrder {
+    first: if @first == person { none } else { @first },
+    second: if @second == person { none } else { @second },
+    third: if @third == person { none } else { @third },
+  }
+}
+
+pub data Night {
+  order: CallOrder = CallOrder {},
+  has_month_end: Bool = false,
+  is_holiday: Bool = false,
+}
+
+pub fn Night.placing(self, person: PersonId?, place: Place) -> Night {
+  Night { ..self, order: @order.placing(person, place) }
+}
