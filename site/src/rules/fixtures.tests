@@ -1,5 +1,7 @@
 // A small team for the tests of the rules.
 import time { Date }
+import ./night { Place }
+import ./roster { Roster }
 import ./team { Person, PersonId, System, SystemId }
 
 pub fn january(day: Int) -> Date { Date.of(2027, 1, day) else panic("January has no such day") }
@@ -26,4 +28,19 @@ pub const trainee = Person {
   wait: 1,
   knows: [pix.id, ledger.id],
   is_shadowing: true,
+}
+
+// The whole team, with the call order of some nights in January.
+pub fn roster_with(nights: [(Int, List<Person>)]) -> Roster {
+  var roster = Roster {
+    people: [ana, bruno, carla, davi, trainee],
+    systems: [pix, ledger],
+    next_id: 8,
+  }
+
+  for (day, called) in nights {
+    for at, person in called { roster.assign(january(day), Place.all[at], person.id) }
+  }
+
+  roster
 }

@@ -1,0 +1,75 @@
+// All that the support lead has entered.
+import time { Date }
+import ./hours { Hours }
+import ./night { Night, Place }
+import ./team { Person, PersonId, System, SystemId }
+
+pub data Roster {
+  people: List<Person> = [],
+  systems: List<System> = [],
+  // Each night is filed under the date that it starts on.
+  nights: Map<Date, Night> = Map(),
+  hours: Hours = Hours {},
+  // An id is never used again, so a newcomer can't inherit someone else's nights.
+  next_id: Int = 1,
+}
+
+pub fn Roster.night(self, date: Date) -> Night { @nights.get(date) else Night {} }
+
+pub fn Roster.person(self, id: PersonId) -> read Person? {
+  @people.first_where(person => person.id == id)
+}
+
+pub fn Roster.holder(self, date: Date, place: Place) -> read Person? {
+  @person(try @night(date).order.at(place))
+}
+
+pub fn Roster.called(self, night: Night) -> List<Person> {
+  night.order.people().filter_map(id => copy @person(id))
+}
+
+pub fn Roster.change_night(edit self, date: Date, change: fn(edit Night)) {
+  change(edit @nights.get_or_insert(date, Night {}))
+}
+
+pub fn Roster.assign(edit self, date: Date, place: Place, person: PersonId?) {
+  @nights[date] = @night(date).placing(person, place)
+}
+
+// The person gets a new id, whichever they came with.
+pub fn Roster.add_person(edit self, person: Person) {
+  @people.push(Person { ..person, id: PersonId(@next_id) })
+  @next_id += 1
+}
+
+pub fn Roster.update_person(edit self, person: Person) {
+  if @people.find_where(other => other.id == person.id) is some(at) { @people[at] = person }
+}
+
+pub fn Roster.remove_person(edit self, id: PersonId) {
+  claim every _, night in @nights { not night.order.has(id) }
+
+  @people.retain(person => person.id != id)
+  for _, edit night in @nights { night.order = night.order.without(id) }
+}
+
+// The system gets a new id, whichever it came with.
+pub fn Roster.add_system(edit self, system: System) {
+  @systems.push(System { ..system, id: SystemId(@next_id) })
+  @next_id += 1
+}
+
+pub fn Roster.update_system(edit self, system: System) {
+  if @systems.find_where(other => other.id == system.id) is some(at) { @systems[at] = system }
+}
+
+pub fn Roster.remove_system(edit self, id: SystemId) {
+  @systems.retain(system => system.id != id)
+  for edit person in @people { person.knows.retain(known => known != id) }
+}
+
+pub fn Roster.set_knows(edit self, id: PersonId, system: SystemId, knows: Bool) {
+  edit person = @people.first_where(other => other.id == id) else return
+  person.knows.retain(known => known != system)
+  if knows { person.knows.push(system) }
+}

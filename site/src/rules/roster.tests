@@ -1,0 +1,28 @@
+import ./fixtures { ana, bruno, carla, davi, january, ledger, pix, roster_with }
+
+test "people are called in the night's order, and not the team's" {
+  roster = roster_with([(8, [carla, ana, bruno])])
+  expect roster.called(roster.night(january(8))) == [carla, ana, bruno]
+}
+
+test "someone who's removed leaves every night, and their id isn't used again" {
+  var roster = roster_with([(8, [ana, bruno]), (9, [bruno, ana])])
+  roster.remove_person(ana.id)
+  roster.add_person(ana)
+  expect roster.people.last()?.id == PersonId(8)
+  expect roster.night(january(8)).order.empty_places() == [:first, :third]
+  expect roster.night(january(9)).order.people() == [bruno.id]
+}
+
+test "nobody knows a system that's been removed" {
+  var roster = roster_with([])
+  roster.remove_system(pix.id)
+  expect roster.person(davi.id)?.knows == [ledger.id]
+}
+
+test "learning a system twice and forgetting it once leaves it forgotten" {
+  var roster = roster_with([])
+  roster.set_knows(ana.id, pix.id, true)
+  roster.set_knows(ana.id, pix.id, false)
+  expect roster.person(ana.id)?.knows == []
+}

@@ -1,0 +1,47 @@
+// Counts each person's nights in a month.
+import time { Date, YearMonth }
+import ./roster { Roster }
+import ./team { PersonId }
+
+pub fn dates_of(month: YearMonth) -> List<Date> {
+  claim result.size == time.days_in_month(month.year, month.month)
+  claim every at, date in result {
+    date.year == month.year and date.month == month.month and date.day == at + 1
+  }
+
+  var dates = List<Date>()
+  for day in 1..=time.days_in_month(month.year, month.month) {
+    dates.push(Date { year: month.year, month: month.month, day })
+  }
+
+  dates
+}
+
+pub data Tally {
+  nights: Int = 0,
+  first: Int = 0,
+  second: Int = 0,
+  third: Int = 0,
+  month_end: Int = 0,
+  holidays: Int = 0,
+}
+
+pub fn tally(roster: Roster, person: PersonId, month: YearMonth) -> Tally {
+  // A night counts once, in the month that it starts in, and under just one of the three places.
+  claim result.nights == dates_of(month).count(date => roster.night(date).order.has(person))
+  claim result.nights == result.first + result.second + result.third
+
+  var total = Tally {}
+  for date in dates_of(month) {
+    night = roster.night(date)
+    if not night.order.has(person) { continue }
+    total.nights += 1
+    if night.order.first == person { total.first += 1 }
+    if night.order.second == person { total.second += 1 }
+    if night.order.third == person { total.third += 1 }
+    if night.has_month_end { total.month_end += 1 }
+    if night.is_holiday { total.holidays += 1 }
+  }
+
+  total
+}
