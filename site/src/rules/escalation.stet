@@ -46,3 +46,10 @@ pub fn Outcome.is_flagged(self) -> Bool {
 
   @verdict() != :in_time
 }
+
+// Spare time may be given up, but a flagged system may not wait any longer than it did.
+pub fn Outcome.is_no_worse_than(self, before: Outcome) -> Bool {
+  if not @is_flagged() { return true }
+  earlier = before.reach else return true
+  @reach is some(reach) and reach.minutes <= earlier.minutes
+}

@@ -28,7 +28,7 @@ pub data Tally {
 
 pub fn tally(roster: Roster, person: PersonId, month: YearMonth) -> Tally {
   // A night counts once, in the month that it starts in, and under just one of the three places.
-  claim result.nights == dates_of(month).count(date => roster.night(date).order.has(person))
+  claim result.nights == dates_of(month).count(date => works(roster, person, date))
   claim result.nights == result.first + result.second + result.third
 
   var total = Tally {}
@@ -44,4 +44,46 @@ pub fn tally(roster: Roster, person: PersonId, month: YearMonth) -> Tally {
   }
 
   total
+}
+
+pub spec fn works(roster: Roster, person: PersonId, date: Date) -> Bool {
+  roster.night(date).order.has(person)
+}
+
+// Moving a person between two nights of one month changes their tally in no month.
+pub proof fn move_keeps_tally(
+  before: Roster,
+  after: Roster,
+  a: Date,
+  b: Date,
+  person: PersonId,
+  month: YearMonth,
+) {
+  require a.year == b.year and a.month == b.month
+  require every date: Date {
+    date == a or date == b or works(before, person, date) == works(after, person, date)
+  }
+
+  require Int(works(before, person, a)) + Int(works(before, person, b))
+    == Int(works(after, person, a)) + Int(works(after, person, b))
+  claim tally(after, person, month).nights == tally(before, person, month).nights
+
+  dates = dates_of(month)
+  if a.year != month.year or a.month != month.month or a == b {
+    count_same(dates, date => works(before, person, date), date => works(after, person, date))
+  } else {
+    // Change one night, and then the other.
+    count_differs_at(
+      dates,
+      a.day - 1,
+      date => works(before, person, date),
+      date => works(if date == a { after } else { before }, person, date),
+    )
+    count_differs_at(
+      dates,
+      b.day - 1,
+      date => works(after, person, date),
+      date => works(if date == a { after } else { before }, person, date),
+    )
+  }
 }

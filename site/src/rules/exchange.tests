@@ -1,0 +1,53 @@
+import ./fixtures { ana, bruno, carla, davi, january, roster_with, trainee }
+import ./team { Leave, Person }
+
+// On the 8th, nobody knows Pix. On the 12th, Davi covers everything, so Ana can be spared.
+fn start() -> Roster { roster_with([(8, [carla, bruno]), (12, [davi, ana])]) }
+
+const carla_for_ana = Exchange {
+  here: Duty { person: carla.id, date: january(8), place: :first },
+  there: Duty { person: ana.id, date: january(12), place: :second },
+}
+
+test "each person takes the other's place, and it can't be done twice" {
+  var roster = start()
+  expect carla_for_ana.make(edit roster, january(8))
+  expect roster == roster_with([(8, [ana, bruno]), (12, [davi, carla])])
+  expect not carla_for_ana.make(edit roster, january(8))
+}
+
+test "a night that's over can't be exchanged" {
+  expect not carla_for_ana.is_allowed(start(), january(9))
+}
+
+test "a flag isn't moved to the other night" {
+  roster = roster_with([(8, [carla, bruno]), (12, [trainee, ana])])
+  expect not carla_for_ana.is_allowed(roster, january(8))
+}
+
+test "a system that's late on the other night doesn't lose its expert" {
+  roster = roster_with([(8, [carla, bruno]), (12, [bruno, ana])])
+  expect not carla_for_ana.is_allowed(roster, january(8))
+}
+
+test "a system that's late on the other night doesn't get later" {
+  roster = roster_with([(8, [carla, davi]), (12, [trainee, bruno, ana])])
+  there = Duty { person: trainee.id, date: january(12), place: :first }
+  expect not Exchange { ..carla_for_ana, there }.is_allowed(roster, january(8))
+}
+
+test "nobody is moved to a night when they're away" {
+  (person, day) = each((ana, 8), (carla, 12))
+  var roster = start()
+  roster.update_person(Person {
+    ..person,
+    leaves: [Leave { first: january(day), last: january(day) }],
+  })
+
+  expect not carla_for_ana.is_allowed(roster, january(8))
+}
+
+test "nobody is moved to a night that they already have" {
+  roster = roster_with([(8, [carla, bruno]), (12, [davi, ana, carla])])
+  expect not carla_for_ana.is_allowed(roster, january(8))
+}

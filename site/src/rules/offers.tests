@@ -1,0 +1,36 @@
+import ./fixtures { ana, bruno, carla, davi, january, ledger, pix, roster_with, trainee }
+
+test "a new order on the same night is offered once" {
+  found = offers(roster_with([(8, [bruno, ana])]), january(8), january(1))
+  expect found.map(offer => (offer.exchange.there.person, offer.clears)) == [(ana.id, [pix])]
+}
+
+test "a night without flags has no offers" {
+  roster = roster_with([(8, [davi, ana]), (9, [davi, bruno])])
+  expect offers(roster, january(8), january(1)) == []
+}
+
+test "the offer that clears more comes first, though it's further away" {
+  roster = roster_with([(8, [carla]), (10, [davi, ana]), (20, [ana, bruno, davi])])
+  found = offers(roster, january(8), january(1))
+  expect found.map(offer => offer.exchange.there.date.day) == [20, 10]
+  expect found.map(offer => offer.clears) == [[pix, ledger], [pix]]
+}
+
+test "an offer of two nights in a row says so, and comes last" {
+  roster = roster_with([(8, [carla]), (10, [davi, ana]), (11, [carla]), (20, [davi, ana])])
+  found = offers(roster, january(8), january(1))
+  expect found.map(offer => offer.exchange.there.date.day) == [20, 10]
+  expect found.map(offer => offer.back_to_back) == [[], [carla.id]]
+}
+
+test "the night that someone gives up doesn't count as one in a row" {
+  roster = roster_with([(8, [carla]), (9, [davi, ana])])
+  expect offers(roster, january(8), january(1)).map(offer => offer.back_to_back) == [[]]
+}
+
+test "an offer says what it clears on the other night" {
+  roster = roster_with([(8, [trainee]), (12, [bruno, davi])])
+  found = offers(roster, january(8), january(1))
+  expect found.map(offer => (offer.clears, offer.clears_there)) == [([ledger], [pix])]
+}
