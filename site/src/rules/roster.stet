@@ -1,4 +1,5 @@
 // All that the support lead has entered.
+import json { Json }
 import time { Date }
 import ./hours { Hours }
 import ./night { Night, Place }
@@ -12,7 +13,10 @@ pub data Roster {
   hours: Hours = Hours {},
   // An id is never used again, so a newcomer can't inherit someone else's nights.
   next_id: Int = 1,
+  is_example: Bool = false,
 }
+
+pub Roster is Json
 
 pub fn Roster.night(self, date: Date) -> Night { @nights.get(date) else Night {} }
 

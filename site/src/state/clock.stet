@@ -1,0 +1,18 @@
+// The date and the hour, by this device's clock.
+import locale
+import time { Date, Hour }
+
+pub var now = read_clock()
+
+fn read_clock() -> (Date, Hour) {
+  moment = Clock.now()
+  local = moment + (locale.utc_offset(moment) else panic("this device has no time zone"))
+  (time.date(local), time.time_of_day(local).hour)
+}
+
+task keep_time {
+  loop {
+    await sleep(1m)
+    @now = read_clock()
+  }
+}

@@ -1,0 +1,13 @@
+// The night that's open. Every screen shows that night's month.
+import time { Date }
+import ./store
+
+pub var date: Date = store.tonight
+pub live month = @date.year_month()
+
+pub fn select(date: Date) { @date = date }
+
+pub fn move_months(months: Int) {
+  next = @month.plus_months(months) else return
+  @date = if next == store.tonight.year_month() { store.tonight } else { next.first_day() }
+}

@@ -1,0 +1,67 @@
+// The month at a glance, with each night's call order and flags.
+import icons { Icon }
+import time { Date }
+import ../rules/cover
+import ../rules/night { Night, Place }
+import ../rules/tally { dates_of }
+import ../state/selection
+import ../state/store
+import ./marks { Marks }
+import ./words
+
+pub view Calendar() {
+  <div class="calendar" role="group" aria-label="Nights">
+    for name in words.weekdays { <div class="weekday" aria-hidden="true">{name}</div> }
+    for date in dates_of(selection.month) key date.day_number() { <Day date={date}/> }
+  </div>
+  <p class="legend">
+    <span><Marks night={Night { has_month_end: true }}/>"Month-end"</span>
+    <span><Marks night={Night { is_holiday: true }}/>"Holiday"</span>
+    <span class="shadowing">"Shadowing"</span>
+    <span class="away">"Away"</span>
+  </p>
+}
+
+view Day(date: Date) {
+  live night = store.current.night(date)
+  live flagged = cover.flagged(store.current, date, @night)
+
+  <button
+    class="plain day"
+    id="day-{date.day}"
+    class.flagged={not @flagged.is_empty()}
+    class.unstaffed={@night.order.is_empty()}
+    class.over={date < store.tonight}
+    style.grid-column-start="{date.weekday()}"
+    aria-pressed={date == selection.date}
+    aria-current={if date == store.tonight { "date" }}
+    on.click={selection.select(date)}
+  >
+    <span class="top">
+      <span class="sr-only">{words.weekday(date)}</span>
+      <b>"{date.day}"</b>
+      <Marks night={@night}/>
+    </span>
+    for place in Place.all { <Name date={date} place={place}/> }
+    if @night.order.is_empty() {
+      <span class="flags">"Nobody"</span>
+    } else if not @flagged.is_empty() {
+      <span class="flags">
+        <Icon name={icons.flag}/>
+        <span>
+          if @flagged is [only] { {only.name} } else { "{@flagged.size} systems" }
+        </span>
+      </span>
+    }
+  </button>
+}
+
+view Name(date: Date, place: Place) {
+  if store.current.holder(date, place) is some(person) {
+    <span class="name" class.shadowing={person.is_shadowing} class.away={person.is_away(date)}>
+      {words.short_name(person, store.current.people)}
+    </span>
+  } else {
+    <span class="name muted">"–"</span>
+  }
+}

@@ -1,0 +1,34 @@
+import test_tabs { css, open_blank_tab, open_tab, wait }
+import ./pages { flagged_days, names_on }
+
+with test_tabs
+
+test "each night shows its call order and what's flagged" {
+  tab = open_tab("/")
+  expect names_on(tab, 1) == ["João", "Ana", "Bruno"]
+  expect names_on(tab, 2) == ["Diego", "Elisa", "Fábio"]
+  expect flagged_days(tab) == ["1", "5", "11", "30"]
+  expect tab.texts(css(".day .flags")) == ["3 systems", "Pix", "2 systems", "Core ledger"]
+  expect tab.texts(css("#day-11 .away")) == ["Diego"]
+}
+
+test "a month that isn't filled in has nobody on any night" {
+  tab = open_tab("/")
+  tab.click("Next month")
+  expect tab.texts(css(".month")) == ["April 2027"]
+  expect tab.count(css(".day .flags", text: "Nobody")) == 30
+  tab.click("Tonight")
+  expect tab.texts(css(".month")) == ["March 2027"]
+}
+
+test "at six in the morning in São Paulo, it's still February's last night" {
+  tab = open_blank_tab()
+  tab.set_time_zone("America/Sao_Paulo")
+  tab.visit("/")
+  expect tab.texts(css(".month")) == ["February 2027"]
+  expect tab.texts(css(".day[aria-current] b")) == ["28"]
+  wait(61m)
+  tab.click("Tonight")
+  expect tab.texts(css(".month")) == ["March 2027"]
+  expect tab.texts(css(".day[aria-current] b")) == ["1"]
+}

@@ -1,0 +1,7 @@
+// Helpers for the page tests, whose clock starts on Monday 1 March 2027, at 09:00 UTC. They work on
+// the example roster, and their answers are worked out by hand from rules/example.stet.
+import test_tabs { BrowserTab, css }
+
+pub fn names_on(tab: BrowserTab, day: Int) -> List<Text> { tab.texts(css("#day-{day} .name")) }
+
+pub fn flagged_days(tab: BrowserTab) -> List<Text> { tab.texts(css(".day.flagged b")) }
