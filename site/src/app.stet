@@ -1,16 +1,57 @@
 // An on-call roster that checks how long each system would wait for an expert.
 import icons { Icon }
-import ./views/calendar { Calendar }
-import ./views/month_heading { MonthHeading }
+import widgets/shortcuts { Command }
+import widgets/tooltips
+import ./state/store
+import ./views/roster_screen { RosterScreen }
+
+type Shortcut = undo | redo
+
+const commands = [
+  Command { id: Shortcut.undo, label: "Undo", keys: "mod+z" },
+  Command { id: Shortcut.redo, label: "Redo", keys: "mod+shift+z" },
+]
 
 view Page() {
-  <div>
-    <header class="top-bar dark">
-      <h1><Icon name={icons.moon_star}/>"Overnight Escalation Roster"</h1>
-    </header>
-    <main>
-      <MonthHeading/>
-      <Calendar/>
-    </main>
+  var listener = shortcuts.Listener()
+
+  fn press(key: KeyEvent) {
+    shortcut = @listener.press(key, commands) else return
+    match shortcut {
+      :undo => store.undo_change()
+      :redo => store.redo_change()
+    }
+  }
+
+  <div on.keydown={press(event)}>
+    <TopBar/>
+    <main><RosterScreen/></main>
+    <tooltips.Tooltips/>
   </div>
+}
+
+view TopBar() {
+  <header class="top-bar dark">
+    <h1><Icon name={icons.moon_star}/>"Overnight Escalation Roster"</h1>
+    <div class="row end">
+      <button
+        class="icon ghost"
+        aria-label="Undo"
+        data-tip="Undo"
+        disabled={not store.can_undo}
+        on.click={store.undo_change()}
+      >
+        <Icon name={icons.undo_2}/>
+      </button>
+      <button
+        class="icon ghost"
+        aria-label="Redo"
+        data-tip="Redo"
+        disabled={not store.can_redo}
+        on.click={store.redo_change()}
+      >
+        <Icon name={icons.redo_2}/>
+      </button>
+    </div>
+  </header>
 }

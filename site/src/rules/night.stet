@@ -47,6 +47,17 @@ fn CallOrder.holder_after(self, asked: Place, person: PersonId?, place: Place) -
   if person is not none and @at(asked) == person { @at(place) } else { @at(asked) }
 }
 
+// Moves one place's holder, and the others close up around them.
+pub fn CallOrder.moving(self, from: Place, to: Place) -> CallOrder {
+  claim result.at(to) == @at(from)
+  claim every person: PersonId { result.has(person) == @has(person) }
+
+  var holders: List<PersonId?> = [@first, @second, @third]
+  moved = holders.remove(Int(from))
+  holders.insert(Int(to), moved)
+  CallOrder { first: holders[0], second: holders[1], third: holders[2] }
+}
+
 pub fn CallOrder.without(self, person: PersonId) -> CallOrder {
   CallOrder {
     first: if @first == person { none } else { @first },

@@ -1,13 +1,51 @@
 // The roster, which is saved in this browser at every change.
 import storage
+import time { Date }
+import extra/undo
 import ../rules/example { example_roster }
 import ../rules/hours { Hours }
+import ../rules/night { Night, Place }
 import ../rules/roster { Roster }
+import ../rules/team { PersonId }
 import ./clock
 
 var first_visit = example_roster(Hours {}.night_at(clock.now.0, clock.now.1))
 
-live slot = storage.slot("roster", @first_visit)
+// Undo would erase what another tab has done, so the history ends there.
+live slot = storage.slot("roster", @first_visit, on.outside_change: @history.clear())
 
 pub live current: Roster = @slot.value
 pub live tonight = @current.hours.night_at(clock.now.0, clock.now.1)
+
+var history = undo.History<Roster>.new(max_steps: 100)
+
+pub live can_undo = @history.can_undo()
+pub live can_redo = @history.can_redo()
+
+pub fn change(make_change: pure fn(edit Roster)) {
+  before = @slot.change(roster => {
+    kept = copy roster
+    make_change(edit roster)
+    kept
+  })
+
+  if before != @current { @history.record(before) }
+}
+
+pub fn change_night(date: Date, make_change: pure fn(edit Night)) {
+  change(roster => roster.change_night(date, make_change))
+}
+
+pub fn assign(date: Date, place: Place, person: PersonId?) {
+  change(roster => roster.assign(date, place, person))
+}
+
+pub fn undo_change() {
+  var roster = copy @current
+  if @history.undo(edit roster) { @slot.set(roster) }
+}
+
+pub fn redo_change() {
+  var roster = copy @current
+  if @history.redo(edit roster) { @slot.set(roster) }
+}

@@ -5,3 +5,10 @@ import test_tabs { BrowserTab, css }
 pub fn names_on(tab: BrowserTab, day: Int) -> List<Text> { tab.texts(css("#day-{day} .name")) }
 
 pub fn flagged_days(tab: BrowserTab) -> List<Text> { tab.texts(css(".day.flagged b")) }
+
+pub fn open_night(tab: BrowserTab, day: Int) { tab.click(css("#day-{day}")) }
+
+pub fn choose(tab: BrowserTab, place: Str, name: Str) {
+  tab.click(place)
+  tab.click(css("[role=option]", showing: name))
+}

@@ -1,5 +1,6 @@
 // How dates and names are written on the page.
 import time { Date, YearMonth }
+import ../rules/hours { Hours }
 import ../rules/team { Person, System }
 
 pub const weekdays: List<Text> = ["Mon", "Tue", "Wed", "Thu", "Fri", "Sat", "Sun"]
@@ -11,6 +12,12 @@ pub fn day(date: Date) -> Text {
 }
 
 pub fn month(month: YearMonth) -> Text { "{time.month_names[month.month - 1]} {month.year}" }
+
+pub fn hour(number: Int) -> Text { "{number.zero_pad(2)}:00" }
+
+pub fn hours(night: Hours) -> Text {
+  "{hour(night.starts)} until {hour(night.ends)} the next morning"
+}
 
 pub fn system_names(systems: [System]) -> Text { systems.map(system => system.name).join(", ") }
 

@@ -1,0 +1,38 @@
+// The night that's open.
+import time { Date }
+import ../rules/night { Night }
+import ../state/store
+import ./call_order { CallOrderEditor }
+import ./words
+
+pub view NightPanel(date: Date) {
+  <aside id="night" aria-label="The chosen night">
+    <header class="dark">
+      <h2>"Night of {words.day(date)}"</h2>
+      if date == store.tonight { <span class="badge warning">"Tonight"</span> }
+      if date < store.tonight { <span class="badge">"Over"</span> }
+      <p>{words.hours(store.current.hours)}</p>
+    </header>
+    <section>
+      <CallOrderEditor key={date.day_number()} date={date}/>
+      <Kinds date={date} night={store.current.night(date)}/>
+    </section>
+  </aside>
+}
+
+view Kinds(date: Date, night: Night) {
+  fn set_month_end(is_on: Bool) { store.change_night(date, it => it.has_month_end = is_on) }
+
+  fn set_holiday(is_on: Bool) { store.change_night(date, it => it.is_holiday = is_on) }
+
+  <div class="row kinds">
+    <label>
+      <input type="checkbox" checked={night.has_month_end} on.change={set_month_end(checked)}/>
+      "Has month-end jobs"
+    </label>
+    <label>
+      <input type="checkbox" checked={night.is_holiday} on.change={set_holiday(checked)}/>
+      "Is a local holiday"
+    </label>
+  </div>
+}

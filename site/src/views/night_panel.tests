@@ -1,0 +1,66 @@
+import test_tabs { css, open_tab }
+import ./pages { choose, flagged_days, names_on, open_night }
+
+with test_tabs
+
+test "the list of people says how the night would stand with each" {
+  tab = open_tab("/")
+  tab.click("First call")
+  expect tab.texts(css(".forecast")) == [
+    "2 flags", "3 flags", "1 flag", "1 flag", "2 flags", "3 flags", "2 flags", "0 flags",
+    "2 flags", "3 flags",
+  ]
+}
+
+test "a choice changes just that night, and outlasts a reload" {
+  tab = open_tab("/")
+  choose(tab, "First call", "Heitor Campos")
+  expect tab.is_focused("First call")
+  tab.reload()
+  expect names_on(tab, 1) == ["Heitor", "Ana", "Bruno"]
+  expect flagged_days(tab) == ["5", "11", "30"]
+}
+
+test "choosing someone who's already on the night swaps their places" {
+  tab = open_tab("/")
+  open_night(tab, 2)
+  choose(tab, "First call", "Fábio Menezes")
+  choose(tab, "Second call", "Nobody")
+  expect names_on(tab, 2) == ["Fábio", "–", "Diego"]
+}
+
+test "the call order can be rearranged by its handles" {
+  tab = open_tab("/")
+  tab.press_in("Move First call", "space")
+  for key in ["down", "down", "space"] { tab.press(key) }
+  expect names_on(tab, 1) == ["Ana", "Bruno", "João"]
+}
+
+test "marking a night tightens its limits" {
+  tab = open_tab("/")
+  open_night(tab, 7)
+  tab.click("Is a local holiday")
+  expect tab.texts(css("#day-7 .flags")) == ["ATM network"]
+  open_night(tab, 8)
+  expect not tab.is_checked("Is a local holiday")
+  tab.click("Has month-end jobs")
+  expect tab.texts(css("#day-8 .flags")) == ["2 systems"]
+}
+
+test "a change can be undone and redone" {
+  tab = open_tab("/")
+  expect tab.is_disabled("Undo")
+  choose(tab, "First call", "Heitor Campos")
+  tab.press("ctrl+z")
+  expect names_on(tab, 1) == ["João", "Ana", "Bruno"]
+  tab.click("Redo")
+  expect names_on(tab, 1) == ["Heitor", "Ana", "Bruno"]
+}
+
+test "two tabs keep each other's changes, and neither can undo the other's" {
+  (one, other) = (open_tab("/"), open_tab("/"))
+  choose(one, "First call", "Heitor Campos")
+  choose(other, "Third call", "Iara Pereira")
+  expect names_on(one, 1) == ["Heitor", "Ana", "Iara"]
+  expect one.is_disabled("Undo")
+}

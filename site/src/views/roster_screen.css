@@ -1,0 +1,5 @@
+.roster { display: grid; grid-template-columns: minmax(0, 1fr); align-items: start; gap: 1.5rem; }
+
+@media (min-width: 64rem) {
+  .roster { grid-template-columns: minmax(0, 1fr) clamp(25rem, 35%, 31rem); }
+}

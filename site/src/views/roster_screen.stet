@@ -1,0 +1,14 @@
+import ../state/selection
+import ./calendar { Calendar }
+import ./month_heading { MonthHeading }
+import ./night_panel { NightPanel }
+
+pub view RosterScreen() {
+  <div class="roster">
+    <section>
+      <MonthHeading/>
+      <Calendar/>
+    </section>
+    <NightPanel date={selection.date}/>
+  </div>
+}
