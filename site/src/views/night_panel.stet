@@ -3,6 +3,7 @@ import time { Date }
 import ../rules/night { Night }
 import ../state/store
 import ./call_order { CallOrderEditor }
+import ./ladder { Ladder }
 import ./words
 
 pub view NightPanel(date: Date) {
@@ -16,6 +17,10 @@ pub view NightPanel(date: Date) {
     <section>
       <CallOrderEditor key={date.day_number()} date={date}/>
       <Kinds date={date} night={store.current.night(date)}/>
+    </section>
+    <section>
+      <h3>"Time to reach an expert"</h3>
+      <Ladder date={date}/>
     </section>
   </aside>
 }

@@ -1,7 +1,9 @@
 // How dates and names are written on the page.
 import time { Date, YearMonth }
 import ../rules/hours { Hours }
-import ../rules/team { Person, System }
+import ../rules/escalation { Outcome }
+import ../rules/roster { Roster }
+import ../rules/team { Person, PersonId, System }
 
 pub const weekdays: List<Text> = ["Mon", "Tue", "Wed", "Thu", "Fri", "Sat", "Sun"]
 
@@ -25,4 +27,25 @@ pub fn system_names(systems: [System]) -> Text { systems.map(system => system.na
 pub fn short_name(person: Person, team: [Person]) -> Text {
   first = person.name.cut(' ').0
   if team.count(other => other.name.cut(' ').0 == first) > 1 { person.name } else { first }
+}
+
+pub fn name_of(id: PersonId, roster: Roster) -> Text {
+  short_name(roster.person(id) else panic("nobody has this id"), roster.people)
+}
+
+pub fn reach(outcome: Outcome, roster: Roster) -> Text {
+  found = outcome.reach else return "Nobody on call can fix it"
+  name = name_of(found.expert, roster)
+  if found.unanswered == 0 { return "{name}, on the first call" }
+  "{name}, after {found.unanswered.with_noun("call", "calls")} and {found.minutes} min"
+}
+
+pub fn verdict(outcome: Outcome) -> Text {
+  found = outcome.reach else return "No expert"
+  if outcome.is_flagged() { return "{found.minutes - outcome.limit} min late" }
+  if found.minutes == outcome.limit {
+    "Just in time"
+  } else {
+    "{outcome.limit - found.minutes} min spare"
+  }
 }

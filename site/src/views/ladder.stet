@@ -1,0 +1,71 @@
+// The walk down one night's call order, drawn to scale for each system.
+import icons { Icon }
+import time { Date }
+import ../rules/cover
+import ../rules/escalation { Outcome }
+import ../rules/team { Person }
+import ../state/store
+import ./words
+
+// Where a time falls on a line that's as long as all the night's waits together.
+fn percent(minutes: Int, span: Int) -> F64 { 100.0 * F64(min(minutes, span)) / F64(span) }
+
+pub view Ladder(date: Date) {
+  live night = store.current.night(date)
+  live called = store.current.called(@night)
+  live span = @called.sum(person => person.wait)
+
+  if @called.is_empty() {
+    <p class="alert danger">"Nobody is on call, so no system has an expert."</p>
+    return
+  }
+
+  <Callers called={@called} span={@span}/>
+  <ul class="ladder">
+    for system in store.current.systems {
+      <Rung
+        name={system.name}
+        outcome={cover.outcome(store.current, system, date, @night)}
+        span={@span}
+      />
+    }
+  </ul>
+  <p class="legend">
+    <span><i class="allowed"></i>"Within the limit"</span>
+    <span><i class="waited"></i>"Wait for the first expert"</span>
+  </p>
+}
+
+view Callers(called: [Person], span: Int) {
+  <ol class="callers">
+    for at, person in called {
+      <li style.width="{percent(person.wait, span)}%">
+        <b>{words.short_name(person, store.current.people)}</b>
+        <small>"{called[..at].sum(earlier => earlier.wait)} min"</small>
+      </li>
+    }
+  </ol>
+}
+
+view Rung(name: Str, outcome: Outcome, span: Int) {
+  <li data-verdict={outcome.verdict()} class.flagged={outcome.is_flagged()}>
+    <b class="system">
+      <Icon name={if outcome.is_flagged() { icons.flag } else { icons.check }}/>{name}
+    </b>
+    <span class="reach">{words.reach(outcome, store.current)}</span>
+    <span class="verdict">{words.verdict(outcome)}</span>
+    <div
+      class="track"
+      role="img"
+      aria-label="The limit is {outcome.limit} min"
+      data-tip="The limit is {outcome.limit} min"
+    >
+      <i
+        class="allowed"
+        class.beyond={outcome.limit > span}
+        style.width="{percent(outcome.limit, span)}%"
+      ></i>
+      <i class="waited" style.width="{percent(outcome.reach?.minutes else span, span)}%"></i>
+    </div>
+  </li>
+}

@@ -1,0 +1,51 @@
+import test_tabs { css, open_tab }
+import ./pages { choose, open_night }
+
+with test_tabs
+
+test "each system says who is reached, after how many calls, and whether that's in time" {
+  tab = open_tab("/")
+  expect tab.texts(css(".callers b")) == ["João", "Ana", "Bruno"]
+  expect tab.texts(css(".callers small")) == ["0 min", "10 min", "15 min"]
+
+  // João knows Pix and Cards, but he's shadowing.
+  expect tab.texts(css(".reach")) == [
+    "Ana, after 1 call and 10 min",
+    "Ana, after 1 call and 10 min",
+    "Nobody on call can fix it",
+    "Bruno, after 2 calls and 15 min",
+    "Nobody on call can fix it",
+    "Bruno, after 2 calls and 15 min",
+  ]
+  expect tab.texts(css(".verdict"))
+    == ["5 min late", "Just in time", "No expert", "15 min spare", "No expert", "15 min spare"]
+}
+
+test "the waits and the limits are drawn to scale" {
+  tab = open_tab("/")
+
+  // The three waits add up to 25 minutes.
+  minute = tab.bounding_box(css(".callers")).width / 25.0
+  (part, minutes) = each(
+    (".callers li", "10 5 10"),
+    (".track .waited", "10 10 25 15 25 15"),
+    (".track .allowed", "5 10 20 25 25 25"),
+  )
+  expect tab.bounding_boxes(css(part)).map(box => (box.width / minute).to_fixed(0)).join(" ")
+    == minutes
+}
+
+test "someone who's away is waited for in vain, and an empty place isn't waited for" {
+  tab = open_tab("/")
+  open_night(tab, 11)
+  expect tab.texts(css(".reach"))[..2]
+    == ["Nobody on call can fix it", "Elisa, after 1 call and 10 min"]
+  choose(tab, "First call", "Nobody")
+  expect tab.texts(css(".reach"))[1] == "Elisa, on the first call"
+}
+
+test "an empty night says so" {
+  tab = open_tab("/")
+  tab.click("Next month")
+  expect tab.is_visible("Nobody is on call, so no system has an expert.")
+}
