@@ -12,6 +12,7 @@
   body { background: var(--sidebar); }
 }
 
+h1, h2, h3, p { margin: 0; }
 main { max-width: 96rem; margin: 0 auto; padding: 1rem 1.5rem 4rem; }
 
 .top-bar { display: flex; flex-wrap: wrap; align-items: center; gap: 0.25rem 2rem; padding: 0.6rem 1.5rem; background: var(--night); }

@@ -1,6 +1,7 @@
 // An on-call roster that checks how long each system would wait for an expert.
 import icons { Icon }
 import widgets/shortcuts { Command }
+import widgets/toasts
 import widgets/tooltips
 import ./state/store
 import ./views/roster_screen { RosterScreen }
@@ -26,6 +27,7 @@ view Page() {
   <div on.keydown={press(event)}>
     <TopBar/>
     <main><RosterScreen/></main>
+    <toasts.ToastList/>
     <tooltips.Tooltips/>
   </div>
 }

@@ -3,6 +3,7 @@ import storage
 import time { Date }
 import extra/undo
 import ../rules/example { example_roster }
+import ../rules/exchange { Exchange }
 import ../rules/hours { Hours }
 import ../rules/night { Night, Place }
 import ../rules/roster { Roster }
@@ -22,14 +23,17 @@ var history = undo.History<Roster>.new(max_steps: 100)
 pub live can_undo = @history.can_undo()
 pub live can_redo = @history.can_redo()
 
-pub fn change(make_change: pure fn(edit Roster)) {
+// Returns whether anything changed.
+pub fn change(make_change: pure fn(edit Roster)) -> ignorable Bool {
   before = @slot.change(roster => {
     kept = copy roster
     make_change(edit roster)
     kept
   })
 
-  if before != @current { @history.record(before) }
+  if before == @current { return false }
+  @history.record(before)
+  true
 }
 
 pub fn change_night(date: Date, make_change: pure fn(edit Night)) {
@@ -38,6 +42,11 @@ pub fn change_night(date: Date, make_change: pure fn(edit Night)) {
 
 pub fn assign(date: Date, place: Place, person: PersonId?) {
   change(roster => roster.assign(date, place, person))
+}
+
+pub fn make_exchange(exchange: Exchange) -> Bool {
+  earliest = copy @tonight
+  change(roster => { _ = exchange.make(edit roster, earliest) })
 }
 
 pub fn undo_change() {

@@ -41,7 +41,7 @@ view Callers(called: [Person], span: Int) {
     for at, person in called {
       <li style.width="{percent(person.wait, span)}%">
         <b>{words.short_name(person, store.current.people)}</b>
-        <small>"{called[..at].sum(earlier => earlier.wait)} min"</small>
+        <small>"at {called[..at].sum(earlier => earlier.wait)} min"</small>
       </li>
     }
   </ol>

@@ -6,7 +6,7 @@ with test_tabs
 test "each system says who is reached, after how many calls, and whether that's in time" {
   tab = open_tab("/")
   expect tab.texts(css(".callers b")) == ["João", "Ana", "Bruno"]
-  expect tab.texts(css(".callers small")) == ["0 min", "10 min", "15 min"]
+  expect tab.texts(css(".callers small")) == ["at 0 min", "at 10 min", "at 15 min"]
 
   // João knows Pix and Cards, but he's shadowing.
   expect tab.texts(css(".reach")) == [

@@ -4,10 +4,17 @@ import ../rules/night { Night }
 import ../state/store
 import ./call_order { CallOrderEditor }
 import ./ladder { Ladder }
+import ./exchanges { Exchanges }
+import ../rules/cover
 import ./words
 
 pub view NightPanel(date: Date) {
-  <aside id="night" aria-label="The chosen night">
+  live night = store.current.night(date)
+  live can_mend = date >= store.tonight
+    and not @night.order.is_empty()
+    and not cover.flagged(store.current, date, @night).is_empty()
+
+  <aside id="night" tabindex="-1" aria-label="The chosen night">
     <header class="dark">
       <h2>"Night of {words.day(date)}"</h2>
       if date == store.tonight { <span class="badge warning">"Tonight"</span> }
@@ -16,12 +23,18 @@ pub view NightPanel(date: Date) {
     </header>
     <section>
       <CallOrderEditor key={date.day_number()} date={date}/>
-      <Kinds date={date} night={store.current.night(date)}/>
+      <Kinds date={date} night={@night}/>
     </section>
     <section>
       <h3>"Time to reach an expert"</h3>
       <Ladder date={date}/>
     </section>
+    if @can_mend {
+      <section>
+        <h3>"Exchanges that would help"</h3>
+        <Exchanges key={date.day_number()} date={date}/>
+      </section>
+    }
   </aside>
 }
 

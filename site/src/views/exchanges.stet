@@ -1,0 +1,69 @@
+// The exchanges that would clear a night's flags.
+import time { Date }
+import widgets/toasts
+import ../rules/exchange { Duty, Exchange }
+import ../rules/offers { Offer, offers }
+import ../rules/team { PersonId }
+import ../state/store
+import ./words
+
+const offers_at_a_time = 3
+
+pub view Exchanges(date: Date) {
+  var shown = offers_at_a_time
+  live found = offers(store.current, date, store.tonight)
+
+  if @found.is_empty() {
+    <p class="muted no-offers">
+      "No single exchange this month clears a flag here without harming another system. "
+      "Try choosing someone else above."
+    </p>
+    return
+  }
+
+  <ul class="offers">
+    for offer in @found[..min(@shown, @found.size)] key offer.exchange { <OfferRow offer={offer}/> }
+  </ul>
+  if @found.size > @shown {
+    <button class="ghost small" on.click={@shown += offers_at_a_time}>"Show more"</button>
+  }
+}
+
+fn name(person: PersonId) -> Text { words.name_of(person, store.current) }
+
+fn accept(exchange: Exchange) {
+  if store.make_exchange(exchange) {
+    toasts.show(
+      "{name(exchange.here.person)} and {name(exchange.there.person)} have traded places.",
+      kind: :success,
+    )
+  } else {
+    toasts.show("The roster has changed, so that exchange no longer works.", kind: :warning)
+  }
+}
+
+view OfferRow(offer: Offer) {
+  <li>
+    <div class="terms">
+      <Move person={offer.exchange.there.person} to={offer.exchange.here}/>
+      <Move person={offer.exchange.here.person} to={offer.exchange.there}/>
+      <p class="success">"Clears {words.system_names(offer.clears)}"</p>
+      if not offer.clears_there.is_empty() {
+        <p class="success">
+          "Also clears {words.system_names(offer.clears_there)} on {words.day(offer.exchange.there.date)}"
+        </p>
+      }
+      for person in offer.back_to_back {
+        <p class="warning">"{name(person)} would have nights back to back"</p>
+      }
+    </div>
+    // The second half of a double click would land on the next offer.
+    <button class="small" on.click={if event.click_count <= 1 { accept(offer.exchange) }}>
+      if offer.exchange.is_within_night() { "Swap order" } else { "Exchange" }
+    </button>
+  </li>
+}
+
+view Move(person: PersonId, to: Duty) {
+  <p><b>{name(person)}</b>" takes {to.place.ordinal} call on {words.day(to.date)}"</p>
+}

@@ -1,0 +1,53 @@
+import test_tabs { css, open_tab, wait }
+import ./pages { flagged_days, names_on, open_night }
+
+with test_tabs
+
+const best_terms = ".offers li:first-child p"
+const best_button = ".offers li:first-child button"
+
+test "an exchange of nights does what it says, and can be undone" {
+  tab = open_tab("/")
+  expect tab.texts(css(best_terms)) == [
+    "Heitor takes 2nd call on Mon 1 Mar", "Ana takes 1st call on Tue 30 Mar",
+    "Clears Fraud screening, ATM network", "Also clears Core ledger on Tue 30 Mar",
+    "Ana would have nights back to back",
+  ]
+  tab.click(css(best_button))
+  expect names_on(tab, 1) == ["João", "Heitor", "Bruno"]
+  expect names_on(tab, 30) == ["Ana", "Gabriela", "Iara"]
+  expect tab.texts(css(".day .flags")) == ["Pix", "Pix", "2 systems"]
+  tab.click("Undo")
+  expect flagged_days(tab) == ["1", "5", "11", "30"]
+}
+
+test "a new order can be enough, and then nothing more is offered" {
+  tab = open_tab("/")
+  open_night(tab, 5)
+  expect tab.is_visible("Exchanges that would help")
+  tab.click("Swap order")
+  expect names_on(tab, 5) == ["Diego", "Elisa", "Bruno"]
+  expect not tab.is_visible("Exchanges that would help")
+}
+
+test "a double click makes one exchange" {
+  tab = open_tab("/")
+  open_night(tab, 11)
+  tab.double_click(css(best_button))
+  expect names_on(tab, 11) == ["Ana", "Elisa", "Bruno"]
+}
+
+test "more offers can be shown" {
+  tab = open_tab("/")
+  expect tab.count(css(".offers li")) == 3
+  tab.click("Show more")
+  expect tab.count(css(".offers li")) == 6
+}
+
+test "the offers go when the night is over" {
+  tab = open_tab("/")
+  wait(21h)
+  expect tab.is_visible("Exchanges that would help")
+  wait(61m)
+  expect tab.is_visible("Over") and not tab.is_visible("Exchanges that would help")
+}
