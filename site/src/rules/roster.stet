@@ -24,6 +24,10 @@ pub fn Roster.person(self, id: PersonId) -> read Person? {
   @people.first_where(person => person.id == id)
 }
 
+pub fn Roster.system(self, id: SystemId) -> read System? {
+  @systems.first_where(system => system.id == id)
+}
+
 pub fn Roster.holder(self, date: Date, place: Place) -> read Person? {
   @person(try @night(date).order.at(place))
 }

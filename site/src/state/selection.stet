@@ -7,6 +7,12 @@ pub live month = @date.year_month()
 
 pub fn select(date: Date) { @date = date }
 
+// In a narrow window, the night is below the calendar and out of sight.
+pub fn open(date: Date) {
+  select(date)
+  if not Window.matches_media("(min-width: 64rem)") { Window.scroll_to("night") }
+}
+
 pub fn move_months(months: Int) {
   next = @month.plus_months(months) else return
   @date = if next == store.tonight.year_month() { store.tonight } else { next.first_day() }

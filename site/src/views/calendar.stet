@@ -35,7 +35,7 @@ view Day(date: Date) {
     style.grid-column-start="{date.weekday()}"
     aria-pressed={date == selection.date}
     aria-current={if date == store.tonight { "date" }}
-    on.click={selection.select(date)}
+    on.click={selection.open(date)}
   >
     <span class="top">
       <span class="sr-only">{words.weekday(date)}</span>

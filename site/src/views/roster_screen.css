@@ -1,5 +1,6 @@
-.roster { display: grid; grid-template-columns: minmax(0, 1fr); align-items: start; gap: 1.5rem; }
+.roster { display: grid; grid-template-columns: minmax(0, 1fr); align-items: start; gap: 1rem 1.5rem; }
 
 @media (min-width: 64rem) {
-  .roster { grid-template-columns: minmax(0, 1fr) clamp(25rem, 35%, 31rem); }
+  .roster { grid-template-columns: minmax(0, 1fr) clamp(25rem, 35%, 31rem); grid-template-rows: auto 1fr; }
+  .roster :global(#night) { grid-row: span 2; }
 }

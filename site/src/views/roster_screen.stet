@@ -1,5 +1,6 @@
 import ../state/selection
 import ./calendar { Calendar }
+import ./coverage { Coverage }
 import ./month_heading { MonthHeading }
 import ./night_panel { NightPanel }
 
@@ -10,5 +11,6 @@ pub view RosterScreen() {
       <Calendar/>
     </section>
     <NightPanel date={selection.date}/>
+    <Coverage/>
   </div>
 }

@@ -1,0 +1,22 @@
+import test_tabs { BrowserTab, css, open_tab }
+
+with test_tabs
+
+fn calls_in_row(tab: BrowserTab, row: Int) -> Text {
+  tab.texts(css(".coverage tbody button"))[row * 31..(row + 1) * 31].join("")
+}
+
+test "the grid has the unanswered calls for every system and night" {
+  tab = open_tab("/")
+  expect tab.count(css(".coverage tbody button")) == 6 * 31
+  expect calls_in_row(tab, 0) == "1000200000×00000000000000000000"
+  expect calls_in_row(tab, 2) == "×011202011×02011002011002011002"
+  expect tab.texts(css(".coverage button[data-verdict=late]")) == ["1", "2", "1"]
+  expect tab.count(css(".coverage button[data-verdict=no_expert]")) == 4
+}
+
+test "a square opens its night" {
+  tab = open_tab("/")
+  tab.click("Core ledger, Tue 30 Mar: Gabriela, after 1 call and 10 min. 5 min late.")
+  expect tab.is_visible("Night of Tue 30 Mar")
+}
