@@ -1,7 +1,8 @@
 // The roster, which is saved in this browser at every change.
 import storage
-import time { Date }
+import time { Date, YearMonth }
 import extra/undo
+import ../rules/draft
 import ../rules/example { example_roster }
 import ../rules/exchange { Exchange }
 import ../rules/hours { Hours }
@@ -47,6 +48,11 @@ pub fn assign(date: Date, place: Place, person: PersonId?) {
 pub fn make_exchange(exchange: Exchange) -> Bool {
   earliest = copy @tonight
   change(roster => { _ = exchange.make(edit roster, earliest) })
+}
+
+pub fn fill_month(month: YearMonth) {
+  earliest = copy @tonight
+  change(roster => draft.fill_month(edit roster, month, earliest))
 }
 
 pub fn undo_change() {

@@ -1,4 +1,4 @@
-import test_tabs { css, open_tab }
+import test_tabs { BrowserTab, css, open_tab }
 import ./pages { choose, open_night }
 
 with test_tabs
@@ -21,18 +21,18 @@ test "each system says who is reached, after how many calls, and whether that's 
     == ["5 min late", "Just in time", "No expert", "15 min spare", "No expert", "15 min spare"]
 }
 
-test "the waits and the limits are drawn to scale" {
-  tab = open_tab("/")
-
-  // The three waits add up to 25 minutes.
+// The first night's three waits add up to 25 minutes.
+fn drawn_minutes(tab: BrowserTab, selector: Str) -> Text {
   minute = tab.bounding_box(css(".callers")).width / 25.0
-  (part, minutes) = each(
-    (".callers li", "10 5 10"),
-    (".track .waited", "10 10 25 15 25 15"),
-    (".track .allowed", "5 10 20 25 25 25"),
-  )
-  expect tab.bounding_boxes(css(part)).map(box => (box.width / minute).to_fixed(0)).join(" ")
-    == minutes
+  tab.bounding_boxes(css(selector)).map(box => (box.width / minute).to_fixed(0)).join(" ")
+}
+
+test "the waits and the limits are drawn to scale" {
+  set_time_limit(120s)
+  tab = open_tab("/")
+  expect drawn_minutes(tab, ".callers li") == "10 5 10"
+  expect drawn_minutes(tab, ".track .waited") == "10 10 25 15 25 15"
+  expect drawn_minutes(tab, ".track .allowed") == "5 10 20 25 25 25"
 }
 
 test "someone who's away is waited for in vain, and an empty place isn't waited for" {

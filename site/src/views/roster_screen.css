@@ -4,3 +4,5 @@
   .roster { grid-template-columns: minmax(0, 1fr) clamp(25rem, 35%, 31rem); grid-template-rows: auto 1fr; }
   .roster :global(#night) { grid-row: span 2; }
 }
+
+.summary { display: flex; flex-wrap: wrap; align-items: baseline; gap: 0.2rem 0.75rem; margin-bottom: 0.9rem; }

@@ -1,16 +1,67 @@
+import icons { Icon }
+import widgets/toasts
+import ../rules/outlook { Outlook, has_month_end, outlook }
 import ../state/selection
+import ../state/store
 import ./calendar { Calendar }
 import ./coverage { Coverage }
 import ./month_heading { MonthHeading }
 import ./night_panel { NightPanel }
 
+live ahead = outlook(store.current, selection.month, store.tonight)
+
 pub view RosterScreen() {
   <div class="roster">
     <section>
-      <MonthHeading/>
+      <MonthHeading>
+        if @ahead.empty_places > 0 {
+          <button class="primary" on.click={fill()}>
+            <Icon name={icons.wand_sparkles}/>
+            "Fill {@ahead.empty_places.with_noun("empty place", "empty places")}"
+          </button>
+        }
+      </MonthHeading>
+      <Summary/>
       <Calendar/>
     </section>
     <NightPanel date={selection.date}/>
     <Coverage/>
   </div>
+}
+
+fn fill() {
+  store.fill_month(selection.month)
+  if @ahead.empty_places == 0 { return toasts.show("Every place is filled.", kind: :success) }
+  toasts.show(
+    "Nobody is free for {@ahead.empty_places.with_noun("place", "places")}.",
+    kind: :warning,
+  )
+}
+
+view Summary() {
+  <div class="summary">
+    <p role="status">
+      if @ahead.nights_left == 0 {
+        "This month is over."
+      } else if store.current.systems.is_empty() {
+        "There are no systems to check yet."
+      } else if @ahead.flagged_nights.is_empty() {
+        <b class="success">"Every system reaches an expert in time, on every night that's left."</b>
+      } else {
+        <b class="danger">{flag_count(@ahead)}</b>
+        ", where an expert comes too late or not at all."
+      }
+    </p>
+    if @ahead.next_flagged(selection.date) is some(date) {
+      <button class="link" on.click={selection.open(date)}>"Next flagged night"</button>
+    }
+    if @ahead.nights_left > 0 and not has_month_end(store.current, selection.month) {
+      <p class="warning">"No night is marked for month-end jobs yet."</p>
+    }
+  </div>
+}
+
+fn flag_count(month: Outlook) -> Text {
+  left = month.nights_left.with_noun("night", "nights")
+  "{month.flags.with_noun("flag", "flags")} on {month.flagged_nights.size} of {left} left"
 }

@@ -1,0 +1,34 @@
+// What still needs attention in a month. Nights that are over are left out.
+import time { Date, YearMonth }
+import ./cover { flagged, outcome }
+import ./roster { Roster }
+import ./tally { dates_of }
+
+pub data Outlook { nights_left: Int, flagged_nights: List<Date>, flags: Int, empty_places: Int }
+
+pub fn outlook(roster: Roster, month: YearMonth, tonight: Date) -> Outlook {
+  // The month is clear just when every system has an expert in time on every night that's left.
+  claim result.flagged_nights.is_empty() == every date in dates_of(month) {
+    date < tonight or every system in roster.systems {
+      not outcome(roster, system, date, roster.night(date)).is_flagged()
+    }
+  }
+
+  dates = dates_of(month).filter(date => date >= tonight)
+  Outlook {
+    nights_left: dates.size,
+    flagged_nights: dates.filter(date => not flagged(roster, date, roster.night(date)).is_empty()),
+    flags: dates.sum(date => flagged(roster, date, roster.night(date)).size),
+    empty_places: dates.sum(date => roster.night(date).order.empty_places().size),
+  }
+}
+
+// After the last flagged night, this goes round to the first.
+pub fn Outlook.next_flagged(self, after: Date) -> Date? {
+  if @flagged_nights.first_where(date => date > after) is some(date) { return date }
+  @flagged_nights.first()
+}
+
+pub fn has_month_end(roster: Roster, month: YearMonth) -> Bool {
+  dates_of(month).any(date => roster.night(date).has_month_end)
+}

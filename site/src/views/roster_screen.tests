@@ -1,0 +1,38 @@
+import test_tabs { BrowserTab, css, open_tab, wait }
+import ./pages { choose, flagged_days, open_night }
+
+with test_tabs
+
+fn summary(tab: BrowserTab) -> List<Text> { tab.texts(css(".summary b")) }
+
+test "the summary counts the flags on the nights that are left" {
+  tab = open_tab("/")
+  expect summary(tab) == ["7 flags on 4 of 31 nights left"]
+  wait(24h)
+  expect summary(tab) == ["4 flags on 3 of 30 nights left"]
+  tab.click("Previous month")
+  expect tab.is_visible("This month is over.")
+}
+
+test "the next flagged night comes round to the first again" {
+  tab = open_tab("/")
+  for night in ["Fri 5", "Thu 11", "Tue 30", "Mon 1"] {
+    tab.click("Next flagged night")
+    expect tab.is_visible("Night of {night} Mar")
+  }
+}
+
+test "a new month is filled around what's been chosen, as one step" {
+  tab = open_tab("/")
+  tab.click("Next month")
+  expect tab.is_visible("No night is marked for month-end jobs yet.")
+  open_night(tab, 30)
+  tab.click("Has month-end jobs")
+  expect not tab.is_visible("No night is marked for month-end jobs yet.")
+  choose(tab, "Third call", "João Batista")
+  tab.click("Fill 89 empty places")
+  expect summary(tab) == ["Every system reaches an expert in time, on every night that's left."]
+  expect tab.texts(css(".name.shadowing")) == ["João"]
+  tab.click("Undo")
+  expect flagged_days(tab).size == 30
+}
