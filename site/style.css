@@ -18,10 +18,18 @@ main { max-width: 96rem; margin: 0 auto; padding: 1rem 1.5rem 4rem; }
 .top-bar { display: flex; flex-wrap: wrap; align-items: center; gap: 0.25rem 2rem; padding: 0.6rem 1.5rem; background: var(--night); }
 .top-bar h1 { display: flex; align-items: center; gap: 0.5rem; font-size: 1rem; }
 .top-bar h1 svg { color: var(--moon); }
+.top-bar [role="tablist"] { border: none; box-shadow: none; }
+.top-bar [role="tab"][aria-selected="true"] { border-color: var(--moon); color: var(--moon); }
 
 .screen-heading { display: flex; flex-wrap: wrap; align-items: center; gap: 0.25rem; margin-bottom: 0.75rem; }
 .screen-heading h2 { font-size: 1.5rem; }
 .screen-heading .month { min-width: 12rem; }
+.screen-heading .end { margin-inline-start: auto; }
+.lede { margin-bottom: 1rem; color: var(--muted-foreground); }
+
+.listing { padding: 0.25rem 1rem; border: 1px solid var(--border); border-radius: 12px; background: var(--background); }
+.fields { display: grid; grid-template-columns: repeat(auto-fit, minmax(7rem, 1fr)); align-items: start; gap: 0.75rem; }
+.night-hours { margin-top: 2rem; }
 
 .legend { display: flex; flex-wrap: wrap; gap: 0.25rem 1rem; margin-top: 0.5rem; color: var(--muted-foreground); font-size: 0.75rem; }
 .legend > span { display: inline-flex; align-items: center; gap: 0.35rem; }

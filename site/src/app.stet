@@ -1,9 +1,13 @@
 // An on-call roster that checks how long each system would wait for an expert.
 import icons { Icon }
+import widgets/dialog
 import widgets/shortcuts { Command }
+import widgets/tabs
 import widgets/toasts
 import widgets/tooltips
+import ./state/selection { Screen }
 import ./state/store
+import ./views/systems_screen { SystemsScreen }
 import ./views/roster_screen { RosterScreen }
 
 type Shortcut = undo | redo
@@ -26,7 +30,15 @@ view Page() {
 
   <div on.keydown={press(event)}>
     <TopBar/>
-    <main><RosterScreen/></main>
+    <main>
+      <tabs.Panel id="screens">
+        match selection.screen {
+          :roster => <RosterScreen/>
+          :systems => <SystemsScreen/>
+        }
+      </tabs.Panel>
+    </main>
+    <dialog.ConfirmDialog/>
     <toasts.ToastList/>
     <tooltips.Tooltips/>
   </div>
@@ -35,6 +47,15 @@ view Page() {
 view TopBar() {
   <header class="top-bar dark">
     <h1><Icon name={icons.moon_star}/>"Overnight Escalation Roster"</h1>
+    <tabs.Tabs
+      id="screens"
+      aria-label="Screens"
+      items={Screen.all}
+      selected={selection.screen}
+      on.select={selection.show(value)}
+    >
+      view label(screen) { {screen.label} }
+    </tabs.Tabs>
     <div class="row end">
       <button
         class="icon ghost"

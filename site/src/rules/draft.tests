@@ -13,7 +13,7 @@ test "the gaps are filled in an order that has no flags" {
 
 test "a team of equals shares the month evenly, with no two nights in a row" {
   var roster = Roster { ..roster_with([]), people: [] }
-  for _ in 0..9 { roster.add_person(davi) }
+  for _ in 0..9 { roster.save_person(Person { ..davi, id: PersonId(0) }) }
   fill_month(edit roster, month, january(1))
   for person in roster.people {
     expect tally(roster, person.id, month).nights is 10 | 11
@@ -23,7 +23,7 @@ test "a team of equals shares the month evenly, with no two nights in a row" {
 
 test "the only expert isn't given a third night in a row, though that leaves flags" {
   var roster = Roster { ..roster_with([]), people: [davi] }
-  for _ in 0..6 { roster.add_person(carla) }
+  for _ in 0..6 { roster.save_person(Person { ..carla, id: PersonId(0) }) }
   fill_month(edit roster, month, january(28))
   expect [28, 29, 30, 31].map(day => roster.night(january(day)).order.has(davi.id))
     == [true, true, false, true]
@@ -41,7 +41,7 @@ test "it only fills empty places to come, and never with a trainee or someone wh
   away: time.Day,
 ) {
   var before = roster_with([])
-  before.update_person(Person {
+  before.save_person(Person {
     ..bruno,
     leaves: [Leave { first: january(away), last: january(31) }],
   })

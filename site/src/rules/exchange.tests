@@ -39,7 +39,7 @@ test "a system that's late on the other night doesn't get later" {
 test "nobody is moved to a night when they're away" {
   (person, day) = each((ana, 8), (carla, 12))
   var roster = start()
-  roster.update_person(Person {
+  roster.save_person(Person {
     ..person,
     leaves: [Leave { first: january(day), last: january(day) }],
   })

@@ -44,14 +44,14 @@ pub fn Roster.assign(edit self, date: Date, place: Place, person: PersonId?) {
   @nights[date] = @night(date).placing(person, place)
 }
 
-// The person gets a new id, whichever they came with.
-pub fn Roster.add_person(edit self, person: Person) {
-  @people.push(Person { ..person, id: PersonId(@next_id) })
-  @next_id += 1
-}
-
-pub fn Roster.update_person(edit self, person: Person) {
-  if @people.find_where(other => other.id == person.id) is some(at) { @people[at] = person }
+// Replaces the person with this id. If there's none, it adds one, under a new id.
+pub fn Roster.save_person(edit self, person: Person) {
+  if @people.find_where(other => other.id == person.id) is some(at) {
+    @people[at] = person
+  } else {
+    @people.push(Person { ..person, id: PersonId(@next_id) })
+    @next_id += 1
+  }
 }
 
 pub fn Roster.remove_person(edit self, id: PersonId) {
@@ -61,14 +61,14 @@ pub fn Roster.remove_person(edit self, id: PersonId) {
   for _, edit night in @nights { night.order = night.order.without(id) }
 }
 
-// The system gets a new id, whichever it came with.
-pub fn Roster.add_system(edit self, system: System) {
-  @systems.push(System { ..system, id: SystemId(@next_id) })
-  @next_id += 1
-}
-
-pub fn Roster.update_system(edit self, system: System) {
-  if @systems.find_where(other => other.id == system.id) is some(at) { @systems[at] = system }
+// Replaces the system with this id. If there's none, it adds one, under a new id.
+pub fn Roster.save_system(edit self, system: System) {
+  if @systems.find_where(other => other.id == system.id) is some(at) {
+    @systems[at] = system
+  } else {
+    @systems.push(System { ..system, id: SystemId(@next_id) })
+    @next_id += 1
+  }
 }
 
 pub fn Roster.remove_system(edit self, id: SystemId) {

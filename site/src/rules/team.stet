@@ -1,8 +1,12 @@
 // The people who take calls, and the systems that they look after.
+import fields
 import time { Date }
 
 pub type PersonId = distinct Int
 pub type SystemId = distinct Int
+
+// A person or a system has this id until the roster gives it one.
+pub const unsaved_id = 0
 
 // No night lasts longer than a day, and so no wait or limit does.
 pub type Wait = Int where 1 <= it <= 1440, "Enter from 1 to 1440 minutes."
@@ -40,6 +44,8 @@ pub data System {
   month_end_limit: Limit? = none,
   holiday_limit: Limit? = none,
 }
+
+pub System is fields.Fields
 
 pub fn System.limit(self, has_month_end: Bool, is_holiday: Bool) -> Limit {
   claim if not has_month_end and not is_holiday { result == @usual_limit }

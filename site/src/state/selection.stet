@@ -1,9 +1,17 @@
-// The night that's open. Every screen shows that night's month.
+// The screen and the night that are open. Every screen shows that night's month.
 import time { Date }
 import ./store
 
+pub table Screen | label: Str {
+  roster         | "Roster"
+  systems        | "Systems"
+}
+
+pub var screen = Screen.roster
 pub var date: Date = store.tonight
 pub live month = @date.year_month()
+
+pub fn show(screen: Screen) { @screen = screen }
 
 pub fn select(date: Date) { @date = date }
 

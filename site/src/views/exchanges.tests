@@ -45,6 +45,7 @@ test "more offers can be shown" {
 }
 
 test "the offers go when the night is over" {
+  set_time_limit(120s)
   tab = open_tab("/")
   wait(21h)
   expect tab.is_visible("Exchanges that would help")

@@ -1,6 +1,6 @@
 // Helpers for the page tests, whose clock starts on Monday 1 March 2027, at 09:00 UTC. They work on
 // the example roster, and their answers are worked out by hand from rules/example.stet.
-import test_tabs { BrowserTab, css }
+import test_tabs { BrowserTab, css, open_tab, role }
 
 pub fn names_on(tab: BrowserTab, day: Int) -> List<Text> { tab.texts(css("#day-{day} .name")) }
 
@@ -11,4 +11,17 @@ pub fn open_night(tab: BrowserTab, day: Int) { tab.click(css("#day-{day}")) }
 pub fn choose(tab: BrowserTab, place: Str, name: Str) {
   tab.click(place)
   tab.click(css("[role=option]", showing: name))
+}
+
+pub fn open_screen(name: Str) -> BrowserTab {
+  tab = open_tab("/")
+  go_to(tab, name)
+  tab
+}
+
+pub fn go_to(tab: BrowserTab, screen: Str) { tab.click(role(:tab, screen)) }
+
+// A table's rows are numbered from 1.
+pub fn cells(tab: BrowserTab, row: Int) -> List<Text> {
+  tab.texts(css("tbody tr:nth-child({row}) > *"))
 }

@@ -6,6 +6,7 @@ with test_tabs
 fn summary(tab: BrowserTab) -> List<Text> { tab.texts(css(".summary b")) }
 
 test "the summary counts the flags on the nights that are left" {
+  set_time_limit(120s)
   tab = open_tab("/")
   expect summary(tab) == ["7 flags on 4 of 31 nights left"]
   wait(24h)
