@@ -7,6 +7,7 @@ import widgets/toasts
 import widgets/tooltips
 import ./state/selection { Screen }
 import ./state/store
+import ./views/team_screen { TeamScreen }
 import ./views/systems_screen { SystemsScreen }
 import ./views/roster_screen { RosterScreen }
 
@@ -34,6 +35,7 @@ view Page() {
       <tabs.Panel id="screens">
         match selection.screen {
           :roster => <RosterScreen/>
+          :team => <TeamScreen/>
           :systems => <SystemsScreen/>
         }
       </tabs.Panel>

@@ -26,6 +26,8 @@ pub data Person {
   leaves: List<Leave> = [],
 }
 
+pub Person is fields.Fields
+
 pub fn Person.is_away(self, date: Date) -> Bool {
   @leaves.any(leave => leave.first <= date and date <= leave.last)
 }

@@ -4,6 +4,7 @@ import ./store
 
 pub table Screen | label: Str {
   roster         | "Roster"
+  team           | "Team"
   systems        | "Systems"
 }
 

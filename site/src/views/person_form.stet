@@ -1,0 +1,113 @@
+import icons { Icon }
+import time { Date }
+import unicode
+import widgets/combobox { MultiSelect, Option }
+import ../rules/names { name_problem }
+import ../rules/team { Leave, Person, PersonId, System, SystemId, Wait, unsaved_id }
+import ../state/store
+import ./form_dialog { FormDialog }
+
+// A leave as it's being typed, which may still lack a date.
+type LeaveEntry { first: Date? = none, last: Date? = none }
+
+fn LeaveEntry.leave(self) -> Leave? {
+  (first, last) = (try @first, try @last)
+  if first <= last { Leave { first, last } } else { none }
+}
+
+// Edits a person, or adds one if `person` is none.
+pub view PersonForm(person: Person?, on.close) {
+  var name: Text = person?.name else ""
+  var phone: Text = person?.phone else ""
+  var wait: Wait? = person?.wait else 10
+  var is_shadowing = person?.is_shadowing else false
+  var knows: List<SystemId> = person?.knows else []
+  var entries = (person?.leaves else []).map(it => LeaveEntry { first: it.first, last: it.last })
+  var problem: Text? = none
+
+  live id = person?.id else PersonId(unsaved_id)
+
+  fn first_problem() -> Text? {
+    others = store.current.people.filter(other => other.id != @id)
+    if name_problem(@name, others.map(other => other.name)) is some(message) { return message }
+    if @wait is none { return "Enter how long to wait for them." }
+    if @entries.all(entry => entry.leave() is not none) { return none }
+    "Time away needs a first night, and a last night that isn't before it."
+  }
+
+  fn save() {
+    @problem = first_problem()
+    if @problem is not none { return }
+    entered = Person {
+      id: @id,
+      name: unicode.trim(@name),
+      phone: unicode.trim(@phone),
+      wait: @wait else panic("the wait has been checked"),
+      knows: @knows,
+      is_shadowing: @is_shadowing,
+      leaves: @entries.filter_map(entry => entry.leave()),
+    }
+
+    store.change(roster => roster.save_person(entered))
+    on.close()
+  }
+
+  <FormDialog
+    title={if person is none { "New person" } else { "Edit person" }}
+    problem={@problem}
+    on.save={save()}
+    on.close={on.close()}
+  >
+    <div class="fields">
+      <label>"Name" <input autocomplete="off" value={edit @name}/></label>
+      <label>"Phone" <input type="tel" autocomplete="off" value={edit @phone}/></label>
+    </div>
+    <label>
+      "Minutes to wait before calling the next person"
+      <input id="wait" inputmode="numeric" value={edit @wait}/>
+    </label>
+    <KnownSystems knows={edit @knows}/>
+    <label>
+      <input type="checkbox" checked={edit @is_shadowing}/>"Is a trainee who's shadowing"
+    </label>
+    <Leaves entries={edit @entries}/>
+  </FormDialog>
+}
+
+fn option_for(system: System) -> Option { Option { value: "{Int(system.id)}", label: system.name } }
+
+view KnownSystems(edit knows: List<SystemId>) {
+  live systems = store.current.systems
+
+  <label>
+    "Knows"
+    <MultiSelect
+      aria-label="Knows"
+      chosen={@systems.filter(system => @knows.has(system.id)).map(option_for)}
+      options={@systems.map(option_for)}
+      on.change={@knows = @systems.filter(it => value.has(option_for(it))).map(it => it.id)}
+    />
+  </label>
+}
+
+view Leaves(edit entries: List<LeaveEntry>) {
+  for at in 0..@entries.size {
+    <div class="leave">
+      <label>"First night away" <input type="date" value={edit @entries[at].first}/></label>
+      <label>"Last night away" <input type="date" value={edit @entries[at].last}/></label>
+      <button
+        type="button"
+        class="icon ghost"
+        aria-label="Remove this time away"
+        on.click={_ = @entries.remove(at)}
+      >
+        <Icon name={icons.x}/>
+      </button>
+    </div>
+  }
+  <div>
+    <button type="button" class="small" on.click={@entries.push(LeaveEntry {})}>
+      <Icon name={icons.plus}/>"Add time away"
+    </button>
+  </div>
+}

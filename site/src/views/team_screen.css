@@ -1,0 +1,3 @@
+.profile { display: flex; align-items: center; gap: 0.6rem; line-height: 1.25; }
+.profile small { display: block; }
+.learning { filter: grayscale(1); opacity: 0.6; }

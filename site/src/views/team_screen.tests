@@ -1,0 +1,72 @@
+import test_tabs { css, role }
+import ./pages { cells, flagged_days, go_to, names_on, open_screen }
+
+with test_tabs
+
+test "ticking a system makes someone its expert" {
+  tab = open_screen("Team")
+  tab.click("Ana Ribeiro knows Fraud screening")
+  tab.click("Bruno Tanaka knows ATM network")
+  go_to(tab, "Roster")
+  expect tab.texts(css("#day-1 .flags")) == ["Pix"]
+}
+
+test "a trainee counts once he's no longer shadowing, and a longer wait delays those after him" {
+  tab = open_screen("Team")
+  tab.click("Edit João Batista")
+  tab.click("Is a trainee who's shadowing")
+  tab.type(css("#wait"), "26")
+  tab.click("Save")
+  go_to(tab, "Roster")
+  expect tab.texts(css(".reach"))[0] == "João, on the first call"
+  expect tab.texts(css(".verdict"))[3] == "1 min late"
+}
+
+test "a new person needs a name and a wait, and one who shares a first name is named in full" {
+  tab = open_screen("Team")
+  tab.click("Add a person")
+  tab.click("Save")
+  expect tab.is_visible("Enter a name.")
+  tab.type("Name", "Ana Prado")
+  tab.type(css("#wait"), "")
+  tab.click("Save")
+  expect tab.is_visible("Enter how long to wait for them.")
+  tab.type(css("#wait"), "7")
+  tab.type("Knows", "bol")
+  tab.click(role(:option, "Boletos"))
+  tab.click("Save")
+  expect cells(tab, 11)[1] == "7 min"
+  expect tab.is_checked("Ana Prado knows Boletos") and not tab.is_checked("Ana Prado knows Pix")
+  go_to(tab, "Roster")
+  expect names_on(tab, 1) == ["João", "Ana Ribeiro", "Bruno"]
+}
+
+test "time away needs both of its dates, in order" {
+  tab = open_screen("Team")
+  tab.click("Edit Fábio Menezes")
+  tab.click("Add time away")
+  tab.type("First night away", "2027-03-02")
+  for last in ["", "2027-03-01"] {
+    tab.type("Last night away", last)
+    tab.click("Save")
+    expect tab.is_visible("Time away needs a first night, and a last night that isn't before it.")
+  }
+
+  tab.type("Last night away", "2027-03-04")
+  tab.click("Save")
+  expect cells(tab, 6)[8] == "Tue 2 Mar to Thu 4 Mar"
+  go_to(tab, "Roster")
+  expect flagged_days(tab) == ["1", "2", "4", "5", "11", "30"]
+}
+
+test "removing someone empties their places, and Undo brings those back" {
+  tab = open_screen("Team")
+  tab.click("Remove Ana Ribeiro")
+  tab.click("Remove")
+  go_to(tab, "Roster")
+  expect names_on(tab, 1) == ["João", "–", "Bruno"]
+  tab.click("Undo")
+  expect names_on(tab, 1) == ["João", "Ana", "Bruno"]
+  tab.click("Redo")
+  expect tab.texts(css(".verdict"))[0] == "No expert"
+}
