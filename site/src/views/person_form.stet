@@ -1,4 +1,5 @@
 import icons { Icon }
+import text_search
 import time { Date }
 import unicode
 import widgets/combobox { MultiSelect, Option }
@@ -77,17 +78,19 @@ pub view PersonForm(person: Person?, on.close) {
 fn option_for(system: System) -> Option { Option { value: "{Int(system.id)}", label: system.name } }
 
 view KnownSystems(edit knows: List<SystemId>) {
+  var search = ""
   live systems = store.current.systems
 
-  <label>
-    "Knows"
+  <div class="knows">
+    <label for="knows">"Knows"</label>
     <MultiSelect
-      aria-label="Knows"
+      id="knows"
+      on.search={@search = value}
       chosen={@systems.filter(system => @knows.has(system.id)).map(option_for)}
-      options={@systems.map(option_for)}
+      options={@systems.filter(it => text_search.contains(it.name, @search)).map(option_for)}
       on.change={@knows = @systems.filter(it => value.has(option_for(it))).map(it => it.id)}
     />
-  </label>
+  </div>
 }
 
 view Leaves(edit entries: List<LeaveEntry>) {

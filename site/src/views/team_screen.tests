@@ -33,6 +33,7 @@ test "a new person needs a name and a wait, and one who shares a first name is n
   expect tab.is_visible("Enter how long to wait for them.")
   tab.type(css("#wait"), "7")
   tab.type("Knows", "bol")
+  expect tab.texts(role(:option)) == ["Boletos"]
   tab.click(role(:option, "Boletos"))
   tab.click("Save")
   expect cells(tab, 11)[1] == "7 min"
