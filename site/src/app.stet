@@ -7,6 +7,7 @@ import widgets/toasts
 import widgets/tooltips
 import ./state/selection { Screen }
 import ./state/store
+import ./views/tally_screen { TallyScreen }
 import ./views/team_screen { TeamScreen }
 import ./views/systems_screen { SystemsScreen }
 import ./views/roster_screen { RosterScreen }
@@ -37,6 +38,7 @@ view Page() {
           :roster => <RosterScreen/>
           :team => <TeamScreen/>
           :systems => <SystemsScreen/>
+          :tally => <TallyScreen/>
         }
       </tabs.Panel>
     </main>

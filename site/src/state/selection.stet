@@ -6,6 +6,7 @@ pub table Screen | label: Str {
   roster         | "Roster"
   team           | "Team"
   systems        | "Systems"
+  tally          | "Tally"
 }
 
 pub var screen = Screen.roster
