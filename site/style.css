@@ -41,3 +41,10 @@ main { max-width: 96rem; margin: 0 auto; padding: 1rem 1.5rem 4rem; }
 @media (max-width: 40rem) {
   main, .top-bar { padding-inline: 0.6rem; }
 }
+
+@page { size: A4; margin: 12mm; }
+
+@media print {
+  .top-bar, .sheets .screen-heading, .screen-heading button { display: none; }
+  main { padding: 0; }
+}

@@ -7,6 +7,7 @@ import widgets/toasts
 import widgets/tooltips
 import ./state/selection { Screen }
 import ./state/store
+import ./views/sheets_screen { SheetsScreen }
 import ./views/tally_screen { TallyScreen }
 import ./views/team_screen { TeamScreen }
 import ./views/systems_screen { SystemsScreen }
@@ -39,6 +40,7 @@ view Page() {
           :team => <TeamScreen/>
           :systems => <SystemsScreen/>
           :tally => <TallyScreen/>
+          :sheets => <SheetsScreen/>
         }
       </tabs.Panel>
     </main>

@@ -7,6 +7,7 @@ pub table Screen | label: Str {
   team           | "Team"
   systems        | "Systems"
   tally          | "Tally"
+  sheets         | "Call sheets"
 }
 
 pub var screen = Screen.roster

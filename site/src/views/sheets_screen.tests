@@ -1,0 +1,41 @@
+import test_tabs { BrowserTab, css }
+import ./pages { open_screen }
+
+with test_tabs
+
+fn line(tab: BrowserTab, day: Int) -> Text {
+  parts = tab.texts(css("tbody tr:nth-child({day}) :is(b, span, small)"))
+  parts.filter(part => not part.is_empty()).join(" | ")
+}
+
+test "there's a sheet for each system" {
+  tab = open_screen("Call sheets")
+  expect tab.texts(css(".call-sheet h3"))
+    == ["Pix", "Cards", "Fraud screening", "Core ledger", "ATM network", "Boletos"]
+  expect tab.count(css("tbody tr")) == 6 * 31
+  tab.click("Print 6 sheets")
+}
+
+test "a row has the numbers to call, and stars only those who can fix the system" {
+  tab = open_screen("Call sheets")
+  tab.type("Sheets to print", "Pix")
+  expect tab.is_visible("Print 1 sheet")
+  expect line(tab, 1)
+    == "Mon 1 Mar"
+      + " | João Batista (shadowing) | (11) 90000-0110 · wait 10 min"
+      + " | ★ Ana Ribeiro | (11) 90000-0101 · wait 5 min"
+      + " | Bruno Tanaka | (11) 90000-0102 · wait 10 min"
+      + " | ⚑ 5 min late | limit 5 min"
+  expect line(tab, 11).starts_with("Thu 11 Mar | Diego Almeida (away) |")
+  expect line(tab, 11).ends_with("| ⚑ No expert | limit 5 min")
+}
+
+test "a row has its own night's limit" {
+  tab = open_screen("Call sheets")
+  tab.type("Sheets to print", "Boletos")
+  expect line(tab, 3).ends_with("| At once | limit 30 min")
+  expect line(tab, 18).starts_with("Thu 18 Mar | Holiday |")
+  expect line(tab, 18).ends_with("| After 10 min | limit 45 min")
+  expect line(tab, 31).starts_with("Wed 31 Mar | Month-end |")
+  expect line(tab, 31).ends_with("| After 5 min | limit 10 min")
+}
