@@ -21,6 +21,9 @@ main { max-width: 96rem; margin: 0 auto; padding: 1rem 1.5rem 4rem; }
 .top-bar [role="tablist"] { border: none; box-shadow: none; }
 .top-bar [role="tab"][aria-selected="true"] { border-color: var(--moon); color: var(--moon); }
 
+.notice { padding: 0.4rem 1.5rem; border-radius: 0; font-size: 0.85rem; }
+.notice.example { display: flex; flex-wrap: wrap; align-items: baseline; gap: 0 1rem; background: var(--warning-soft); }
+
 .screen-heading { display: flex; flex-wrap: wrap; align-items: center; gap: 0.25rem; margin-bottom: 0.75rem; }
 .screen-heading h2 { font-size: 1.5rem; }
 .screen-heading .month { min-width: 12rem; }
@@ -39,12 +42,15 @@ main { max-width: 96rem; margin: 0 auto; padding: 1rem 1.5rem 4rem; }
 .mark.holiday { color: var(--warning); }
 
 @media (max-width: 40rem) {
-  main, .top-bar { padding-inline: 0.6rem; }
+  main, .top-bar, .notice { padding-inline: 0.6rem; }
+  .top-bar { column-gap: 0; padding-bottom: 0; }
+  .top-bar .row { gap: 0; }
+  .top-bar [role="tablist"] { order: 1; width: 100%; }
 }
 
 @page { size: A4; margin: 12mm; }
 
 @media print {
-  .top-bar, .sheets .screen-heading, .screen-heading button { display: none; }
+  .top-bar, .notice.example, .sheets .screen-heading, .screen-heading button { display: none; }
   main { padding: 0; }
 }

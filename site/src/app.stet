@@ -7,6 +7,7 @@ import widgets/toasts
 import widgets/tooltips
 import ./state/selection { Screen }
 import ./state/store
+import ./views/backups { BackupButton, BackupDialog, Notices }
 import ./views/sheets_screen { SheetsScreen }
 import ./views/tally_screen { TallyScreen }
 import ./views/team_screen { TeamScreen }
@@ -33,6 +34,7 @@ view Page() {
 
   <div on.keydown={press(event)}>
     <TopBar/>
+    <Notices/>
     <main>
       <tabs.Panel id="screens">
         match selection.screen {
@@ -44,6 +46,7 @@ view Page() {
         }
       </tabs.Panel>
     </main>
+    <BackupDialog/>
     <dialog.ConfirmDialog/>
     <toasts.ToastList/>
     <tooltips.Tooltips/>
@@ -81,6 +84,7 @@ view TopBar() {
       >
         <Icon name={icons.redo_2}/>
       </button>
+      <BackupButton/>
     </div>
   </header>
 }

@@ -41,6 +41,8 @@ pub fn Roster.change_night(edit self, date: Date, change: fn(edit Night)) {
 }
 
 pub fn Roster.assign(edit self, date: Date, place: Place, person: PersonId?) {
+  // Another tab may just have removed them.
+  if person is some(id) and @person(id) is none { return }
   @nights[date] = @night(date).placing(person, place)
 }
 

@@ -2,6 +2,7 @@
 import storage
 import time { Date, YearMonth }
 import extra/undo
+import ../rules/backup { read_roster }
 import ../rules/draft
 import ../rules/example { example_roster }
 import ../rules/exchange { Exchange }
@@ -14,9 +15,11 @@ import ./clock
 var first_visit = example_roster(Hours {}.night_at(clock.now.0, clock.now.1))
 
 // Undo would erase what another tab has done, so the history ends there.
-live slot = storage.slot("roster", @first_visit, on.outside_change: @history.clear())
+live slot =
+  storage.slot("roster", @first_visit, from_text: read_roster, on.outside_change: @history.clear())
 
 pub live current: Roster = @slot.value
+pub live is_unreadable = @slot.is_unreadable
 pub live tonight = @current.hours.night_at(clock.now.0, clock.now.1)
 
 var history = undo.History<Roster>.new(max_steps: 100)

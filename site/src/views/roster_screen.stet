@@ -5,12 +5,18 @@ import ../state/selection
 import ../state/store
 import ./calendar { Calendar }
 import ./coverage { Coverage }
+import ./first_steps { FirstSteps }
 import ./month_heading { MonthHeading }
 import ./night_panel { NightPanel }
 
 live ahead = outlook(store.current, selection.month, store.tonight)
 
 pub view RosterScreen() {
+  if store.current.people.is_empty() or store.current.systems.is_empty() {
+    <FirstSteps/>
+    return
+  }
+
   <div class="roster">
     <section>
       <MonthHeading>
@@ -43,8 +49,6 @@ view Summary() {
     <p role="status">
       if @ahead.nights_left == 0 {
         "This month is over."
-      } else if store.current.systems.is_empty() {
-        "There are no systems to check yet."
       } else if @ahead.flagged_nights.is_empty() {
         <b class="success">"Every system reaches an expert in time, on every night that's left."</b>
       } else {

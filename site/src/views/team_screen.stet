@@ -57,7 +57,7 @@ pub view TeamScreen() {
         "away" => <TimeAway person={person}/>
         "actions" => <RowButtons
           name={person.name}
-          on.open={open_form(person)}
+          on.open={open_form(copy person)}
           on.remove={remove(person)}
         />
         else => if field.to_int() is some(id)

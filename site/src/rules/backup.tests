@@ -1,0 +1,44 @@
+import time { Day }
+import ./example { example_roster }
+import ./fixtures { ana, bruno, january, pix, roster_with }
+import ./night { Place }
+import ./team { Person, PersonId, System, SystemId }
+
+test "other JSON isn't taken for an empty roster" {
+  expect read_roster(each("", "[]", `{}`, `{"name": "shopping list"}`)) is none
+  expect read_roster(json.encode(Roster {})) == Roster {}
+}
+
+test "a roster that contradicts itself is refused" {
+  sound = roster_with([(8, [ana, bruno])])
+  expect read_roster(json.encode(Roster { ..sound, people: [ana] })) is none
+  expect read_roster(json.encode(Roster { ..sound, people: [ana, bruno, ana] })) is none
+  expect read_roster(json.encode(Roster { ..sound, next_id: 7 })) is none
+  expect read_roster(json.encode(sound).replace(`"second":4`, `"second":3`)) is none
+}
+
+type Id = Int where 0 <= it <= 20
+
+type Edit =
+  | assign(Day, Place, Id)
+  | save_person(Id)
+  | remove_person(Id)
+  | save_system(Id)
+  | remove_system(Id)
+
+test "a roster reads back after any edits, even those about someone who has gone" (
+  edits: List<Edit>,
+) {
+  var roster = example_roster(january(8))
+  for step in edits {
+    match step {
+      :assign(day, place, id) => roster.assign(january(day), place, PersonId(id))
+      :save_person(id) => roster.save_person(Person { ..ana, id: PersonId(id) })
+      :remove_person(id) => roster.remove_person(PersonId(id))
+      :save_system(id) => roster.save_system(System { ..pix, id: SystemId(id) })
+      :remove_system(id) => roster.remove_system(SystemId(id))
+    }
+  }
+
+  expect read_roster(json.encode(roster)) == roster
+}

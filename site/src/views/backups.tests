@@ -1,0 +1,77 @@
+import test_tabs { BrowserTab, css, open_tab }
+import ./pages { choose, flagged_days, go_to, names_on }
+
+with test_tabs
+
+fn open_file(tab: BrowserTab, contents: [u8]) {
+  tab.add_file("chosen.json", "application/json", contents)
+  tab.click("Backups")
+  tab.type(css("input[type=file]"), "chosen.json")
+}
+
+test "a backup carries the roster to another browser" {
+  tab = open_tab("/")
+  choose(tab, "First call", "Heitor Campos")
+  tab.click("Backups")
+  tab.click("Download a backup")
+  expect tab.downloads()[0].name == "roster-2027-03-01.json"
+
+  other = open_tab("/", browser: "laptop")
+  open_file(other, tab.downloads()[0].body)
+  other.click("Replace")
+  expect names_on(other, 1) == ["Heitor", "Ana", "Bruno"]
+}
+
+test "the wrong file changes nothing" {
+  tab = open_tab("/")
+  open_file(tab, `{"milk": 2}`)
+  expect tab.is_visible("That file isn't a backup of a roster, so nothing has changed.")
+  tab.click("Close")
+  expect names_on(tab, 1) == ["João", "Ana", "Bruno"]
+}
+
+test "a roster can be built from nothing" {
+  tab = open_tab("/")
+  for button in ["Start my own", "Replace", "Add your systems", "Add a system"] {
+    tab.click(button)
+  }
+
+  tab.type("Name", "Payroll")
+  tab.type("Usual night", "0")
+  tab.click("Save")
+  go_to(tab, "Roster")
+  expect tab.texts(css(".badge")) == ["1 so far", "0 so far"]
+  for button in ["Add your team", "Add a person"] { tab.click(button) }
+  tab.type("Name", "Rita")
+  for button in ["Save", "Rita knows Payroll"] { tab.click(button) }
+  go_to(tab, "Roster")
+  choose(tab, "First call", "Rita")
+  expect flagged_days(tab).size == 30
+}
+
+test "each screen of an empty roster says so" {
+  tab = open_tab("/")
+  for button in ["Backups", "Start again", "Replace"] { tab.click(button) }
+  for (screen, sentence) in [
+    ("Team", "There's nobody on the team yet."),
+    ("Systems", "There are no systems yet."),
+    ("Tally", "There's nobody on the team yet."),
+    ("Call sheets", "Add a system, and its call sheet will be here."),
+  ] {
+    go_to(tab, screen)
+    expect tab.is_visible(sentence)
+  }
+}
+
+test "the example's notice can be put away" {
+  tab = open_tab("/")
+  tab.click("Keep this one")
+  tab.reload()
+  expect not tab.is_visible("Keep this one")
+}
+
+test "a damaged roster isn't silently passed over" {
+  tab = open_tab("/")
+  tab.store(:local, "roster", `{"people": 3`)
+  expect tab.has_text(css(".notice[role=alert]"), "couldn't be read")
+}
