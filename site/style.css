@@ -9,7 +9,7 @@
 }
 
 @media screen {
-  body { background: var(--sidebar); }
+  :root, body { background: var(--sidebar); }
 }
 
 h1, h2, h3, p { margin: 0; }
@@ -19,7 +19,7 @@ main { max-width: 96rem; margin: 0 auto; padding: 1rem 1.5rem 4rem; }
 .top-bar h1 { display: flex; align-items: center; gap: 0.5rem; font-size: 1rem; }
 .top-bar h1 svg { color: var(--moon); }
 .top-bar [role="tablist"] { border: none; box-shadow: none; }
-.top-bar [role="tab"][aria-selected="true"] { border-color: var(--moon); color: var(--moon); }
+.top-bar [role="tab"][aria-selected="true"] { color: var(--moon); }
 
 .notice { padding: 0.4rem 1.5rem; border-radius: 0; font-size: 0.85rem; }
 .notice.example { display: flex; flex-wrap: wrap; align-items: baseline; gap: 0 1rem; background: var(--warning-soft); }
@@ -30,7 +30,9 @@ main { max-width: 96rem; margin: 0 auto; padding: 1rem 1.5rem 4rem; }
 .screen-heading .end { margin-inline-start: auto; }
 .lede { margin-bottom: 1rem; color: var(--muted-foreground); }
 
-.listing { padding: 0.25rem 1rem; border: 1px solid var(--border); border-radius: 12px; background: var(--background); }
+.listing { margin-inline: 0; padding: 0.25rem 1rem; border: 1px solid var(--border); border-radius: 12px; background: var(--background); }
+.row-buttons { display: flex; justify-content: end; }
+.row-buttons button { margin-inline: 0; }
 .fields { display: grid; grid-template-columns: repeat(auto-fit, minmax(7rem, 1fr)); align-items: start; gap: 0.75rem; }
 .night-hours { margin-top: 2rem; }
 

@@ -41,11 +41,11 @@ pub view BackupDialog() {
         </uploads.FileButton>
       </div>
       <div class="row">
-        <button class="link" on.click={await replace_roster(Roster {}, "an empty one")}>
+        <button class="small" on.click={await replace_roster(Roster {}, "an empty one")}>
           "Start again"
         </button>
         <button
-          class="link"
+          class="small"
           on.click={await replace_roster(example_roster(store.tonight), "the example")}
         >
           "Load the example"

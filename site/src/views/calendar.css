@@ -29,11 +29,13 @@
 .name, .flags span { overflow: hidden; text-overflow: ellipsis; white-space: nowrap; }
 .shadowing { font-style: italic; text-decoration: underline dotted; }
 .away { text-decoration: line-through; }
-.flags { display: flex; align-items: center; gap: 0.25rem; margin-top: auto; color: var(--destructive); font-weight: 600; }
+.flags { display: flex; align-items: center; gap: 0.25rem; margin-top: auto; color: var(--destructive); font-size: 0.92em; font-weight: 600; }
 .over .flags { color: inherit; }
+.count { display: none; }
 
 @media (max-width: 40rem) {
   .calendar { gap: 2px; }
   .day { min-height: 5.4rem; padding: 0.2rem; font-size: 0.66rem; }
-  .flags { gap: 0.1rem; }
+  .count { display: inline; }
+  .which { width: 0; }
 }

@@ -48,7 +48,8 @@ view Day(date: Date) {
     } else if not @flagged.is_empty() {
       <span class="flags">
         <Icon name={icons.flag}/>
-        <span>
+        <span class="count" aria-hidden="true">"{@flagged.size}"</span>
+        <span class="which">
           if @flagged is [only] { {only.name} } else { "{@flagged.size} systems" }
         </span>
       </span>

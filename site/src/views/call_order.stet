@@ -54,7 +54,7 @@ view Picker(date: Date, place: Place) {
       <span class="ordinal">{place.ordinal}</span>
       if store.current.holder(date, place) is some(person) {
         <Who person={person} date={date}/>
-        <small class="muted">"{person.wait} min wait"</small>
+        <small class="muted wide-only">"{person.wait} min wait"</small>
       } else {
         <span class="who muted">"Choose someone"</span>
       }
