@@ -11,7 +11,7 @@ small { display: block; color: inherit; font-size: 0.92em; }
   .call-sheet { margin-top: 1.25rem; padding: clamp(0.75rem, 3vw, 2rem); background: var(--background); box-shadow: 0 1px 8px #0002; }
 }
 
-/* These sizes fit 31 nights on one sheet of A4. */
+/* These sizes fit 32 nights on one sheet of A4. */
 @media print {
   .call-sheet + .call-sheet { break-before: page; }
   .call-sheet :global(th), .call-sheet :global(td) { padding: 1pt 3pt; font-size: 8pt; line-height: 1.15; white-space: normal; }

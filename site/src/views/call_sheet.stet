@@ -4,6 +4,7 @@ import time { Date, YearMonth }
 import extra/data_table { Column }
 import ../rules/cover
 import ../rules/night { Place }
+import ../rules/roster { Roster }
 import ../rules/tally { dates_of }
 import ../rules/team { System }
 import ../state/clock
@@ -14,15 +15,22 @@ import ./words
 data Row { date: Date }
 Row is fields.Fields
 
-fn columns() -> List<Column> {
+// The headings repeat if a sheet runs on to a second page, so one of them names the system.
+fn columns(system: System) -> List<Column> {
   [data_table.column("date", "Night of", sortable: false)]
     + Place.all.map(place => data_table.column(place.name, place.label, has_data: false))
-    + [data_table.column("expert", "First expert", has_data: false)]
+    + [data_table.column("expert", "{system.name} expert", has_data: false)]
+}
+
+// The small hours of the 1st belong to the month before, so its last night comes first.
+fn nights_for(month: YearMonth, roster: Roster) -> List<Date> {
+  eve = month.first_day().plus_days(-1) else return dates_of(month)
+  if roster.night(eve).order.is_empty() { dates_of(month) } else { [eve] + dates_of(month) }
 }
 
 pub view CallSheet(system: System, month: YearMonth) {
-  live rows = dates_of(month).map(date => Row { date })
-  live table = data_table.table(@rows, row => "{row.date}", columns(), every_row)
+  live rows = nights_for(month, store.current).map(date => Row { date })
+  live table = data_table.table(@rows, row => "{row.date}", columns(system), every_row)
 
   <article class="call-sheet light">
     <header>

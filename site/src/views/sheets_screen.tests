@@ -39,3 +39,22 @@ test "a row has its own night's limit" {
   expect line(tab, 31).starts_with("Wed 31 Mar | Month-end |")
   expect line(tab, 31).ends_with("| After 5 min | limit 10 min")
 }
+
+test "April's sheet says whom to call in the small hours of 1 April" {
+  tab = open_screen("Call sheets")
+  tab.type("Sheets to print", "Pix")
+  tab.click("Next month")
+  expect line(tab, 1).starts_with("Wed 31 Mar | Month-end | ★ Ana Ribeiro |")
+  expect line(tab, 2) == "Thu 1 Apr | – | – | – | ⚑ No expert | limit 5 min"
+}
+
+test "a printout has only the sheets, and one fits a page of A4" {
+  set_time_limit(120s)
+  (width, height) = (703, 1032)  // This is the room inside the margins, in pixels.
+  tab = open_screen("Call sheets")
+  tab.type("Sheets to print", "Fraud screening")
+  tab.set_printing(true)
+  tab.resize(width, height)
+  sheet = tab.bounding_box(css(".call-sheet"))
+  expect sheet.y == 0.0 and sheet.height <= F64(height)
+}
