@@ -9,8 +9,32 @@ import ../state/store
 import ./marks { Marks }
 import ./words
 
+table days_moved(key: Str) -> Int? {
+  "ArrowLeft"  => -1
+  "ArrowRight" => 1
+  "ArrowUp"    => -7
+  "ArrowDown"  => 7
+  else         => none
+}
+
+fn move(days: Int) {
+  date = selection.date.plus_days(days) else return
+  selection.select(date)
+  Window.focus("day-{date.day}")
+}
+
 pub view Calendar() {
-  <div class="calendar" role="group" aria-label="Nights">
+  <div
+    class="calendar"
+    role="group"
+    aria-label="Nights"
+    on.keydown={
+      if days_moved(event.key) is some(days) and not event.alt {
+        event.prevent_default()
+        move(days)
+      }
+    }
+  >
     for name in words.weekdays { <div class="weekday" aria-hidden="true">{name}</div> }
     for date in dates_of(selection.month) key date.day_number() { <Day date={date}/> }
   </div>
@@ -33,6 +57,7 @@ view Day(date: Date) {
     class.unstaffed={@night.order.is_empty()}
     class.over={date < store.tonight}
     style.grid-column-start="{date.weekday()}"
+    tabindex={if date == selection.date { 0 } else { -1 }}
     aria-pressed={date == selection.date}
     aria-current={if date == store.tonight { "date" }}
     on.click={selection.open(date)}

@@ -32,3 +32,12 @@ test "at six in the morning in São Paulo, it's still February's last night" {
   expect tab.texts(css(".month")) == ["March 2027"]
   expect tab.texts(css(".day[aria-current] b")) == ["1"]
 }
+
+test "the arrow keys move from night to night, and on into another month" {
+  tab = open_tab("/")
+  tab.press_in(css("#day-1"), "down")
+  tab.press("right")
+  expect tab.is_visible("Night of Tue 9 Mar")
+  for key in ["up", "up", "left"] { tab.press(key) }
+  expect tab.is_visible("Night of Mon 22 Feb") and tab.is_focused(css("#day-22"))
+}
