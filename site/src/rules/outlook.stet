@@ -15,9 +15,16 @@ pub fn outlook(roster: Roster, month: YearMonth, tonight: Date) -> Outlook {
   }
 
   dates = dates_of(month).filter(date => date >= tonight)
+  flagged_nights = dates.filter(date => not flagged(roster, date, roster.night(date)).is_empty())
+  prove if flagged_nights.first() is some(date) {
+    dates_of(month).has(date) and date >= tonight and any system in roster.systems {
+      outcome(roster, system, date, roster.night(date)).is_flagged()
+    }
+  }
+
   Outlook {
     nights_left: dates.size,
-    flagged_nights: dates.filter(date => not flagged(roster, date, roster.night(date)).is_empty()),
+    flagged_nights,
     flags: dates.sum(date => flagged(roster, date, roster.night(date)).size),
     empty_places: dates.sum(date => roster.night(date).order.empty_places().size),
   }

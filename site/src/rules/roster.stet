@@ -29,11 +29,19 @@ pub fn Roster.system(self, id: SystemId) -> read System? {
 }
 
 pub fn Roster.holder(self, date: Date, place: Place) -> read Person? {
-  @person(try @night(date).order.at(place))
+  @person_at(@night(date), place)
+}
+
+pub fn Roster.person_at(self, night: Night, place: Place) -> read Person? {
+  @person(try night.order.at(place))
 }
 
 pub fn Roster.called(self, night: Night) -> List<Person> {
-  night.order.people().filter_map(id => copy @person(id))
+  var called = List<Person>()
+  if @person_at(night, :first) is some(person) { called.push(person) }
+  if @person_at(night, :second) is some(person) { called.push(person) }
+  if @person_at(night, :third) is some(person) { called.push(person) }
+  called
 }
 
 pub fn Roster.change_night(edit self, date: Date, change: fn(edit Night)) {
