@@ -69,9 +69,7 @@ pub proof fn move_keeps_tally(
   claim tally(after, person, month).nights == tally(before, person, month).nights
 
   dates = dates_of(month)
-  if a.year != month.year or a.month != month.month or a == b {
-    count_same(dates, date => works(before, person, date), date => works(after, person, date))
-  } else {
+  if a.year == month.year and a.month == month.month and a != b {
     // Change one night, and then the other.
     count_differs_at(
       dates,
