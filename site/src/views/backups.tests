@@ -47,6 +47,8 @@ test "a roster can be built from nothing" {
   go_to(tab, "Roster")
   choose(tab, "First call", "Rita")
   expect flagged_days(tab).size == 30
+  tab.click("Fill 92 empty places")
+  expect tab.is_visible("Nobody is free for 62 places.")
 }
 
 test "each screen of an empty roster says so" {

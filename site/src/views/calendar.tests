@@ -41,3 +41,11 @@ test "the arrow keys move from night to night, and on into another month" {
   for key in ["up", "up", "left"] { tab.press(key) }
   expect tab.is_visible("Night of Mon 22 Feb") and tab.is_focused(css("#day-22"))
 }
+
+test "April begins under Thursday, and its first Monday begins a new row" {
+  set_time_limit(120s)
+  tab = open_tab("/")
+  tab.click("Next month")
+  expect tab.bounding_box(css("#day-1")).x == tab.bounding_box(css(".weekday", text: "Thu")).x
+  expect tab.bounding_box(css("#day-5")).x == tab.bounding_box(css(".weekday", text: "Mon")).x
+}

@@ -1,5 +1,5 @@
 import test_tabs { css, open_tab, wait }
-import ./pages { flagged_days, names_on, open_night }
+import ./pages { choose, flagged_days, names_on, open_night }
 
 with test_tabs
 
@@ -51,4 +51,11 @@ test "the offers go when the night is over" {
   expect tab.is_visible("Exchanges that would help")
   wait(61m)
   expect tab.is_visible("Over") and not tab.is_visible("Exchanges that would help")
+}
+
+test "a night that no exchange in its month can help says so" {
+  tab = open_tab("/")
+  tab.click("Next month")
+  choose(tab, "First call", "João Batista")
+  expect tab.count(css(".no-offers")) == 1 and tab.count(css(".offers li")) == 0
 }
