@@ -61,3 +61,9 @@ test "if nights end at ten, then at nine it's still the night before" {
   expect tab.is_visible("Night of Sun 28 Feb")
     and tab.is_visible("22:00 until 10:00 the next morning")
 }
+
+test "saving a system's form untouched loses nothing" {
+  tab = open_screen("Systems")
+  for button in ["Edit Boletos", "Save"] { tab.click(button) }
+  expect tab.count(css("dialog")) == 0 and tab.is_disabled("Undo")
+}

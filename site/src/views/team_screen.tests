@@ -71,3 +71,9 @@ test "removing someone empties their places, and Undo brings those back" {
   tab.click("Redo")
   expect tab.texts(css(".verdict"))[0] == "No expert"
 }
+
+test "saving a person's form untouched loses nothing" {
+  tab = open_screen("Team")
+  for button in ["Edit Diego Almeida", "Save", "Edit João Batista", "Save"] { tab.click(button) }
+  expect tab.count(css("dialog")) == 0 and tab.is_disabled("Undo")
+}
