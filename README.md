@@ -43,11 +43,11 @@ Where the brief is silent, the page decides:
 The claims are in site/src/rules, and hold for every roster.
 
 - A system is flagged exactly when nobody who knows it, and is neither shadowing nor away, is rung within its limit, counting the full wait of each earlier place.
-- The expert who's named is the first such person in the call order, and the calls and minutes are those of everyone before them.
+- The expert who's named is the first in the call order who can fix it, and the calls and minutes are those of everyone before them.
 - A month is reported clear exactly when no system is flagged on any night that's left.
 - A person's tally is the number of that month's dates on which they're on call, and their first, second and third calls add up to it.
 - Until a night's closing hour, the morning belongs to the date before.
-- Every offer passes the check that an exchange has to pass. An exchange puts each person in the other's place, raises no flag on any night, changes no night that's over, and leaves everyone's number of nights the same in every month. One that's refused changes nothing.
+- An exchange is checked when it's offered, and again when it's made. One that passes puts each person in the other's place, raises no flag on any night, changes no night that's over, and leaves everyone's number of nights the same in every month. One that's refused changes nothing.
 - Someone who's removed is left on no night.
 
 That nobody has two places on a night is part of the call order's type, and is checked whenever one is made or loaded.
