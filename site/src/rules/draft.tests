@@ -21,12 +21,72 @@ test "a team of equals shares the month evenly, with no two nights in a row" {
   }
 }
 
-test "the only expert isn't given a third night in a row, though that leaves flags" {
+// Only Davi knows anything, so filling wants him on every night.
+fn with_one_expert(his_days: [Int]) -> Roster {
   var roster = Roster { ..roster_with([]), people: [davi] }
   for _ in 0..6 { roster.save_person(Person { ..carla, id: PersonId(0) }) }
+  for day in his_days { roster.assign(january(day), :third, davi.id) }
+  roster
+}
+
+test "the only expert isn't given a third night in a row, though that leaves flags" {
+  var roster = with_one_expert([])
   fill_month(edit roster, month, january(28))
   expect [28, 29, 30, 31].map(day => roster.night(january(day)).order.has(davi.id))
     == [true, true, false, true]
+}
+
+fn is_expert_given(day: Int, his_days: [Int]) -> Bool {
+  var roster = with_one_expert(his_days)
+  fill_month(edit roster, month, january(day))
+  roster.night(january(day)).order.has(davi.id)
+}
+
+test "nights in a row are counted across the edges of the month" {
+  expect not is_expert_given(1, [-1, 0])
+  expect not is_expert_given(2, [0, 1])
+  expect not is_expert_given(30, [31, 32])
+  expect not is_expert_given(31, [32, 33])
+  expect is_expert_given(1, [0]) and is_expert_given(31, [32])
+}
+
+test "the nights that someone is already chosen for count, after a date as well as before it" {
+  expect not is_expert_given(10, [8, 9])
+  expect not is_expert_given(10, [9, 11])
+  expect not is_expert_given(10, [11, 12])
+}
+
+test "a night off ends a run" {
+  expect is_expert_given(10, [7, 9, 12, 13])
+  expect is_expert_given(10, [7, 8, 11, 13])
+}
+
+test "a third night in a row is given sooner than leave a place empty" {
+  var roster = roster_with([(29, [ana, davi]), (30, [ana, davi])])
+  fill_month(edit roster, month, january(31))
+  order = roster.night(january(31)).order
+  expect order.empty_places() == [] and order.has(bruno.id) and order.has(carla.id)
+}
+
+test "a marked night gets the only expert ahead of the nights before it" {
+  var roster = with_one_expert([])
+  roster.nights[january(31)] = each(Night { has_month_end: true }, Night { is_holiday: true })
+  fill_month(edit roster, month, january(29))
+  expect [29, 30, 31].map(day => roster.night(january(day)).order.has(davi.id))
+    == [true, false, true]
+}
+
+test "a first call that looks as good isn't kept if it would make the second late" {
+  var roster = Roster { ..roster_with([]), people: [bruno, ana] }
+  fill_month(edit roster, month, january(31))
+  expect roster.night(january(31)).order.people() == [ana.id, bruno.id]
+}
+
+test "whoever had last night is spared, though the others have had more nights" {
+  var roster = roster_with([(1, [bruno, carla, davi]), (3, [bruno, carla, davi]), (30, [ana])])
+  roster.systems.clear()
+  fill_month(edit roster, month, january(31))
+  expect roster.night(january(31)).order.people() == [bruno.id, carla.id, davi.id]
 }
 
 test "with nobody to call on, nothing changes" {
@@ -58,6 +118,45 @@ test "it only fills empty places to come, and never with a trainee or someone wh
         expect after.holder(date, place) == before.holder(date, place)
       } else if after.holder(date, place) is some(person) {
         expect person != trainee and not person.is_away(date)
+      }
+    }
+  }
+}
+
+// These days are crowded around the month's end, so that the chosen nights often meet.
+type LateDay = Int where 24 <= it <= 34
+
+fn is_on_call(roster: Roster, person: Person, day: Int) -> Bool {
+  roster.night(january(day)).order.has(person.id)
+}
+
+fn is_anyone_rested_left(roster: Roster, day: Int) -> Bool {
+  roster.people.any(person => {
+    days = [day - 2, day - 1, day, day + 1, day + 2]
+    pattern = days.map(it => if it == day or is_on_call(roster, person, it) { "x" } else { "-" })
+    not is_on_call(roster, person, day) and not pattern.join("").contains("xxx")
+  })
+}
+
+test "every place is filled, and a run of three is made only when nobody rested is left" (
+  chosen: List<(LateDay, Place, u8)>,
+  tonight: LateDay,
+) {
+  var before = with_one_expert([])
+  before.people.truncate(each(4, 5, 7))
+  for (day, place, who) in chosen {
+    before.assign(january(day), place, before.people[who % before.people.size].id)
+  }
+
+  var after = copy before
+  fill_month(edit after, month, january(tonight))
+  for day in tonight..=31 { expect after.night(january(day)).order.people().size == 3 }
+  for person in after.people {
+    for middle in 24..=34 {
+      run = [middle - 1, middle, middle + 1]
+      given = run.filter(day => not is_on_call(before, person, day))
+      if run.all(day => is_on_call(after, person, day)) and not given.is_empty() {
+        expect given.any(day => not is_anyone_rested_left(after, day))
       }
     }
   }

@@ -4,7 +4,10 @@ import ./night { Place }
 import ./roster { Roster }
 import ./team { Person, PersonId, System, SystemId }
 
-pub fn january(day: Int) -> Date { Date.of(2027, 1, day) else panic("January has no such day") }
+// The days run on past the month's edges, so 0 is 31 December, and 32 is 1 February.
+pub fn january(day: Int) -> Date {
+  Date { year: 2027, month: 1, day: 1 }.plus_days(day - 1) else panic("that's off the calendar")
+}
 
 pub const pix = System { id: SystemId(1), name: "Pix", usual_limit: 5, holiday_limit: 0 }
 
