@@ -24,6 +24,19 @@ test "an offer of two nights in a row says so, and comes last" {
   expect found.map(offer => offer.back_to_back) == [[], [carla.id]]
 }
 
+test "a neighboring night counts though it's in another month, for either person" {
+  (edge, beyond) = each((1, 0), (31, 32))
+  to_edge = roster_with([(15, [carla]), (edge, [davi, ana]), (beyond, [carla])])
+  expect offers(to_edge, january(15), january(1)).map(offer => offer.back_to_back) == [[carla.id]]
+  at_edge = roster_with([(edge, [carla]), (15, [davi, ana]), (beyond, [ana])])
+  expect offers(at_edge, january(edge), january(1)).map(offer => offer.back_to_back) == [[ana.id]]
+}
+
+test "a night in another month is never offered" {
+  roster = roster_with([(31, [carla]), (32, [davi, ana])])
+  expect offers(roster, january(31), january(1)) == []
+}
+
 test "the night that someone gives up doesn't count as one in a row" {
   roster = roster_with([(8, [carla]), (9, [davi, ana])])
   expect offers(roster, january(8), january(1)).map(offer => offer.back_to_back) == [[]]
