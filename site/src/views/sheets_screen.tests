@@ -1,5 +1,5 @@
 import test_tabs { BrowserTab, css }
-import ./pages { open_screen }
+import ./pages { go_to, open_night, open_screen }
 
 with test_tabs
 
@@ -38,6 +38,18 @@ test "a row has its own night's limit" {
   expect line(tab, 18).ends_with("| After 10 min | limit 45 min")
   expect line(tab, 31).starts_with("Wed 31 Mar | Month-end |")
   expect line(tab, 31).ends_with("| After 5 min | limit 10 min")
+}
+
+test "a holiday with month-end jobs says both, and has the tighter limit" {
+  tab = open_screen("Roster")
+  open_night(tab, 18)
+  tab.click("Has month-end jobs")
+  go_to(tab, "Call sheets")
+  tab.type("Sheets to print", "Boletos")
+  expect line(tab, 18).starts_with("Thu 18 Mar | Month-end, holiday |")
+  expect line(tab, 18).ends_with("| After 10 min | limit 10 min")
+  tab.type("Sheets to print", "Pix")
+  expect line(tab, 18).ends_with("| At once | limit 0 min")
 }
 
 test "April's sheet says whom to call in the small hours of 1 April" {
