@@ -29,6 +29,8 @@ pub data Person {
 pub Person is fields.Fields
 
 pub fn Person.is_away(self, date: Date) -> Bool {
+  claim result == not every leave in @leaves { date < leave.first or leave.last < date }
+
   @leaves.any(leave => leave.first <= date and date <= leave.last)
 }
 
@@ -51,6 +53,12 @@ pub System is fields.Fields
 
 pub fn System.limit(self, has_month_end: Bool, is_holiday: Bool) -> Limit {
   claim if not has_month_end and not is_holiday { result == @usual_limit }
+
+  // A marked night's limit is one that was entered for a mark that it has.
+  claim if has_month_end or is_holiday {
+    (has_month_end and result == (@month_end_limit else @usual_limit))
+      or (is_holiday and result == (@holiday_limit else @usual_limit))
+  }
 
   // When a night is both, neither kind relaxes what the other asks for.
   claim if has_month_end { result <= (@month_end_limit else @usual_limit) }
