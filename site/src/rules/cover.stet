@@ -1,6 +1,6 @@
 // Checks each system against a night of the roster.
 import time { Date }
-import ./escalation { Outcome, first_expert }
+import ./escalation { Outcome, Reach, first_expert }
 import ./night { Night, Place }
 import ./roster { Roster }
 import ./team { Person, System }
@@ -25,10 +25,34 @@ spec fn is_reached_in_time(
     or (fixes(third, system, date) and third_rings <= limit)
 }
 
+// The reach names the first who can fix the system, after a call and a full wait for each earlier
+// place that isn't empty.
+spec fn is_first_to_fix(
+  reach: Reach?,
+  first: Person?,
+  second: Person?,
+  third: Person?,
+  system: System,
+  date: Date,
+) -> Bool {
+  if fixes(first, system, date) { return names(reach, first, none, none) }
+  if fixes(second, system, date) { return names(reach, second, first, none) }
+  if fixes(third, system, date) { return names(reach, third, first, second) }
+  reach is none
+}
+
+spec fn names(reach: Reach?, expert: Person?, passed: Person?, also_passed: Person?) -> Bool {
+  reach is some(it)
+    and expert?.id == it.expert
+    and it.unanswered == Int(passed is not none) + Int(also_passed is not none)
+    and it.minutes == (passed?.wait else 0) + (also_passed?.wait else 0)
+}
+
 pub fn outcome(roster: Roster, system: System, date: Date, night: Night) -> Outcome {
   spec first = roster.person_at(night, :first)
   spec second = roster.person_at(night, :second)
   spec third = roster.person_at(night, :third)
+  claim is_first_to_fix(result.reach, first, second, third, system, date)
   claim result.limit == system.limit(night.has_month_end, night.is_holiday)
   claim result.is_flagged() != is_reached_in_time(first, second, third, system, date, result.limit)
 
@@ -39,6 +63,10 @@ fn outcome_among(called: [Person], system: System, date: Date, night: Night) -> 
   claim if called.size <= 3 {
     result.is_flagged()
       != is_reached_in_time(called.get(0), called.get(1), called.get(2), system, date, result.limit)
+  }
+
+  claim if called.size <= 3 {
+    is_first_to_fix(result.reach, called.get(0), called.get(1), called.get(2), system, date)
   }
 
   Outcome {

@@ -37,6 +37,9 @@ pub type Verdict = in_time | late | no_expert
 pub data Outcome { reach: Reach?, limit: Limit }
 
 pub fn Outcome.verdict(self) -> Verdict {
+  claim (result == :no_expert) == (@reach is none)
+  claim (result == :late) == (@reach is some(found) and found.minutes > @limit)
+
   reach = @reach else return :no_expert
   if reach.minutes <= @limit { :in_time } else { :late }
 }

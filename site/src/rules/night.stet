@@ -13,6 +13,8 @@ pub data CallOrder { first: PersonId? = none, second: PersonId? = none, third: P
     and (second is none or second != third)
 
 pub fn CallOrder.at(self, place: Place) -> PersonId? {
+  claim result == [@first, @second, @third][Int(place)]
+
   match place {
     :first => @first
     :second => @second

@@ -18,9 +18,16 @@ pub data Roster {
 
 pub Roster is Json
 
-pub fn Roster.night(self, date: Date) -> Night { @nights.get(date) else Night {} }
+pub fn Roster.night(self, date: Date) -> Night {
+  claim if @nights.has(date) { result == @nights[date] } else { result == Night {} }
+
+  @nights.get(date) else Night {}
+}
 
 pub fn Roster.person(self, id: PersonId) -> read Person? {
+  claim if result is some(found) { found.id == id and @people.has(found) }
+  claim (result is none) == every person in @people { person.id != id }
+
   @people.first_where(person => person.id == id)
 }
 
@@ -33,6 +40,8 @@ pub fn Roster.holder(self, date: Date, place: Place) -> read Person? {
 }
 
 pub fn Roster.person_at(self, night: Night, place: Place) -> read Person? {
+  claim if night.order.at(place) is some(id) { result == @person(id) } else { result is none }
+
   @person(try night.order.at(place))
 }
 
