@@ -1,9 +1,10 @@
 // Two people trade places, either across two nights or within one.
 import time { Date, YearMonth }
 import ./cover { outcome }
+import ./escalation { Outcome }
 import ./night { Night, Place }
-import ./roster { Roster }
-import ./tally { move_keeps_tally, tally }
+import ./roster { Roster, differs_only_in_calls }
+import ./tally { move_keeps_tally, tally, works }
 import ./team { PersonId, System }
 
 pub data Duty { person: PersonId, date: Date, place: Place }
@@ -13,7 +14,41 @@ pub data Exchange { here: Duty, there: Duty }
 
 pub fn Exchange.is_within_night(self) -> Bool { @here.date == @there.date }
 
+spec fn is_held(duty: Duty, roster: Roster) -> Bool {
+  roster.night(duty.date).order.at(duty.place) == duty.person
+}
+
+spec fn can_move(duty: Duty, to: Date, roster: Roster) -> Bool {
+  duty.date.year == to.year
+    and duty.date.month == to.month
+    and not works(roster, duty.person, to)
+    and roster.person(duty.person) is some(person)
+    and not person.is_away(to)
+}
+
+// Two people hold these places, on one night or on two that each can move to.
+spec fn can_trade(here: Duty, there: Duty, roster: Roster) -> Bool {
+  can_both_move = can_move(here, there.date, roster) and can_move(there, here.date, roster)
+  here.person != there.person
+    and is_held(here, roster)
+    and is_held(there, roster)
+    and (here.date == there.date or can_both_move)
+}
+
+spec fn holder_after(exchange: Exchange, roster: Roster, date: Date, place: Place) -> PersonId? {
+  if (date, place) == (exchange.here.date, exchange.here.place) { return exchange.there.person }
+  if (date, place) == (exchange.there.date, exchange.there.place) { return exchange.here.person }
+  roster.night(date).order.at(place)
+}
+
 pub fn Exchange.night_after(self, roster: Roster, date: Date) -> Night {
+  claim result == Night { ..roster.night(date), order: result.order }
+  claim if can_trade(@here, @there, roster) {
+    every place: Place {
+      result.order.at(place) == holder_after(self, roster, date, place)
+    }
+  }
+
   night = roster.night(date)
   if date == @here.date { return night.placing(@there.person, @here.place) }
   if date == @there.date { return night.placing(@here.person, @there.place) }
@@ -38,13 +73,37 @@ fn Exchange.is_possible(self, roster: Roster, tonight: Date) -> Bool {
 }
 
 fn Exchange.is_harmless_on(self, roster: Roster, date: Date) -> Bool {
+  claim result == harms_nothing(roster, date, @night_after(roster, date))
+
   (before, after) = (roster.night(date), @night_after(roster, date))
   roster.systems.all(system => {
     outcome(roster, system, date, after).is_no_worse_than(outcome(roster, system, date, before))
   })
 }
 
+// The system had an expert, and is now flagged with none or with a later one.
+spec fn is_harmed(before: Outcome, after: Outcome) -> Bool {
+  earlier = before.reach else return false
+  later = after.reach else return true
+  later.minutes > after.limit and later.minutes > earlier.minutes
+}
+
+spec fn harms_nothing(roster: Roster, date: Date, after: Night) -> Bool {
+  every system in roster.systems {
+    not is_harmed(
+      outcome(roster, system, date, roster.night(date)),
+      outcome(roster, system, date, after),
+    )
+  }
+}
+
 pub fn Exchange.is_allowed(self, roster: Roster, tonight: Date) -> Bool {
+  // An exchange is refused for these reasons, and for no other.
+  spec is_to_come = tonight <= @here.date and tonight <= @there.date
+  spec is_harmless = harms_nothing(roster, @here.date, @night_after(roster, @here.date))
+    and harms_nothing(roster, @there.date, @night_after(roster, @there.date))
+  claim result == (can_trade(@here, @there, roster) and is_to_come and is_harmless)
+
   if not @is_possible(roster, tonight) { return false }
   @is_harmless_on(roster, @here.date) and @is_harmless_on(roster, @there.date)
 }
@@ -64,6 +123,29 @@ pub fn Exchange.make(self, edit roster: Roster, tonight: Date) -> Bool {
   claim if result {
     roster.night(@there.date).order.at(@there.place) == @here.person
   }
+
+  // Every other place keeps its holder.
+  claim every date: Date {
+    every place: Place {
+      (date, place) == (@here.date, @here.place)
+        or (date, place) == (@there.date, @there.place)
+        or roster.night(date).order.at(place) == (old roster).night(date).order.at(place)
+    }
+  }
+
+  claim differs_only_in_calls(roster, old roster)
+
+  // Whoever gains a night is on the team, and isn't away on it.
+  claim every date: Date {
+    every id: PersonId {
+      if works(roster, id, date) and not works(old roster, id, date) {
+        roster.person(id) is some(person) and not person.is_away(date)
+      }
+    }
+  }
+
+  // A system that's already late gets no later, and doesn't lose its expert.
+  claim every date: Date { harms_nothing(old roster, date, roster.night(date)) }
 
   // It never raises a flag, for any system on any night.
   claim every date: Date {

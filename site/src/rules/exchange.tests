@@ -51,3 +51,10 @@ test "nobody is moved to a night that they already have" {
   roster = roster_with([(8, [carla, bruno]), (12, [davi, ana, carla])])
   expect not carla_for_ana.is_allowed(roster, january(8))
 }
+
+test "nights in different months can't be exchanged, even if both are in a January" {
+  day = each(32, 365 + 12)
+  roster = roster_with([(8, [carla, bruno]), (day, [davi, ana])])
+  there = Duty { ..carla_for_ana.there, date: january(day) }
+  expect not Exchange { ..carla_for_ana, there }.is_allowed(roster, january(8))
+}

@@ -36,6 +36,12 @@ pub fn CallOrder.empty_places(self) -> List<Place> { Place.all.filter(place => @
 // If the person already has another place, whoever they displace takes that one.
 pub fn CallOrder.placing(self, person: PersonId?, place: Place) -> CallOrder {
   claim result.at(place) == person
+  claim every other: Place {
+    if other != place {
+      result.at(other)
+        == if person is not none and @at(other) == person { @at(place) } else { @at(other) }
+    }
+  }
 
   CallOrder {
     first: @holder_after(:first, person, place),

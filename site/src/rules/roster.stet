@@ -53,6 +53,13 @@ pub fn Roster.called(self, night: Night) -> List<Person> {
   called
 }
 
+// The people, the systems, the hours and each night's marks are all the same.
+pub spec fn differs_only_in_calls(after: Roster, before: Roster) -> Bool {
+  identical(after, Roster { ..before, nights: after.nights }) and every date: Date {
+    after.night(date) == Night { ..before.night(date), order: after.night(date).order }
+  }
+}
+
 pub fn Roster.change_night(edit self, date: Date, change: fn(edit Night)) {
   change(edit @nights.get_or_insert(date, Night {}))
 }
