@@ -59,6 +59,8 @@ fn CallOrder.holder_after(self, asked: Place, person: PersonId?, place: Place) -
 pub fn CallOrder.moving(self, from: Place, to: Place) -> CallOrder {
   claim result.at(to) == @at(from)
   claim every person: PersonId { result.has(person) == @has(person) }
+  claim Place.all.filter(it => it != to).map(it => result.at(it))
+    == Place.all.filter(it => it != from).map(it => @at(it))
 
   var holders: List<PersonId?> = [@first, @second, @third]
   moved = holders.remove(Int(from))

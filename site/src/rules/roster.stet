@@ -65,6 +65,15 @@ pub fn Roster.change_night(edit self, date: Date, change: fn(edit Night)) {
 }
 
 pub fn Roster.assign(edit self, date: Date, place: Place, person: PersonId?) {
+  spec is_gone = person is some(chosen) and (old self).person(chosen) is none
+  claim if is_gone { identical(self, old self) }
+  claim if not is_gone {
+    @night(date).order == (old self).night(date).order.placing(person, place)
+  }
+
+  claim every other: Date { other == date or @night(other) == (old self).night(other) }
+  claim differs_only_in_calls(self, old self)
+
   // Another tab may just have removed them.
   if person is some(id) and @person(id) is none { return }
   @nights[date] = @night(date).placing(person, place)
@@ -82,6 +91,17 @@ pub fn Roster.save_person(edit self, person: Person) {
 
 pub fn Roster.remove_person(edit self, id: PersonId) {
   claim every _, night in @nights { not night.order.has(id) }
+  claim @people == (old @people).filter(person => person.id != id)
+
+  // Everyone else keeps their places, and nobody moves up into the empty one.
+  claim every date: Date {
+    every place: Place {
+      held = (old self).night(date).order.at(place)
+      @night(date).order.at(place) == if held == id { none } else { held }
+    }
+  }
+
+  claim differs_only_in_calls(self, Roster { ..old self, people: @people })
 
   @people.retain(person => person.id != id)
   for _, edit night in @nights { night.order = night.order.without(id) }
