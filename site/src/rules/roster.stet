@@ -109,16 +109,28 @@ pub fn Roster.remove_person(edit self, id: PersonId) {
 
 // Replaces the system with this id. If there's none, it adds one, under a new id.
 pub fn Roster.save_system(edit self, system: System) {
+  // A new system has no expert until the lead names one.
+  claim if (old self).system(system.id) is none {
+    @systems.last() is some(added) and every person in @people { not person.knows.has(added.id) }
+  }
+
   if @systems.find_where(other => other.id == system.id) is some(at) {
     @systems[at] = system
   } else {
-    @systems.push(System { ..system, id: SystemId(@next_id) })
+    // A backup, or a form that outlived its roster, may say that someone knows this id already.
+    id = SystemId(@next_id)
+    @forget(id)
+    @systems.push(System { ..system, id })
     @next_id += 1
   }
 }
 
 pub fn Roster.remove_system(edit self, id: SystemId) {
   @systems.retain(system => system.id != id)
+  @forget(id)
+}
+
+fn Roster.forget(edit self, id: SystemId) {
   for edit person in @people { person.knows.retain(known => known != id) }
 }
 
@@ -126,4 +138,12 @@ pub fn Roster.set_knows(edit self, id: PersonId, system: SystemId, knows: Bool) 
   edit person = @people.first_where(other => other.id == id) else return
   person.knows.retain(known => known != system)
   if knows { person.knows.push(system) }
+}
+
+// Undo doesn't free the ids that it takes back, since an open form may still hold one.
+pub fn Roster.in_place_of(self, current: Roster) -> Roster {
+  claim result.next_id >= @next_id and result.next_id >= current.next_id
+  claim identical(result, Roster { ..self, next_id: result.next_id })
+
+  Roster { ..self, next_id: max(@next_id, current.next_id) }
 }

@@ -26,3 +26,10 @@ test "learning a system twice and forgetting it once leaves it forgotten" {
   roster.set_knows(ana.id, pix.id, false)
   expect roster.person(ana.id)?.knows == []
 }
+
+test "nobody knows a new system, though a backup said that they knew its id" {
+  var roster = roster_with([])
+  roster.people[0].knows.push(SystemId(roster.next_id))
+  roster.save_system(System { ..ledger, id: SystemId(0) })
+  expect roster.people[0] == ana
+}

@@ -60,10 +60,10 @@ pub fn fill_month(month: YearMonth) {
 
 pub fn undo_change() {
   var roster = copy @current
-  if @history.undo(edit roster) { @slot.set(roster) }
+  if @history.undo(edit roster) { @slot.set(roster.in_place_of(@current)) }
 }
 
 pub fn redo_change() {
   var roster = copy @current
-  if @history.redo(edit roster) { @slot.set(roster) }
+  if @history.redo(edit roster) { @slot.set(roster.in_place_of(@current)) }
 }

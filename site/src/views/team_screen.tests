@@ -1,4 +1,4 @@
-import test_tabs { css, role }
+import test_tabs { BrowserTab, css, role }
 import ./pages { cells, flagged_days, go_to, names_on, open_screen }
 
 with test_tabs
@@ -76,4 +76,25 @@ test "saving a person's form untouched loses nothing" {
   tab = open_screen("Team")
   for button in ["Edit Diego Almeida", "Save", "Edit João Batista", "Save"] { tab.click(button) }
   expect tab.count(css("dialog")) == 0 and tab.is_disabled("Undo")
+}
+
+test "a system that's undone under an open form doesn't pass its expert on to the next one" {
+  (systems, team) = (open_screen("Systems"), open_screen("Team"))
+  add_system(systems, "Payroll")
+  team.click("Edit Ana Ribeiro")
+  team.type("Knows", "pay")
+  team.click(role(:option, "Payroll"))
+  systems.click("Undo")
+  is_saved_first = each(true, false)
+  if is_saved_first { team.click("Save") }
+  add_system(systems, "Loans")
+  if not is_saved_first { team.click("Save") }
+  expect cells(systems, 7)[..5] == ["Loans", "60 min", "As usual", "As usual", "No expert"]
+}
+
+fn add_system(tab: BrowserTab, name: Str) {
+  tab.click("Add a system")
+  tab.type("Name", name)
+  tab.type("Usual night", "60")
+  tab.click("Save")
 }
