@@ -81,6 +81,14 @@ pub fn Roster.assign(edit self, date: Date, place: Place, person: PersonId?) {
 
 // Replaces the person with this id. If there's none, it adds one, under a new id.
 pub fn Roster.save_person(edit self, person: Person) {
+  claim identical(self, Roster { ..old self, people: @people, next_id: @next_id })
+  claim every at, other in old @people { other.id == person.id or @people[at] == other }
+  claim if (old self).person(person.id) is none {
+    @people == old @people + [Person { ..person, id: PersonId(old @next_id) }]
+  } else {
+    @people.size == old @people.size and @person(person.id) == person
+  }
+
   if @people.find_where(other => other.id == person.id) is some(at) {
     @people[at] = person
   } else {
@@ -107,8 +115,32 @@ pub fn Roster.remove_person(edit self, id: PersonId) {
   for _, edit night in @nights { night.order = night.order.without(id) }
 }
 
+// It's the same team, apart from who knows this one system.
+spec fn differs_only_in_knowing(after: [Person], before: [Person], system: SystemId) -> Bool {
+  after.size == before.size and every at, person in before {
+    after[at] == Person { ..person, knows: after[at].knows } and every other: SystemId {
+      other == system or after[at].knows.has(other) == person.knows.has(other)
+    }
+  }
+}
+
 // Replaces the system with this id. If there's none, it adds one, under a new id.
 pub fn Roster.save_system(edit self, system: System) {
+  claim identical(self, Roster {
+    ..old self,
+    people: @people,
+    systems: @systems,
+    next_id: @next_id,
+  })
+
+  claim differs_only_in_knowing(@people, old @people, SystemId(old @next_id))
+  claim every at, other in old @systems { other.id == system.id or @systems[at] == other }
+  claim if (old self).system(system.id) is none {
+    @systems == old @systems + [System { ..system, id: SystemId(old @next_id) }]
+  } else {
+    @systems.size == old @systems.size and @system(system.id) == system
+  }
+
   // A new system has no expert until the lead names one.
   claim if (old self).system(system.id) is none {
     @systems.last() is some(added) and every person in @people { not person.knows.has(added.id) }
@@ -126,15 +158,28 @@ pub fn Roster.save_system(edit self, system: System) {
 }
 
 pub fn Roster.remove_system(edit self, id: SystemId) {
+  claim identical(self, Roster { ..old self, people: @people, systems: @systems })
+  claim @systems == (old @systems).filter(system => system.id != id)
+  claim differs_only_in_knowing(@people, old @people, id)
+
   @systems.retain(system => system.id != id)
   @forget(id)
 }
 
 fn Roster.forget(edit self, id: SystemId) {
+  claim identical(self, Roster { ..old self, people: @people })
+  claim differs_only_in_knowing(@people, old @people, id)
+  claim every person in @people { not person.knows.has(id) }
+
   for edit person in @people { person.knows.retain(known => known != id) }
 }
 
 pub fn Roster.set_knows(edit self, id: PersonId, system: SystemId, knows: Bool) {
+  claim identical(self, Roster { ..old self, people: @people })
+  claim differs_only_in_knowing(@people, old @people, system)
+  claim every at, other in old @people { other.id == id or @people[at] == other }
+  claim if @person(id) is some(changed) { changed.knows.has(system) == knows }
+
   edit person = @people.first_where(other => other.id == id) else return
   person.knows.retain(known => known != system)
   if knows { person.knows.push(system) }
