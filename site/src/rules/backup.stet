@@ -1,6 +1,6 @@
 // Reads a roster from text that someone may have edited by hand.
 import json
-import ./roster { Roster }
+import ./roster { Roster, are_ids_sound, has_no_strangers, is_sound }
 import ./team { unsaved_id }
 
 // Every field of a roster has a default, so without this any JSON object would pass for an empty
@@ -9,17 +9,28 @@ data Required { next_id: u32 }
 Required is json.Json
 
 pub fn read_roster(text: Str) -> Roster? {
+  claim if result is some(found) { is_sound(found) }
+  claim if json.try_decode<Required>(text) is not none
+      and json.try_decode<Roster>(text) is some(found)
+      and is_sound(found) {
+    result == found
+  }
+
   _ = try json.try_decode<Required>(text)
   roster = try json.try_decode<Roster>(text)
   if has_sound_ids(roster) and calls_only_its_team(roster) { roster } else { none }
 }
 
 fn has_sound_ids(roster: Roster) -> Bool {
+  claim result == are_ids_sound(roster.people, roster.systems, roster.next_id)
+
   ids = roster.people.map(person => Int(person.id)) + roster.systems.map(system => Int(system.id))
   if Set.of(ids).size < ids.size or roster.next_id <= unsaved_id { return false }
   ids.all(id => unsaved_id < id < roster.next_id)
 }
 
 fn calls_only_its_team(roster: Roster) -> Bool {
+  claim result == has_no_strangers(roster)
+
   roster.nights.all((_, night) => night.order.people().all(id => roster.person(id) is not none))
 }

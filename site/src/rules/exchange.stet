@@ -3,7 +3,7 @@ import time { Date, YearMonth }
 import ./cover { outcome }
 import ./escalation { Outcome }
 import ./night { Night, Place }
-import ./roster { Roster, differs_only_in_calls }
+import ./roster { Roster, differs_only_in_calls, is_sound }
 import ./tally { move_keeps_tally, tally, works }
 import ./team { PersonId, System }
 
@@ -134,6 +134,7 @@ pub fn Exchange.make(self, edit roster: Roster, tonight: Date) -> Bool {
   }
 
   claim differs_only_in_calls(roster, old roster)
+  claim if is_sound(old roster) { is_sound(roster) }
 
   // Whoever gains a night is on the team, and isn't away on it.
   claim every date: Date {

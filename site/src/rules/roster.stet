@@ -3,7 +3,7 @@ import json { Json }
 import time { Date }
 import ./hours { Hours }
 import ./night { Night, Place }
-import ./team { Person, PersonId, System, SystemId }
+import ./team { Person, PersonId, System, SystemId, unsaved_id }
 
 pub data Roster {
   people: List<Person> = [],
@@ -17,6 +17,36 @@ pub data Roster {
 }
 
 pub Roster is Json
+
+// A roster that isn't sound is refused when it's read, so an edit that broke this would lose the
+// lead's work at the next reload.
+pub spec fn is_sound(roster: Roster) -> Bool {
+  are_ids_sound(roster.people, roster.systems, roster.next_id) and has_no_strangers(roster)
+}
+
+// Each id has been given out, and just once.
+pub spec fn are_ids_sound(people: [Person], systems: [System], next_id: Int) -> Bool {
+  unsaved_id < next_id
+    and every person in people { unsaved_id < Int(person.id) < next_id }
+    and every system in systems { unsaved_id < Int(system.id) < next_id }
+    and every i, a in people {
+      every j, b in people { i == j or a.id != b.id }
+    }
+    and every i, a in systems {
+      every j, b in systems { i == j or a.id != b.id }
+    }
+    and every person in people {
+      every system in systems { Int(person.id) != Int(system.id) }
+    }
+}
+
+pub spec fn has_no_strangers(roster: Roster) -> Bool {
+  every date: Date {
+    every id: PersonId {
+      if roster.night(date).order.has(id) { roster.person(id) is not none }
+    }
+  }
+}
 
 pub fn Roster.night(self, date: Date) -> Night {
   claim if @nights.has(date) { result == @nights[date] } else { result == Night {} }
@@ -65,6 +95,7 @@ pub fn Roster.change_night(edit self, date: Date, change: fn(edit Night)) {
 }
 
 pub fn Roster.assign(edit self, date: Date, place: Place, person: PersonId?) {
+  claim if is_sound(old self) { is_sound(self) }
   spec is_gone = person is some(chosen) and (old self).person(chosen) is none
   claim if is_gone { identical(self, old self) }
   claim if not is_gone {
@@ -81,6 +112,7 @@ pub fn Roster.assign(edit self, date: Date, place: Place, person: PersonId?) {
 
 // Replaces the person with this id. If there's none, it adds one, under a new id.
 pub fn Roster.save_person(edit self, person: Person) {
+  claim if is_sound(old self) { is_sound(self) }
   claim identical(self, Roster { ..old self, people: @people, next_id: @next_id })
   claim every at, other in old @people { other.id == person.id or @people[at] == other }
   claim if (old self).person(person.id) is none {
@@ -89,6 +121,12 @@ pub fn Roster.save_person(edit self, person: Person) {
     @people.size == old @people.size and @person(person.id) == person
   }
 
+  // A newcomer inherits nobody's nights.
+  claim if is_sound(old self) {
+    every date: Date { not @night(date).order.has(PersonId(old @next_id)) }
+  }
+
+  prove if is_sound(self) { @person(PersonId(@next_id)) is none }
   if @people.find_where(other => other.id == person.id) is some(at) {
     @people[at] = person
   } else {
@@ -98,6 +136,7 @@ pub fn Roster.save_person(edit self, person: Person) {
 }
 
 pub fn Roster.remove_person(edit self, id: PersonId) {
+  claim if is_sound(old self) { is_sound(self) }
   claim every _, night in @nights { not night.order.has(id) }
   claim @people == (old @people).filter(person => person.id != id)
 
@@ -126,6 +165,7 @@ spec fn differs_only_in_knowing(after: [Person], before: [Person], system: Syste
 
 // Replaces the system with this id. If there's none, it adds one, under a new id.
 pub fn Roster.save_system(edit self, system: System) {
+  claim if is_sound(old self) { is_sound(self) }
   claim identical(self, Roster {
     ..old self,
     people: @people,
@@ -158,6 +198,7 @@ pub fn Roster.save_system(edit self, system: System) {
 }
 
 pub fn Roster.remove_system(edit self, id: SystemId) {
+  claim if is_sound(old self) { is_sound(self) }
   claim identical(self, Roster { ..old self, people: @people, systems: @systems })
   claim @systems == (old @systems).filter(system => system.id != id)
   claim differs_only_in_knowing(@people, old @people, id)
@@ -175,6 +216,7 @@ fn Roster.forget(edit self, id: SystemId) {
 }
 
 pub fn Roster.set_knows(edit self, id: PersonId, system: SystemId, knows: Bool) {
+  claim if is_sound(old self) { is_sound(self) }
   claim identical(self, Roster { ..old self, people: @people })
   claim differs_only_in_knowing(@people, old @people, system)
   claim every at, other in old @people { other.id == id or @people[at] == other }
@@ -187,6 +229,7 @@ pub fn Roster.set_knows(edit self, id: PersonId, system: SystemId, knows: Bool) 
 
 // Undo doesn't free the ids that it takes back, since an open form may still hold one.
 pub fn Roster.in_place_of(self, current: Roster) -> Roster {
+  claim if is_sound(self) { is_sound(result) }
   claim result.next_id >= @next_id and result.next_id >= current.next_id
   claim identical(result, Roster { ..self, next_id: result.next_id })
 
