@@ -5,7 +5,7 @@ import ./team { unsaved_id }
 
 // Every field of a roster has a default, so without this any JSON object would pass for an empty
 // one.
-data Required { next_id: u32 }
+data Required { next_id: Int }
 Required is json.Json
 
 pub fn read_roster(text: Str) -> Roster? {

@@ -42,3 +42,10 @@ test "a roster reads back after any edits, even those about someone who has gone
 
   expect read_roster(json.encode(roster)) == roster
 }
+
+test "a backup with a very high next id still reads back once someone is added" {
+  high = Roster { ..roster_with([]), next_id: 4_294_967_295 }
+  var roster = read_roster(json.encode(high)) else panic("the backup was refused")
+  roster.save_person(Person { ..ana, id: PersonId(unsaved_id) })
+  expect read_roster(json.encode(roster)) == roster
+}
