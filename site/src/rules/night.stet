@@ -23,6 +23,8 @@ pub fn CallOrder.at(self, place: Place) -> PersonId? {
 }
 
 pub fn CallOrder.has(self, person: PersonId) -> Bool {
+  claim result == (@at(:first) == person or @at(:second) == person or @at(:third) == person)
+
   @first == person or @second == person or @third == person
 }
 
@@ -31,7 +33,11 @@ pub fn CallOrder.people(self) -> List<PersonId> { Place.all.filter_map(place => 
 
 pub fn CallOrder.is_empty(self) -> Bool { self == CallOrder {} }
 
-pub fn CallOrder.empty_places(self) -> List<Place> { Place.all.filter(place => @at(place) is none) }
+pub fn CallOrder.empty_places(self) -> List<Place> {
+  claim every place: Place { result.count(it => it == place) == Int(@at(place) is none) }
+
+  Place.all.filter(place => @at(place) is none)
+}
 
 // If the person already has another place, whoever they displace takes that one.
 pub fn CallOrder.placing(self, person: PersonId?, place: Place) -> CallOrder {

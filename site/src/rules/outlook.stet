@@ -6,6 +6,10 @@ import ./tally { dates_of }
 
 pub data Outlook { nights_left: Int, flagged_nights: List<Date>, flags: Int, empty_places: Int }
 
+spec fn flags_on(roster: Roster, date: Date) -> Int {
+  flagged(roster, date, roster.night(date)).size
+}
+
 pub fn outlook(roster: Roster, month: YearMonth, tonight: Date) -> Outlook {
   // The month is clear just when every system has an expert in time on every night that's left.
   claim result.flagged_nights.is_empty() == every date in dates_of(month) {
@@ -13,6 +17,12 @@ pub fn outlook(roster: Roster, month: YearMonth, tonight: Date) -> Outlook {
       not outcome(roster, system, date, roster.night(date)).is_flagged()
     }
   }
+
+  spec left = dates_of(month).filter(date => date >= tonight)
+  claim result.nights_left == left.size
+  claim result.flagged_nights == left.filter(date => flags_on(roster, date) > 0)
+  claim result.flags == left.sum(date => flags_on(roster, date))
+  claim result.empty_places == left.sum(date => roster.night(date).order.empty_places().size)
 
   dates = dates_of(month).filter(date => date >= tonight)
   flagged_nights = dates.filter(date => not flagged(roster, date, roster.night(date)).is_empty())

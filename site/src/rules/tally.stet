@@ -30,9 +30,12 @@ pub fn tally(roster: Roster, person: PersonId, month: YearMonth) -> Tally {
   // A night counts once, in the month that it starts in, and under just one of the three places.
   claim result.nights == dates_of(month).count(date => works(roster, person, date))
   claim result.nights == result.first + result.second + result.third
+  claim is_tally_of(result, roster, person, dates_of(month))
 
   var total = Tally {}
-  for date in dates_of(month) {
+  for at, date in dates_of(month) {
+    invariant is_tally_of(total, roster, person, dates_of(month)[..at])
+
     night = roster.night(date)
     if not night.order.has(person) { continue }
     total.nights += 1
@@ -48,6 +51,16 @@ pub fn tally(roster: Roster, person: PersonId, month: YearMonth) -> Tally {
 
 pub spec fn works(roster: Roster, person: PersonId, date: Date) -> Bool {
   roster.night(date).order.has(person)
+}
+
+spec fn is_tally_of(total: Tally, roster: Roster, person: PersonId, dates: [Date]) -> Bool {
+  month_end = dates.count(date => works(roster, person, date) and roster.night(date).has_month_end)
+  holidays = dates.count(date => works(roster, person, date) and roster.night(date).is_holiday)
+  total.first == dates.count(date => roster.night(date).order.first == person)
+    and total.second == dates.count(date => roster.night(date).order.second == person)
+    and total.third == dates.count(date => roster.night(date).order.third == person)
+    and total.month_end == month_end
+    and total.holidays == holidays
 }
 
 // Moving a person between two nights of one month changes their tally in no month.
