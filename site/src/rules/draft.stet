@@ -3,9 +3,9 @@
 import time { Date, YearMonth }
 import ./cover { flagged }
 import ./night { Night, Place }
-import ./roster { Roster }
-import ./tally { dates_of, tally }
-import ./team { PersonId }
+import ./roster { Roster, is_sound }
+import ./tally { dates_of, tally, works }
+import ./team { Person, PersonId }
 
 // How many call orders are carried from one place to the next.
 const beam_width = 16
@@ -13,12 +13,48 @@ const beam_width = 16
 // A night that's next to another of the same person's weighs this many nights more.
 const back_to_back_weight = 3
 
+spec fn is_available(people: [Person], id: PersonId, date: Date) -> Bool {
+  any person in people {
+    person.id == id and not person.is_shadowing and not person.is_away(date)
+  }
+}
+
+// The marks and the chosen places are kept, and whoever was added is available.
+spec fn only_fills(after: Night, before: Night, people: [Person], date: Date) -> Bool {
+  after == Night { ..before, order: after.order } and every place: Place {
+    if before.order.at(place) is not none {
+      after.order.at(place) == before.order.at(place)
+    } else {
+      after.order.at(place) is not some(id) or is_available(people, id, date)
+    }
+  }
+}
+
+spec fn is_to_fill(date: Date, month: YearMonth, tonight: Date) -> Bool {
+  date.year == month.year and date.month == month.month and date >= tonight
+}
+
+spec fn is_draft_of(after: Roster, before: Roster, month: YearMonth, tonight: Date) -> Bool {
+  identical(after, Roster { ..before, nights: after.nights }) and every date: Date {
+    if is_to_fill(date, month, tonight) {
+      only_fills(after.night(date), before.night(date), before.people, date)
+    } else {
+      after.night(date) == before.night(date)
+    }
+  }
+}
+
 pub fn fill_month(edit roster: Roster, month: YearMonth, tonight: Date) {
+  claim is_draft_of(roster, old roster, month, tonight)
+  claim if is_sound(old roster) { is_sound(roster) }
+
   var dates = dates_of(month).filter(date => date >= tonight)
 
   // Marked nights tend to have the tightest limits, so they get the first pick of people.
   dates.sort_by(date => not (roster.night(date).has_month_end or roster.night(date).is_holiday))
   for date in dates {
+    invariant is_draft_of(roster, old roster, month, tonight)
+
     night = filled(roster, date)
     if night != roster.night(date) { roster.nights[date] = night }
   }
@@ -27,13 +63,27 @@ pub fn fill_month(edit roster: Roster, month: YearMonth, tonight: Date) {
 type Candidate { id: PersonId, is_overworked: Bool, load: Int }
 type Attempt { night: Night, overworked: Int = 0, flags: Int = 0, load: Int = 0 }
 
+spec fn all_only_fill(attempts: [Attempt], roster: Roster, date: Date) -> Bool {
+  every attempt in attempts {
+    only_fills(attempt.night, roster.night(date), roster.people, date)
+  }
+}
+
 fn filled(roster: Roster, date: Date) -> Night {
+  claim only_fills(result, roster.night(date), roster.people, date)
+
   available = candidates(roster, date)
   var best: List<Attempt> = [Attempt { night: roster.night(date) }]
   for place in roster.night(date).order.empty_places() {
+    invariant all_only_fill(best, roster, date)
+
     var next = List<Attempt>()
     for attempt in best {
+      invariant all_only_fill(next, roster, date)
+
       for candidate in available.filter(it => not attempt.night.order.has(it.id)) {
+        invariant all_only_fill(next, roster, date)
+
         next.push(attempt.adding(candidate, place, roster, date))
       }
     }
@@ -57,8 +107,24 @@ fn Attempt.adding(self, candidate: Candidate, place: Place, roster: Roster, date
   }
 }
 
+spec fn works_after(roster: Roster, person: PersonId, date: Date, days: Int) -> Bool {
+  date.plus_days(days) is some(other) and works(roster, person, other)
+}
+
+// The date would be the last, the middle or the first of three.
+spec fn makes_three_in_a_row(roster: Roster, person: PersonId, date: Date) -> Bool {
+  (works_after(roster, person, date, -2) and works_after(roster, person, date, -1))
+    or (works_after(roster, person, date, -1) and works_after(roster, person, date, 1))
+    or (works_after(roster, person, date, 1) and works_after(roster, person, date, 2))
+}
+
 // Trainees are left for the lead to place, since she knows whom they should shadow.
 fn candidates(roster: Roster, date: Date) -> List<Candidate> {
+  claim every candidate in result { is_available(roster.people, candidate.id, date) }
+  claim every candidate in result {
+    candidate.is_overworked == makes_three_in_a_row(roster, candidate.id, date)
+  }
+
   roster.people
     .filter(person => not person.is_shadowing and not person.is_away(date))
     .map(person => {
@@ -74,6 +140,11 @@ fn candidates(roster: Roster, date: Date) -> List<Candidate> {
 
 // How many nights in a row the person has on one side of a date.
 fn streak(roster: Roster, person: PersonId, date: Date, direction: Int) -> Int {
+  require direction == -1 or direction == 1
+  claim result >= 0
+  claim (result >= 1) == works_after(roster, person, date, direction)
+  claim (result >= 2) == (result >= 1 and works_after(roster, person, date, 2 * direction))
+
   var nights = 0
   while date.plus_days((nights + 1) * direction) is some(next)
       and roster.night(next).order.has(person) {

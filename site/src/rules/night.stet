@@ -34,7 +34,8 @@ pub fn CallOrder.people(self) -> List<PersonId> { Place.all.filter_map(place => 
 pub fn CallOrder.is_empty(self) -> Bool { self == CallOrder {} }
 
 pub fn CallOrder.empty_places(self) -> List<Place> {
-  claim every place: Place { result.count(it => it == place) == Int(@at(place) is none) }
+  claim every place: Place { result.has(place) == (@at(place) is none) }
+  claim result.size == Int(@first is none) + Int(@second is none) + Int(@third is none)
 
   Place.all.filter(place => @at(place) is none)
 }
