@@ -1,6 +1,6 @@
 // Finds the exchanges that would clear a night's flags, and puts the best first.
 import time { Date }
-import ./cover { flagged }
+import ./cover { flagged, outcome }
 import ./exchange { Duty, Exchange }
 import ./night { Place }
 import ./roster { Roster }
@@ -16,9 +16,44 @@ pub data Offer {
   back_to_back: List<PersonId>,
 }
 
+spec fn is_cleared(system: System, date: Date, exchange: Exchange, roster: Roster) -> Bool {
+  roster.systems.has(system)
+    and outcome(roster, system, date, roster.night(date)).is_flagged()
+    and not outcome(roster, system, date, exchange.night_after(roster, date)).is_flagged()
+}
+
+// Once the exchange is made, the person has the night before this date or the night after it.
+spec fn has_neighbor(person: PersonId, date: Date, exchange: Exchange, roster: Roster) -> Bool {
+  (date.plus_days(-1) is some(eve) and exchange.night_after(roster, eve).order.has(person))
+    or (date.plus_days(1) is some(next) and exchange.night_after(roster, next).order.has(person))
+}
+
+spec fn is_tired(person: PersonId, exchange: Exchange, roster: Roster) -> Bool {
+  (here, there) = (exchange.here, exchange.there)
+  (person == here.person and has_neighbor(person, there.date, exchange, roster))
+    or (person == there.person and has_neighbor(person, here.date, exchange, roster))
+}
+
+spec fn tells_the_truth(offer: Offer, roster: Roster) -> Bool {
+  exchange = offer.exchange
+  has_two_nights = exchange.here.date != exchange.there.date
+  every system: System {
+    offer.clears.has(system) == is_cleared(system, exchange.here.date, exchange, roster)
+      and offer.clears_there.has(system)
+        == (has_two_nights and is_cleared(system, exchange.there.date, exchange, roster))
+  }
+    and every person: PersonId {
+      offer.back_to_back.has(person) == (has_two_nights and is_tired(person, exchange, roster))
+    }
+}
+
 pub fn offers(roster: Roster, date: Date, tonight: Date) -> List<Offer> {
   claim every offer in result {
     offer.exchange.is_allowed(roster, tonight) and not offer.clears.is_empty()
+  }
+
+  claim every offer in result {
+    offer.exchange.here.date == date and tells_the_truth(offer, roster)
   }
 
   var found =
@@ -33,6 +68,8 @@ fn duties(roster: Roster, date: Date) -> List<Duty> {
 }
 
 fn exchanges_with(roster: Roster, date: Date) -> List<Exchange> {
+  claim every exchange in result { exchange.here.date == date }
+
   in_month = dates_of(date.year_month()).flat_map(other => duties(roster, other))
   var found = List<Exchange>()
   for here in duties(roster, date) {
@@ -48,6 +85,10 @@ fn exchanges_with(roster: Roster, date: Date) -> List<Exchange> {
 }
 
 fn offer_of(exchange: Exchange, roster: Roster, tonight: Date) -> Offer? {
+  claim if result is some(offer) {
+    offer.exchange == exchange and tells_the_truth(offer, roster)
+  }
+
   if not exchange.is_allowed(roster, tonight) { return none }
   clears = cleared(exchange, roster, exchange.here.date)
   if clears.is_empty() { return none }
@@ -64,11 +105,17 @@ fn offer_of(exchange: Exchange, roster: Roster, tonight: Date) -> Offer? {
 }
 
 fn cleared(exchange: Exchange, roster: Roster, date: Date) -> List<System> {
+  claim every system: System {
+    result.has(system) == is_cleared(system, date, exchange, roster)
+  }
+
   remaining = flagged(roster, date, exchange.night_after(roster, date))
   flagged(roster, date, roster.night(date)).filter(system => not remaining.has(system))
 }
 
 fn back_to_back(exchange: Exchange, roster: Roster) -> List<PersonId> {
+  claim every id: PersonId { result.has(id) == is_tired(id, exchange, roster) }
+
   moves = [(exchange.there.person, exchange.here.date), (exchange.here.person, exchange.there.date)]
   var found = List<PersonId>()
   for (person, date) in moves {
