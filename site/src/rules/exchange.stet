@@ -14,7 +14,7 @@ pub data Exchange { here: Duty, there: Duty }
 
 pub fn Exchange.is_within_night(self) -> Bool { @here.date == @there.date }
 
-spec fn is_held(duty: Duty, roster: Roster) -> Bool {
+pub spec fn is_held(duty: Duty, roster: Roster) -> Bool {
   roster.night(duty.date).order.at(duty.place) == duty.person
 }
 
@@ -27,7 +27,7 @@ spec fn can_move(duty: Duty, to: Date, roster: Roster) -> Bool {
 }
 
 // Two people hold these places, on one night or on two that each can move to.
-spec fn can_trade(here: Duty, there: Duty, roster: Roster) -> Bool {
+pub spec fn can_trade(here: Duty, there: Duty, roster: Roster) -> Bool {
   can_both_move = can_move(here, there.date, roster) and can_move(there, here.date, roster)
   here.person != there.person
     and is_held(here, roster)

@@ -1,7 +1,7 @@
 // Finds the exchanges that would clear a night's flags, and puts the best first.
 import time { Date }
 import ./cover { flagged, outcome }
-import ./exchange { Duty, Exchange }
+import ./exchange { Duty, Exchange, can_trade, is_held }
 import ./night { Place }
 import ./roster { Roster }
 import ./tally { dates_of }
@@ -47,6 +47,17 @@ spec fn tells_the_truth(offer: Offer, roster: Roster) -> Bool {
     }
 }
 
+// A swap within a night is listed from its earlier place.
+spec fn starts_on(exchange: Exchange, date: Date) -> Bool {
+  (here, there) = (exchange.here, exchange.there)
+  here.date == date and (there.date != date or Int(here.place) < Int(there.place))
+}
+
+spec fn would_help(exchange: Exchange, roster: Roster, tonight: Date) -> Bool {
+  exchange.is_allowed(roster, tonight)
+    and not cleared(exchange, roster, exchange.here.date).is_empty()
+}
+
 pub fn offers(roster: Roster, date: Date, tonight: Date) -> List<Offer> {
   claim every offer in result {
     offer.exchange.is_allowed(roster, tonight) and not offer.clears.is_empty()
@@ -56,6 +67,13 @@ pub fn offers(roster: Roster, date: Date, tonight: Date) -> List<Offer> {
     offer.exchange.here.date == date and tells_the_truth(offer, roster)
   }
 
+  // None is missed, so the page is right when it says that no exchange would help.
+  claim every exchange: Exchange {
+    if starts_on(exchange, date) and would_help(exchange, roster, tonight) {
+      any offer in result { offer.exchange == exchange }
+    }
+  }
+
   var found =
     exchanges_with(roster, date).filter_map(exchange => offer_of(exchange, roster, tonight))
   found.sort_by(offer => offer.rank())
@@ -63,17 +81,45 @@ pub fn offers(roster: Roster, date: Date, tonight: Date) -> List<Offer> {
 }
 
 fn duties(roster: Roster, date: Date) -> List<Duty> {
+  claim every duty: Duty {
+    result.has(duty) == (duty.date == date and is_held(duty, roster))
+  }
+
   order = roster.night(date).order
   Place.all.filter_map(place => order.at(place).map(person => Duty { person, date, place }))
 }
 
+spec fn has_pairs(found: [Exchange], heres: [Duty], theres: [Duty], date: Date) -> Bool {
+  every pair: Exchange {
+    if starts_on(pair, date) and heres.has(pair.here) and theres.has(pair.there) { found.has(pair) }
+  }
+}
+
 fn exchanges_with(roster: Roster, date: Date) -> List<Exchange> {
   claim every exchange in result { exchange.here.date == date }
+  claim every exchange: Exchange {
+    if starts_on(exchange, date) and can_trade(exchange.here, exchange.there, roster) {
+      result.has(exchange)
+    }
+  }
 
   in_month = dates_of(date.year_month()).flat_map(other => duties(roster, other))
+  prove every duty: Duty {
+    if duty.date.year_month() == date.year_month() and is_held(duty, roster) { in_month.has(duty) }
+  } by {
+    prove dates_of(date.year_month())[duty.date.day - 1] == duty.date
+    prove duties(roster, duty.date).has(duty)
+  }
+
+  on_date = duties(roster, date)
   var found = List<Exchange>()
-  for here in duties(roster, date) {
-    for there in in_month {
+  for i, here in on_date {
+    invariant has_pairs(found, on_date[..i], in_month, date)
+
+    for j, there in in_month {
+      invariant has_pairs(found, on_date[..i], in_month, date)
+      invariant has_pairs(found, [here], in_month[..j], date)
+
       // Within a night, each pair would otherwise come up twice.
       if there.date != date or Int(here.place) < Int(there.place) {
         found.push(Exchange { here, there })
@@ -85,6 +131,7 @@ fn exchanges_with(roster: Roster, date: Date) -> List<Exchange> {
 }
 
 fn offer_of(exchange: Exchange, roster: Roster, tonight: Date) -> Offer? {
+  claim (result is not none) == would_help(exchange, roster, tonight)
   claim if result is some(offer) {
     offer.exchange == exchange and tells_the_truth(offer, roster)
   }
