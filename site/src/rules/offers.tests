@@ -47,3 +47,16 @@ test "an offer says what it clears on the other night" {
   found = offers(roster, january(8), january(1))
   expect found.map(offer => (offer.clears, offer.clears_there)) == [([ledger], [pix])]
 }
+
+test "of equal offers, the nearest night comes first, whether it's before or after" {
+  roster = roster_with([(8, [carla]), (2, [davi, ana]), (5, [davi, ana]), (12, [davi, ana])])
+  expect offers(roster, january(8), january(1)).map(offer => offer.exchange.there.date.day)
+    == [5, 12, 2]
+}
+
+test "this night's flags matter most, then the other night's, and then who's tired" {
+  plain = offers(roster_with([(8, [carla]), (10, [davi, ana])]), january(8), january(1))[0]
+  helps_there = Offer { ..plain, clears_there: [pix, ledger], back_to_back: [ana.id] }
+  helps_here = Offer { ..plain, clears: [pix, ledger], back_to_back: [ana.id, carla.id] }
+  expect helps_here.rank() < helps_there.rank() and helps_there.rank() < plain.rank()
+}
