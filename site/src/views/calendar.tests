@@ -1,5 +1,5 @@
-import test_tabs { css, open_blank_tab, open_tab, wait }
-import ./pages { flagged_days, names_on }
+import test_tabs { css, open_tab, wait }
+import ./pages { flagged_days, names_on, open_before_dawn }
 
 with test_tabs
 
@@ -22,9 +22,7 @@ test "a month that isn't filled in has nobody on any night" {
 }
 
 test "at six in the morning in São Paulo, it's still February's last night" {
-  tab = open_blank_tab()
-  tab.set_time_zone("America/Sao_Paulo")
-  tab.visit("/")
+  tab = open_before_dawn()
   expect tab.texts(css(".month")) == ["February 2027"]
   expect tab.texts(css(".day[aria-current] b")) == ["28"]
   wait(61m)

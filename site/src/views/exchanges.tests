@@ -1,5 +1,5 @@
 import test_tabs { css, open_tab, wait }
-import ./pages { choose, flagged_days, names_on, open_night }
+import ./pages { choose, flagged_days, names_on, open_before_dawn, open_night }
 
 with test_tabs
 
@@ -58,4 +58,12 @@ test "a night that no exchange in its month can help says so" {
   tab.click("Next month")
   choose(tab, "First call", "João Batista")
   expect tab.count(css(".no-offers")) == 1 and tab.count(css(".offers li")) == 0
+}
+
+test "after midnight, the night that's under way can still be exchanged" {
+  tab = open_before_dawn()
+  expect tab.texts(css(".offers .success")) == ["Clears Core ledger, Boletos", "Clears Pix"]
+  tab.click(css(best_button))
+  expect names_on(tab, 28) == ["Bruno", "Ana", "João"]
+  expect tab.is_visible("João and Bruno have traded places.")
 }

@@ -1,6 +1,6 @@
 // Helpers for the page tests, whose clock starts on Monday 1 March 2027, at 09:00 UTC. They work on
 // the example roster, and their answers are worked out by hand from rules/example.stet.
-import test_tabs { BrowserTab, css, open_tab, role }
+import test_tabs { BrowserTab, css, open_blank_tab, open_tab, role }
 
 pub fn names_on(tab: BrowserTab, day: Int) -> List<Text> { tab.texts(css("#day-{day} .name")) }
 
@@ -16,6 +16,14 @@ pub fn choose(tab: BrowserTab, place: Str, name: Str) {
 pub fn open_screen(name: Str) -> BrowserTab {
   tab = open_tab("/")
   go_to(tab, name)
+  tab
+}
+
+// In São Paulo it's six in the morning of 1 March, so the night of 28 February is still under way.
+pub fn open_before_dawn() -> BrowserTab {
+  tab = open_blank_tab()
+  tab.set_time_zone("America/Sao_Paulo")
+  tab.visit("/")
   tab
 }
 

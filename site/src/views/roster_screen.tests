@@ -1,5 +1,5 @@
 import test_tabs { BrowserTab, css, open_tab, wait }
-import ./pages { choose, flagged_days, open_night }
+import ./pages { choose, flagged_days, names_on, open_before_dawn, open_night }
 
 with test_tabs
 
@@ -36,4 +36,17 @@ test "a new month is filled around what's been chosen, as one step" {
   expect tab.texts(css(".name.shadowing")) == ["João"]
   tab.click("Undo")
   expect flagged_days(tab).size == 30
+}
+
+test "after midnight, filling reaches the night that's under way, and none that's over" {
+  tab = open_before_dawn()
+  for day in [27, 28] {
+    open_night(tab, day)
+    choose(tab, "First call", "Nobody")
+  }
+
+  tab.click("Fill 1 empty place")
+  expect names_on(tab, 27) == ["–", "Gabriela", "Iara"]
+  expect names_on(tab, 28) == ["Heitor", "Ana", "Bruno"]
+  expect tab.is_visible("Every place is filled.")
 }
