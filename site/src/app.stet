@@ -5,6 +5,7 @@ import widgets/shortcuts { Command }
 import widgets/tabs
 import widgets/toasts
 import widgets/tooltips
+import ./rules/roster { Roster }
 import ./state/selection { Screen }
 import ./state/store
 import ./views/backups { BackupButton, BackupDialog, Notices }
@@ -13,6 +14,11 @@ import ./views/tally_screen { TallyScreen }
 import ./views/team_screen { TeamScreen }
 import ./views/systems_screen { SystemsScreen }
 import ./views/roster_screen { RosterScreen }
+
+// No screen removes a person or a system, or replaces the roster, without asking.
+claim before Roster.remove_person(_, _) { dialog.confirm returned true }
+claim before Roster.remove_system(_, _) { dialog.confirm returned true }
+claim before store.replace_roster(_) { dialog.confirm returned true }
 
 type Shortcut = undo | redo
 

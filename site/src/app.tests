@@ -19,3 +19,13 @@ test "random use of any screen breaks nothing" {
   go_to(tab, each(Screen.all).label)
   tab.run_random_steps(40)
 }
+
+test "saying no to a removal or a fresh start changes nothing" {
+  (screen, button) =
+    each(("Team", "Remove Ana Ribeiro"), ("Systems", "Remove Pix"), ("Roster", "Start my own"))
+  tab = open_tab("/")
+  go_to(tab, screen)
+  tab.click(button)
+  tab.click("Cancel")
+  expect tab.count(css("dialog")) == 0 and tab.is_disabled("Undo")
+}

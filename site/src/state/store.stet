@@ -58,6 +58,8 @@ pub fn fill_month(month: YearMonth) {
   change(roster => draft.fill_month(edit roster, month, earliest))
 }
 
+pub fn replace_roster(replacement: Roster) { change(roster => roster = replacement) }
+
 pub fn undo_change() {
   var roster = copy @current
   if @history.undo(edit roster) { @slot.set(roster.in_place_of(@current)) }

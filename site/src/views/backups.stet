@@ -79,7 +79,7 @@ fn replace_roster(replacement: Roster, description: Str) {
     accept: "Replace",
     is_destructive: true,
   ) {
-    store.change(roster => roster = replacement)
+    store.replace_roster(replacement)
     selection.show(:roster)
     @is_open = false
   }
