@@ -25,6 +25,7 @@ test "at six in the morning in São Paulo, it's still February's last night" {
   tab = open_before_dawn()
   expect tab.texts(css(".month")) == ["February 2027"]
   expect tab.texts(css(".day[aria-current] b")) == ["28"]
+  expect tab.count(css(".day.over")) == 27
   wait(61m)
   tab.click("Tonight")
   expect tab.texts(css(".month")) == ["March 2027"]

@@ -20,3 +20,10 @@ test "a square opens its night" {
   tab.click("Core ledger, Tue 30 Mar: Gabriela, after 1 call and 10 min. 5 min late.")
   expect tab.is_visible("Night of Tue 30 Mar")
 }
+
+test "the grid's columns are the nights of the month that's open" {
+  tab = open_tab("/")
+  tab.click("Next month")
+  expect tab.texts(css(".coverage thead th"))[1..] == List.filled_by(30, at => "{at + 1}")
+  expect tab.count(css(".coverage button[data-verdict=no_expert]")) == 6 * 30
+}

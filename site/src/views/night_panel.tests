@@ -1,4 +1,4 @@
-import test_tabs { css, open_tab }
+import test_tabs { BrowserTab, css, open_tab }
 import ./pages { choose, flagged_days, names_on, open_night }
 
 with test_tabs
@@ -63,4 +63,28 @@ test "two tabs keep each other's changes, and neither can undo the other's" {
   choose(other, "Third call", "Iara Pereira")
   expect names_on(one, 1) == ["Heitor", "Ana", "Iara"]
   expect one.is_disabled("Undo")
+}
+
+fn marks_on(tab: BrowserTab, day: Int) -> (Int, Int) {
+  (tab.count(css("#day-{day} .month-end")), tab.count(css("#day-{day} .holiday")))
+}
+
+test "a night can have both marks, and each comes off by itself" {
+  tab = open_tab("/")
+  open_night(tab, 30)
+  expect marks_on(tab, 30) == (1, 0) and tab.is_checked("Has month-end jobs")
+  tab.click("Is a local holiday")
+  expect marks_on(tab, 30) == (1, 1)
+  tab.click("Has month-end jobs")
+  expect marks_on(tab, 30) == (0, 1) and tab.is_checked("Is a local holiday")
+  tab.click("Is a local holiday")
+  expect marks_on(tab, 30) == (0, 0)
+}
+
+test "the list of people counts their nights in the month that's open" {
+  tab = open_tab("/")
+  tab.click("Next month")
+  choose(tab, "Second call", "Bruno Tanaka")
+  tab.click("First call")
+  expect tab.texts(css("[role=option] small"))[..2] == ["0 nights", "1 night"]
 }

@@ -70,3 +70,28 @@ test "a printout has only the sheets, and one fits a page of A4" {
   sheet = tab.bounding_box(css(".call-sheet"))
   expect sheet.y == 0.0 and sheet.height <= F64(height)
 }
+
+test "a sheet says which month and hours it's for, and which column is called first" {
+  tab = open_screen("Systems")
+  tab.type("Starts at", "22:00")
+  go_to(tab, "Call sheets")
+  tab.type("Sheets to print", "Cards")
+  tab.click("Next month")
+  expect tab.texts(css(".call-sheet header p")) == ["Call sheet for April 2027, as of Mon 1 Mar"]
+  expect tab.has_text(css(".directions"), "from 22:00 until 07:00 the next morning")
+  expect tab.texts(css("thead th"))
+    == ["Night of", "First call", "Second call", "Third call", "Cards expert"]
+}
+
+test "a late night stands out, as one with no expert does" {
+  tab = open_screen("Call sheets")
+  tab.type("Sheets to print", "Pix")
+  expect tab.texts(css(".call-sheet .flagged")) == ["⚑ 5 min late", "⚑ 15 min late", "⚑ No expert"]
+}
+
+test "if another tab removes the chosen system, the other sheets come back" {
+  (sheets, systems) = (open_screen("Call sheets"), open_screen("Systems"))
+  sheets.type("Sheets to print", "Pix")
+  for button in ["Remove Pix", "Remove"] { systems.click(button) }
+  expect sheets.is_visible("Print 5 sheets")
+}

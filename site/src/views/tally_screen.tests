@@ -5,6 +5,8 @@ with test_tabs
 
 test "each person's nights are counted by place and by kind" {
   tab = open_screen("Tally")
+  expect tab.texts(css("thead th"))[2..]
+    == ["Nights", "1st call", "2nd call", "3rd call", "Month-end", "Holidays"]
   expect cells(tab, 1)[2..] == ["11", "10", "1", "0", "1", "0"]
   expect cells(tab, 9)[2..] == ["9", "0", "0", "9", "1", "1"]
   expect tab.texts(css("tbody tr:nth-child(10) [data-place=first]")) == ["1"]
