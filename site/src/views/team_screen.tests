@@ -98,3 +98,40 @@ fn add_system(tab: BrowserTab, name: Str) {
   tab.type("Usual night", "60")
   tab.click("Save")
 }
+
+test "unticking a system takes its expert away" {
+  tab = open_screen("Team")
+  tab.click("Ana Ribeiro knows Cards")
+  go_to(tab, "Roster")
+  expect tab.texts(css(".verdict"))[..2] == ["5 min late", "No expert"]
+}
+
+test "two people can't have one name" {
+  tab = open_screen("Team")
+  tab.click("Edit Bruno Tanaka")
+  tab.type("Name", "ana ribeiro")
+  tab.click("Save")
+  expect tab.is_visible("Ana Ribeiro is already on the list.")
+}
+
+fn add_time_away(tab: BrowserTab, row: Int, first: Str, last: Str) {
+  tab.click("Add time away")
+  leave = ".leave" + " + .leave".repeat(row - 1)
+  tab.type(css("{leave} label:nth-child(1) input"), first)
+  tab.type(css("{leave} label:nth-child(2) input"), last)
+}
+
+test "time away can be one night, and is listed until it's over or removed" {
+  tab = open_screen("Team")
+  tab.click("Edit Ana Ribeiro")
+  add_time_away(tab, 1, "2027-02-27", "2027-03-01")
+  add_time_away(tab, 2, "2027-02-01", "2027-02-02")
+  add_time_away(tab, 3, "2027-03-04", "2027-03-04")
+  add_time_away(tab, 4, "2027-03-07", "2027-03-09")
+  tab.click(css(".leave + .leave + .leave + .leave button"))
+  tab.click("Save")
+  expect tab.texts(css("tbody tr:nth-child(1) > :nth-child(9) div"))
+    == ["Sat 27 Feb to Mon 1 Mar", "Thu 4 Mar to Thu 4 Mar"]
+  go_to(tab, "Roster")
+  expect flagged_days(tab) == ["1", "4", "5", "11", "30"]
+}
