@@ -49,3 +49,10 @@ test "a backup with a very high next id still reads back once someone is added" 
   roster.save_person(Person { ..ana, id: PersonId(unsaved_id) })
   expect read_roster(json.encode(roster)) == roster
 }
+
+test "the example reads back, whichever night of a leap year it's made on" {
+  for day in 366..=731 {
+    example = example_roster(january(day))
+    expect read_roster(json.encode(example)) == example
+  }
+}

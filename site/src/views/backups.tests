@@ -77,3 +77,39 @@ test "a damaged roster isn't silently passed over" {
   tab.store(:local, "roster", `{"people": 3`)
   expect tab.has_text(css(".notice[role=alert]"), "couldn't be read")
 }
+
+test "a saved roster that calls someone who isn't on its team counts as damaged" {
+  tab = open_tab("/")
+  tab.click("Keep this one")
+  saved = tab.stored(:local, "roster") else panic("nothing was saved")
+  tab.store(:local, "roster", saved.replace(`"first":10`, `"first":99`))
+  expect tab.has_text(css(".notice[role=alert]"), "couldn't be read")
+}
+
+test "marks and hours outlast a reload" {
+  tab = open_tab("/")
+  tab.click("Is a local holiday")
+  go_to(tab, "Systems")
+  tab.type("Starts at", "22:00")
+  tab.reload()
+  expect tab.is_checked("Is a local holiday")
+  expect tab.is_visible("22:00 until 07:00 the next morning")
+}
+
+test "a fresh start can be undone, or followed by the example" {
+  tab = open_tab("/")
+  choose(tab, "First call", "Heitor Campos")
+  for button in ["Start my own", "Replace", "Undo"] { tab.click(button) }
+  expect names_on(tab, 1) == ["Heitor", "Ana", "Bruno"]
+  tab.press("ctrl+shift+z")
+  expect tab.is_visible("Set up your roster")
+  for button in ["Backups", "Load the example", "Replace"] { tab.click(button) }
+  expect flagged_days(tab) == ["1", "5", "11", "30"]
+}
+
+test "a change that can't be saved doesn't pass in silence" {
+  tab = open_tab("/")
+  tab.set_storage_full(true)
+  choose(tab, "First call", "Heitor Campos")
+  expect tab.has_text(css("[role=alert]"), "Your changes couldn't be saved on this device.")
+}
