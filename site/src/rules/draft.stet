@@ -82,8 +82,6 @@ fn filled(roster: Roster, date: Date) -> Night {
       invariant all_only_fill(next, roster, date)
 
       for candidate in available.filter(it => not attempt.night.order.has(it.id)) {
-        invariant all_only_fill(next, roster, date)
-
         next.push(attempt.adding(candidate, place, roster, date))
       }
     }

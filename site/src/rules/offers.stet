@@ -108,7 +108,6 @@ fn exchanges_with(roster: Roster, date: Date) -> List<Exchange> {
     if duty.date.year_month() == date.year_month() and is_held(duty, roster) { in_month.has(duty) }
   } by {
     prove dates_of(date.year_month())[duty.date.day - 1] == duty.date
-    prove duties(roster, duty.date).has(duty)
   }
 
   on_date = duties(roster, date)
@@ -117,7 +116,6 @@ fn exchanges_with(roster: Roster, date: Date) -> List<Exchange> {
     invariant has_pairs(found, on_date[..i], in_month, date)
 
     for j, there in in_month {
-      invariant has_pairs(found, on_date[..i], in_month, date)
       invariant has_pairs(found, [here], in_month[..j], date)
 
       // Within a night, each pair would otherwise come up twice.

@@ -126,6 +126,7 @@ pub fn Roster.save_person(edit self, person: Person) {
     every date: Date { not @night(date).order.has(PersonId(old @next_id)) }
   }
 
+  // Nobody has the next id yet, so no night can hold it.
   prove if is_sound(self) { @person(PersonId(@next_id)) is none }
   if @people.find_where(other => other.id == person.id) is some(at) {
     @people[at] = person
