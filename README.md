@@ -40,26 +40,52 @@ Where the brief is silent, the page decides:
 
 ## What's proved
 
-The claims are in site/src/rules, and hold for every roster.
+The claims are in site/src/rules, and hold for every roster. They end at the answers that those functions give. Passing them the right night, and showing what they say, is only tested.
 
-- A system is flagged exactly when nobody who knows it, and is neither shadowing nor away, is rung within its limit, counting the full wait of each earlier place.
-- The expert who's named is the first in the call order who can fix it, and the calls and minutes are those of everyone before them.
-- A month is reported clear exactly when no system is flagged on any night that's left.
-- A person's tally is the number of that month's dates on which they're on call, and their first, second and third calls add up to it.
+**Reaching an expert**
+
+- A night's limit is the one that was entered for its kind, or else the usual one. A holiday with month-end jobs has the tighter of the two.
+- A system is flagged exactly when nobody who knows it, and is neither shadowing nor away, is rung within that limit, counting the full wait of each earlier place.
+- The expert who's named is the first of the night's three places who can fix it, and the calls and minutes are those of everyone before them.
+- A month's flagged nights, and its counts of flags and empty places, are exactly those of the nights that are left.
+
+**Dates and tallies**
+
+- A person's tally is the number of that month's dates on which they're on call. Their first, second and third calls add up to it, and each of those, like their month-end and holiday nights, is an exact count.
 - Until a night's closing hour, the morning belongs to the date before.
-- An exchange is checked when it's offered, and again when it's made. One that passes puts each person in the other's place, raises no flag on any night, changes no night that's over, and leaves everyone's number of nights the same in every month. One that's refused changes nothing.
-- Someone who's removed is left on no night.
 
-That nobody has two places on a night is part of the call order's type, and is checked whenever one is made or loaded.
+**Exchanges**
+
+- An exchange is allowed exactly when two people hold its places, neither night is over, and no system would be newly flagged, lose its expert, or get later when it's already late. Across two nights, both must also be in one month, and each person must be on the team, and neither away nor already on call on their new night.
+- It's checked when it's offered, and again when it's made. One that passes puts each person in the other's place, and leaves everyone's number of nights the same in every month. Every other place, the marks, the people, the systems and the hours stay as they were. One that's refused changes nothing.
+- The offers are all the allowed exchanges that clear a flag on that night. Each names exactly the systems that it clears, and the people whose new night is next to another of theirs, even in another month. Their order is only tested.
+
+**Filling a month**
+
+- It changes only the empty places of that month's nights to come, and never uses a trainee or someone who's away.
+- It knows exactly who would get a third night in a row, looking both ways and into other months. That it then passes them over while anyone else is free is only tested, and so is that it fills a place at all.
+
+**Editing**
+
+- Choosing someone gives them that place. If they had another that night, the two places are swapped. Nothing else changes, and choosing someone who has been removed does nothing.
+- Someone who's removed is left on no night, and everyone else keeps their places.
+- Saving a person or a system keeps what it's given, and changes no night. Nobody knows a system that's just been added.
+- A backup or a saved roster is read only if it's sound: its ids have each been given out once, and everyone on call is on the team. Choosing, filling, exchanging, and saving or removing a person or a system keep it so, and a newcomer to it inherits no nights. This is proved of each of those edits, so a new kind of edit needs the claim too.
+- No screen calls the functions that remove a person or a system, or replace the roster, until the lead has confirmed. These three claims are in site/src/app.stet, and rely on Stet's experimental model of a page.
+
+## What's checked at run time
+
+That nobody has two places on a night, that time away doesn't end before it starts, and that waits, limits and hours are in range are parts of their types. They're checked whenever one is made or loaded.
 
 ## What's only tested
 
-- Which limit a month-end or holiday night gets. It's proved only to be no looser than the one that was entered for it.
-- Finding and ranking the offers, what each says it clears, and that a system that's already late gets no later.
-- Filling a month, which is a good guess and may not be the best roster.
-- The count of flags, and the tallies of month-end and holiday nights.
-- Reading the clock, saving, backups, undo and two tabs at once.
+- Whom filling picks: avoiding a third night in a row, then flags, and then an uneven share. It's a good guess, and may not be the best roster.
+- The order of the offers, and that none is listed twice.
+- That a roster reads back as it was saved, and that the example is sound. Marking a night and changing the hours have no claims.
+- The forms, reading the clock, saving, undo and two tabs at once.
 - All that's drawn or printed. The page tests read back the calendar, the grid, the timelines, the tally and the call sheets. The example's sheets each fit a page of A4, and very long names may need two.
+
+No test sees the browser's print dialog open, or the warning for an exchange that went stale just as it was clicked.
 
 ## The code
 
