@@ -67,3 +67,14 @@ test "saving a system's form untouched loses nothing" {
   for button in ["Edit Boletos", "Save"] { tab.click(button) }
   expect tab.count(css("dialog")) == 0 and tab.is_disabled("Undo")
 }
+
+test "a form that was left open doesn't loosen a limit that another tab has tightened" {
+  (stale, other) = (open_screen("Systems"), open_screen("Systems"))
+  stale.click("Edit Cards")
+  other.click("Edit Cards")
+  other.type("Usual night", "0")
+  other.click("Save")
+  stale.type("Name", "Cartões")
+  stale.click("Save")
+  expect cells(other, 2)[1] == "0 min"
+}

@@ -135,3 +135,25 @@ test "time away can be one night, and is listed until it's over or removed" {
   go_to(tab, "Roster")
   expect flagged_days(tab) == ["1", "4", "5", "11", "30"]
 }
+
+test "a form that was left open doesn't erase time away that another tab has entered" {
+  (stale, other) = (open_screen("Team"), open_screen("Team"))
+  stale.click("Edit Ana Ribeiro")
+  other.click("Edit Ana Ribeiro")
+  add_time_away(other, 1, "2027-03-04", "2027-03-04")
+  other.click("Save")
+  stale.type("Phone", "555")
+  stale.click("Save")
+  go_to(other, "Roster")
+  expect flagged_days(other) == ["1", "4", "5", "11", "30"]
+}
+
+test "saying yes to removing Ana doesn't remove whoever has her id in a new roster" {
+  (stale, other) = (open_screen("Team"), open_screen("Team"))
+  stale.click("Remove Ana Ribeiro")
+  for button in ["Start my own", "Replace", "Add your team", "Add a person"] { other.click(button) }
+  other.type("Name", "Rita")
+  other.click("Save")
+  stale.click("Remove")
+  expect other.texts(css(".profile b")) == ["Rita"]
+}
