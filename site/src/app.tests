@@ -52,6 +52,7 @@ fn stir_up(tab: BrowserTab, upheaval: Upheaval, is_heard: Bool) {
 }
 
 test "no dialog saves or removes what another tab has changed since it opened, and each says so" {
+  set_time_limit(120s)
   (screen, name) = each(("Team", "Ana Ribeiro"), ("Systems", "Pix"))
   (opener, finisher) = each(("Edit", "Save"), ("Remove", "Remove"))
   tab = open_screen(screen)

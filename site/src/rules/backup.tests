@@ -33,10 +33,24 @@ test "a roster reads back after any edits, even those about someone who has gone
   for step in edits {
     match step {
       :assign(day, place, id) => roster.assign(january(day), place, PersonId(id))
-      :save_person(id) => roster.save_person(Person { ..ana, id: PersonId(id) })
-      :remove_person(id) => roster.remove_person(PersonId(id))
-      :save_system(id) => roster.save_system(System { ..pix, id: SystemId(id) })
-      :remove_system(id) => roster.remove_system(SystemId(id))
+      :save_person(id) => {
+        seen = copy roster.person(PersonId(id))
+        roster.save_person(Person { ..ana, id: PersonId(id) }, seen)
+      }
+      :remove_person(id) => if copy roster.person(PersonId(id)) is some(seen) {
+        roster.remove_person(seen)
+      } else {
+        expect roster.remove_person(Person { ..ana, id: PersonId(id) }) fails _
+      }
+      :save_system(id) => {
+        seen = copy roster.system(SystemId(id))
+        roster.save_system(System { ..pix, id: SystemId(id) }, seen)
+      }
+      :remove_system(id) => if copy roster.system(SystemId(id)) is some(seen) {
+        roster.remove_system(seen)
+      } else {
+        expect roster.remove_system(System { ..pix, id: SystemId(id) }) fails _
+      }
     }
   }
 

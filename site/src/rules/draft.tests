@@ -101,10 +101,10 @@ test "it only fills empty places to come, and never with a trainee or someone wh
   away: time.Day,
 ) {
   var before = roster_with([])
-  before.save_person(Person {
-    ..bruno,
-    leaves: [Leave { first: january(away), last: january(31) }],
-  })
+  before.save_person(
+    Person { ..bruno, leaves: [Leave { first: january(away), last: january(31) }] },
+    seen: bruno,
+  )
 
   for (day, place, who) in chosen {
     before.assign(january(day), place, before.people[who % 5].id)

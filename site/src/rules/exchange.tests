@@ -39,10 +39,10 @@ test "a system that's late on the other night doesn't get later" {
 test "nobody is moved to a night when they're away" {
   (person, day) = each((ana, 8), (carla, 12))
   var roster = start()
-  roster.save_person(Person {
-    ..person,
-    leaves: [Leave { first: january(day), last: january(day) }],
-  })
+  roster.save_person(
+    Person { ..person, leaves: [Leave { first: january(day), last: january(day) }] },
+    seen: person,
+  )
 
   expect not carla_for_ana.is_allowed(roster, january(8))
 }

@@ -18,6 +18,9 @@ pub data Roster {
 
 pub Roster is Json
 
+// A person or a system is no longer as the lead saw it when she began to edit or remove it.
+pub data Outdated {}
+
 // A roster that isn't sound is refused when it's read, so an edit that broke this would lose the
 // lead's work at the next reload.
 pub spec fn is_sound(roster: Roster) -> Bool {
@@ -110,21 +113,26 @@ pub fn Roster.assign(edit self, date: Date, place: Place, person: PersonId?) {
   @nights[date] = @night(date).placing(person, place)
 }
 
-// Replaces the person with this id. If there's none, it adds one, under a new id.
-pub fn Roster.save_person(edit self, person: Person) {
+// Replaces the person who was `seen`. If that's none, it adds one, under a new id.
+pub fn Roster.save_person(edit self, person: Person, seen: Person? = none) {
+  claim fails == ((old self).person(person.id) != seen)
+  claim if fails { identical(self, old self) }
   claim if is_sound(old self) { is_sound(self) }
   claim identical(self, Roster { ..old self, people: @people, next_id: @next_id })
   claim every at, other in old @people { other.id == person.id or @people[at] == other }
-  claim if (old self).person(person.id) is none {
-    @people == old @people + [Person { ..person, id: PersonId(old @next_id) }]
-  } else {
-    @people.size == old @people.size and @person(person.id) == person
-  }
+  claim fails
+    or if seen is none {
+      @people == old @people + [Person { ..person, id: PersonId(old @next_id) }]
+    } else {
+      @people.size == old @people.size and @person(person.id) == person
+    }
 
   // A newcomer inherits nobody's nights.
   claim if is_sound(old self) {
     every date: Date { not @night(date).order.has(PersonId(old @next_id)) }
   }
+
+  if @person(person.id) != seen { fail Outdated {} }
 
   // Nobody has the next id yet, so no night can hold it.
   prove if is_sound(self) { @person(PersonId(@next_id)) is none }
@@ -136,23 +144,26 @@ pub fn Roster.save_person(edit self, person: Person) {
   }
 }
 
-pub fn Roster.remove_person(edit self, id: PersonId) {
+pub fn Roster.remove_person(edit self, seen: Person) {
+  claim fails == ((old self).person(seen.id) != seen)
+  claim if fails { identical(self, old self) }
   claim if is_sound(old self) { is_sound(self) }
-  claim every _, night in @nights { not night.order.has(id) }
-  claim @people == (old @people).filter(person => person.id != id)
+  claim fails or every _, night in @nights { not night.order.has(seen.id) }
+  claim fails or @people == (old @people).filter(person => person.id != seen.id)
 
   // Everyone else keeps their places, and nobody moves up into the empty one.
-  claim every date: Date {
+  claim fails or every date: Date {
     every place: Place {
       held = (old self).night(date).order.at(place)
-      @night(date).order.at(place) == if held == id { none } else { held }
+      @night(date).order.at(place) == if held == seen.id { none } else { held }
     }
   }
 
   claim differs_only_in_calls(self, Roster { ..old self, people: @people })
 
-  @people.retain(person => person.id != id)
-  for _, edit night in @nights { night.order = night.order.without(id) }
+  if @person(seen.id) != seen { fail Outdated {} }
+  @people.retain(person => person.id != seen.id)
+  for _, edit night in @nights { night.order = night.order.without(seen.id) }
 }
 
 // It's the same team, apart from who knows this one system.
@@ -164,8 +175,10 @@ spec fn differs_only_in_knowing(after: [Person], before: [Person], system: Syste
   }
 }
 
-// Replaces the system with this id. If there's none, it adds one, under a new id.
-pub fn Roster.save_system(edit self, system: System) {
+// Replaces the system that was `seen`. If that's none, it adds one, under a new id.
+pub fn Roster.save_system(edit self, system: System, seen: System? = none) {
+  claim fails == ((old self).system(system.id) != seen)
+  claim if fails { identical(self, old self) }
   claim if is_sound(old self) { is_sound(self) }
   claim identical(self, Roster {
     ..old self,
@@ -176,17 +189,19 @@ pub fn Roster.save_system(edit self, system: System) {
 
   claim differs_only_in_knowing(@people, old @people, SystemId(old @next_id))
   claim every at, other in old @systems { other.id == system.id or @systems[at] == other }
-  claim if (old self).system(system.id) is none {
-    @systems == old @systems + [System { ..system, id: SystemId(old @next_id) }]
-  } else {
-    @systems.size == old @systems.size and @system(system.id) == system
-  }
+  claim fails
+    or if seen is none {
+      @systems == old @systems + [System { ..system, id: SystemId(old @next_id) }]
+    } else {
+      @systems.size == old @systems.size and @system(system.id) == system
+    }
 
   // A new system has no expert until the lead names one.
-  claim if (old self).system(system.id) is none {
+  claim if succeeds and seen is none {
     @systems.last() is some(added) and every person in @people { not person.knows.has(added.id) }
   }
 
+  if @system(system.id) != seen { fail Outdated {} }
   if @systems.find_where(other => other.id == system.id) is some(at) {
     @systems[at] = system
   } else {
@@ -198,14 +213,17 @@ pub fn Roster.save_system(edit self, system: System) {
   }
 }
 
-pub fn Roster.remove_system(edit self, id: SystemId) {
+pub fn Roster.remove_system(edit self, seen: System) {
+  claim fails == ((old self).system(seen.id) != seen)
+  claim if fails { identical(self, old self) }
   claim if is_sound(old self) { is_sound(self) }
   claim identical(self, Roster { ..old self, people: @people, systems: @systems })
-  claim @systems == (old @systems).filter(system => system.id != id)
-  claim differs_only_in_knowing(@people, old @people, id)
+  claim fails or @systems == (old @systems).filter(system => system.id != seen.id)
+  claim differs_only_in_knowing(@people, old @people, seen.id)
 
-  @systems.retain(system => system.id != id)
-  @forget(id)
+  if @system(seen.id) != seen { fail Outdated {} }
+  @systems.retain(system => system.id != seen.id)
+  @forget(seen.id)
 }
 
 fn Roster.forget(edit self, id: SystemId) {

@@ -7,7 +7,7 @@ test "people are called in the night's order, and not the team's" {
 
 test "someone who's removed leaves every night, and their id isn't used again" {
   var roster = roster_with([(8, [ana, bruno]), (9, [bruno, ana])])
-  roster.remove_person(ana.id)
+  roster.remove_person(ana)
   roster.save_person(ana)
   expect roster.people.last()?.id == PersonId(8)
   expect roster.night(january(8)).order.empty_places() == [:first, :third]
@@ -16,7 +16,7 @@ test "someone who's removed leaves every night, and their id isn't used again" {
 
 test "nobody knows a system that's been removed" {
   var roster = roster_with([])
-  roster.remove_system(pix.id)
+  roster.remove_system(pix)
   expect roster.person(davi.id)?.knows == [ledger.id]
 }
 

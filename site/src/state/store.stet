@@ -28,7 +28,7 @@ pub live can_undo = @history.can_undo()
 pub live can_redo = @history.can_redo()
 
 // Returns whether anything changed.
-pub fn change(make_change: pure fn(edit Roster)) -> ignorable Bool {
+pub fn change<E>(make_change: pure fn(edit Roster) fails E) -> ignorable Bool fails E {
   before = @slot.change(roster => {
     kept = copy roster
     make_change(edit roster)

@@ -7,6 +7,7 @@ import ../rules/names { name_problem }
 import ../rules/team { Leave, Person, PersonId, System, SystemId, Wait, unsaved_id }
 import ../state/store
 import ./form_dialog { FormDialog }
+import ./words
 
 // A leave as it's being typed, which may still lack a date.
 type LeaveEntry { first: Date? = none, last: Date? = none }
@@ -49,7 +50,12 @@ pub view PersonForm(person: Person?, on.close) {
       leaves: @entries.filter_map(entry => entry.leave()),
     }
 
-    store.change(roster => roster.save_person(entered))
+    seen = copy person
+    store.change(roster => roster.save_person(entered, seen)) catch _ {
+      @problem = "{words.outdated(seen?.name else entered.name)} Cancel, and edit again."
+      return
+    }
+
     on.close()
   }
 

@@ -3,6 +3,7 @@ import ../rules/names { name_problem }
 import ../rules/team { Limit, System, SystemId, unsaved_id }
 import ../state/store
 import ./form_dialog { FormDialog }
+import ./words
 
 // Edits a system, or adds one if `system` is none.
 pub view SystemForm(system: System?, on.close) {
@@ -30,7 +31,12 @@ pub view SystemForm(system: System?, on.close) {
       holiday_limit: @holiday_limit,
     }
 
-    store.change(roster => roster.save_system(entered))
+    seen = copy system
+    store.change(roster => roster.save_system(entered, seen)) catch _ {
+      @problem = "{words.outdated(seen?.name else entered.name)} Cancel, and edit again."
+      return
+    }
+
     on.close()
   }
 

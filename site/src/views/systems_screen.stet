@@ -2,6 +2,7 @@
 import icons { Icon }
 import extra/data_table
 import widgets/dialog
+import widgets/toasts
 import ../rules/hours { EveningHour, MorningHour }
 import ../rules/team { System }
 import ../state/store
@@ -71,10 +72,11 @@ pub view SystemsScreen() {
 action remove(system: System) {
   skip if running
 
-  id = system.id
   detail = "It will no longer be checked, or have a call sheet."
   if await dialog.confirm("Remove {system.name}?", detail, accept: "Remove", is_destructive: true) {
-    store.change(roster => roster.remove_system(id))
+    store.change(roster => roster.remove_system(system)) catch _ {
+      toasts.show("{words.outdated(system.name)} Nothing was removed.", kind: :warning)
+    }
   }
 }
 

@@ -3,6 +3,7 @@ import avatar { Avatar }
 import icons { Icon }
 import extra/data_table { Column }
 import widgets/dialog
+import widgets/toasts
 import ../rules/team { Person, System, SystemId }
 import ../state/store
 import ./person_form { PersonForm }
@@ -75,10 +76,11 @@ pub view TeamScreen() {
 action remove(person: Person) {
   skip if running
 
-  id = person.id
   detail = "This leaves their place empty on every night, including those that are over."
   if await dialog.confirm("Remove {person.name}?", detail, accept: "Remove", is_destructive: true) {
-    store.change(roster => roster.remove_person(id))
+    store.change(roster => roster.remove_person(person)) catch _ {
+      toasts.show("{words.outdated(person.name)} Nothing was removed.", kind: :warning)
+    }
   }
 }
 

@@ -33,6 +33,8 @@ pub fn name_of(id: PersonId, roster: Roster) -> Text {
   short_name(roster.person(id) else panic("nobody has this id"), roster.people)
 }
 
+pub fn outdated(name: Str) -> Text { "Another tab has changed {name} in the meantime." }
+
 pub fn reach(outcome: Outcome, roster: Roster) -> Text {
   found = outcome.reach else return "Nobody on call can fix it"
   name = name_of(found.expert, roster)
