@@ -113,3 +113,11 @@ test "a change that can't be saved doesn't pass in silence" {
   choose(tab, "First call", "Heitor Campos")
   expect tab.has_text(css("[role=alert]"), "Your changes couldn't be saved on this device.")
 }
+
+// No test can kill the browser, so this looks in the one area that Stet brings back after a crash.
+test "a change is saved where it outlasts a crash" {
+  tab = open_tab("/")
+  choose(tab, "First call", "Heitor Campos")
+  for button in ["Backups", "Download a backup"] { tab.click(button) }
+  expect tab.stored(:unsent, "roster") == tab.downloads()[0].text()
+}
