@@ -35,7 +35,7 @@ test "saying no to a removal or a fresh start changes nothing" {
 type Upheaval = edited | removed | replaced
 
 fn stir_up(tab: BrowserTab, upheaval: Upheaval, is_heard: Bool) {
-  var roster = json.decode<Roster>(tab.stored(:local, "roster") else panic("nothing was saved"))
+  var roster = json.decode<Roster>(tab.stored(:unsent, "roster") else panic("nothing was saved"))
   match upheaval {
     :edited => {
       roster.people[0].is_shadowing = true
@@ -48,7 +48,7 @@ fn stir_up(tab: BrowserTab, upheaval: Upheaval, is_heard: Bool) {
     }
   }
 
-  tab.store(:local, "roster", json.encode(roster), is_heard)
+  tab.store(:unsent, "roster", json.encode(roster), is_heard)
 }
 
 test "no dialog saves or removes what another tab has changed since it opened, and each says so" {
@@ -58,8 +58,8 @@ test "no dialog saves or removes what another tab has changed since it opened, a
   tab = open_screen(screen)
   for button in ["Keep this one", "{opener} {name}"] { tab.click(button) }
   stir_up(tab, each(Upheaval.all), each(true, false))
-  newest = tab.stored(:local, "roster")
+  newest = tab.stored(:unsent, "roster")
   tab.click(finisher)
-  expect tab.stored(:local, "roster") == newest
+  expect tab.stored(:unsent, "roster") == newest
   expect tab.has_text(css("body"), "Another tab has changed {name}")
 }

@@ -14,12 +14,21 @@ import ./clock
 
 var first_visit = example_roster(Hours {}.night_at(clock.now.0, clock.now.1))
 
-// Undo would erase what another tab has done, so the history ends there.
-live slot =
-  storage.slot("roster", @first_visit, from_text: read_roster, on.outside_change: @history.clear())
+// Earlier versions saved the roster here. It's only read, and stands in until the next change.
+live earlier = storage.slot("roster", @first_visit, from_text: read_roster)
+
+// This is the one area that outlasts a crash. Undo would erase what another tab has done, so the
+// history ends there.
+live slot = storage.slot(
+  "roster",
+  @earlier.value,
+  from_text: read_roster,
+  area: :unsent,
+  on.outside_change: @history.clear(),
+)
 
 pub live current: Roster = @slot.value
-pub live is_unreadable = @slot.is_unreadable
+pub live is_unreadable = @slot.is_unreadable or (@slot.found is none and @earlier.is_unreadable)
 pub live tonight = @current.hours.night_at(clock.now.0, clock.now.1)
 
 var history = undo.History<Roster>.new(max_steps: 100)

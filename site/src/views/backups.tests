@@ -1,4 +1,4 @@
-import test_tabs { BrowserTab, css, open_tab }
+import test_tabs { BrowserTab, css, open_blank_tab, open_tab }
 import ./pages { choose, flagged_days, go_to, names_on }
 
 with test_tabs
@@ -74,15 +74,15 @@ test "the example's notice can be put away" {
 
 test "a damaged roster isn't silently passed over" {
   tab = open_tab("/")
-  tab.store(:local, "roster", `{"people": 3`)
+  tab.store(:unsent, "roster", `{"people": 3`)
   expect tab.has_text(css(".notice[role=alert]"), "couldn't be read")
 }
 
 test "a saved roster that calls someone who isn't on its team counts as damaged" {
   tab = open_tab("/")
   tab.click("Keep this one")
-  saved = tab.stored(:local, "roster") else panic("nothing was saved")
-  tab.store(:local, "roster", saved.replace(`"first":10`, `"first":99`))
+  saved = tab.stored(:unsent, "roster") else panic("nothing was saved")
+  tab.store(:unsent, "roster", saved.replace(`"first":10`, `"first":99`))
   expect tab.has_text(css(".notice[role=alert]"), "couldn't be read")
 }
 
@@ -120,4 +120,33 @@ test "a change is saved where it outlasts a crash" {
   choose(tab, "First call", "Heitor Campos")
   for button in ["Backups", "Download a backup"] { tab.click(button) }
   expect tab.stored(:unsent, "roster") == tab.downloads()[0].text()
+}
+
+fn open_after_upgrade(saved: Str) -> BrowserTab {
+  tab = open_blank_tab()
+  tab.store(:local, "roster", saved)
+  tab.visit("/")
+  tab
+}
+
+test "a roster that an earlier version saved is carried on, and doesn't come back once replaced" {
+  tab = open_after_upgrade(
+    `{"people": [{"id": 1, "name": "Rita", "wait": 5}], "next_id": 3,`
+      + `"systems": [{"id": 2, "name": "Pix", "usual_limit": 0}],`
+      + `"nights": {"2027-03-01": {"order": {"second": 1}}}}`
+  )
+
+  tab.click("Is a local holiday")
+  tab.reload()
+  expect names_on(tab, 1) == ["–", "Rita", "–"] and tab.is_checked("Is a local holiday")
+  for button in ["Backups", "Start again", "Replace"] { tab.click(button) }
+  tab.reload()
+  expect tab.is_visible("Set up your roster")
+}
+
+test "a damaged roster from an earlier version is reported until another takes its place" {
+  tab = open_after_upgrade(`{"people": 3`)
+  expect tab.has_text(css(".notice[role=alert]"), "couldn't be read")
+  for button in ["Start my own", "Replace"] { tab.click(button) }
+  expect tab.count(css(".notice[role=alert]")) == 0
 }

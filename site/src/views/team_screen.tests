@@ -161,8 +161,8 @@ test "saying yes to removing Ana doesn't remove whoever has her id in a new rost
 test "an edit that was refused works the second time, even in a tab that had missed the change" {
   tab = open_screen("Team")
   for button in ["Keep this one", "Edit Ana Ribeiro"] { tab.click(button) }
-  saved = tab.stored(:local, "roster") else panic("nothing was saved")
-  tab.store(:local, "roster", saved.replace("(11) 90000-0101", "555"), is_heard: false)
+  saved = tab.stored(:unsent, "roster") else panic("nothing was saved")
+  tab.store(:unsent, "roster", saved.replace("(11) 90000-0101", "555"), is_heard: false)
   for button in ["Save", "Cancel", "Edit Ana Ribeiro"] { tab.click(button) }
   tab.type("Name", "Ana Prado")
   tab.click("Save")
