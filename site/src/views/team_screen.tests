@@ -168,3 +168,17 @@ test "an edit that was refused works the second time, even in a tab that had mis
   tab.click("Save")
   expect cells(tab, 1)[0] == "AP Ana Prado 555"
 }
+
+test "time away in another year can't pass for this year's" {
+  (first, last, listed) = each(
+    (2026, 2027, "Wed 4 Mar 2026 to Tue 9 Mar"),
+    (2027, 2028, "Thu 4 Mar to Thu 9 Mar 2028"),
+    (2028, 2028, "Sat 4 Mar 2028 to Thu 9 Mar 2028"),
+  )
+
+  tab = open_screen("Team")
+  tab.click("Edit Ana Ribeiro")
+  add_time_away(tab, 1, "{first}-03-04", "{last}-03-09")
+  tab.click("Save")
+  expect cells(tab, 1)[8] == listed
+}
