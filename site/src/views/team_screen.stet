@@ -94,7 +94,9 @@ view Profile(person: Person) {
 
 view TimeAway(person: Person) {
   for at, leave in person.leaves.filter(it => it.last >= store.tonight) key at {
-    <div>"{words.day(leave.first)} to {words.day(leave.last)}"</div>
+    first = words.day_seen_from(leave.first, store.tonight)
+    last = words.day_seen_from(leave.last, store.tonight)
+    <div>"{first} to {last}"</div>
   }
 }
 

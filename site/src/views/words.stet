@@ -13,6 +13,10 @@ pub fn day(date: Date) -> Text {
   "{weekday(date)} {date.day} {time.month_names[date.month - 1].first_bytes(3)}"
 }
 
+pub fn day_seen_from(date: Date, today: Date) -> Text {
+  if date.year == today.year { day(date) } else { "{day(date)} {date.year}" }
+}
+
 pub fn month(month: YearMonth) -> Text { "{time.month_names[month.month - 1]} {month.year}" }
 
 pub fn hour(number: Int) -> Text { "{number.zero_pad(2)}:00" }
