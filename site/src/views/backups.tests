@@ -150,3 +150,9 @@ test "a damaged roster from an earlier version is reported until another takes i
   for button in ["Start my own", "Replace"] { tab.click(button) }
   expect tab.count(css(".notice[role=alert]")) == 0
 }
+
+test "another program's file isn't offered as a backup because it has a next_id" {
+  tab = open_tab("/")
+  open_file(tab, `{"tasks": [{"id": 1}], "next_id": 2}`)
+  expect tab.is_visible("That file isn't a backup of a roster, so nothing has changed.")
+}
