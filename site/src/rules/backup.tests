@@ -70,3 +70,10 @@ test "the example reads back, whichever night of a leap year it's made on" {
     expect read_roster(json.encode(example)) == example
   }
 }
+
+test "a part that's missing from a backup isn't read as an empty one" {
+  part = each("people", "systems", "nights", "next_id")
+  text = json.encode(roster_with([]))
+  expect read_roster(text) is not none
+  expect read_roster(text.replace("\"{part}\":", `"other":`)) is none
+}
