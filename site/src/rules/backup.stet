@@ -1,11 +1,11 @@
 // Reads a roster from text that someone may have edited by hand.
-import json
+import json { RawJson }
 import ./roster { Roster, are_ids_sound, has_no_strangers, is_sound }
 import ./team { unsaved_id }
 
 // Every field of a roster has a default, so without this any JSON object would pass for an empty
 // one.
-data Required { next_id: Int }
+data Required { people: RawJson, systems: RawJson, nights: RawJson, next_id: Int }
 Required is json.Json
 
 pub fn read_roster(text: Str) -> Roster? {
