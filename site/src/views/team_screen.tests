@@ -182,3 +182,14 @@ test "time away in another year can't pass for this year's" {
   tab.click("Save")
   expect cells(tab, 1)[8] == listed
 }
+
+test "a double click removes one spell of time away" {
+  set_time_limit(120s)
+  tab = open_screen("Team")
+  tab.click("Edit Ana Ribeiro")
+
+  // With this many, the dialog is at its full height, and the next row moves under the pointer.
+  for _ in 0..6 { tab.click("Add time away") }
+  tab.double_click(css("label + .leave button"))
+  expect tab.count(css(".leave")) == 5
+}
