@@ -104,11 +104,12 @@ view Leaves(edit entries: List<LeaveEntry>) {
     <div class="leave">
       <label>"First night away" <input type="date" value={edit @entries[at].first}/></label>
       <label>"Last night away" <input type="date" value={edit @entries[at].last}/></label>
+      // The second half of a double click would remove the next row too.
       <button
         type="button"
         class="icon ghost"
         aria-label="Remove this time away"
-        on.click={_ = @entries.remove(at)}
+        on.click={if event.click_count <= 1 { _ = @entries.remove(at) }}
       >
         <Icon name={icons.x}/>
       </button>
