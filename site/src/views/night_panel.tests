@@ -88,3 +88,13 @@ test "the list of people counts their nights in the month that's open" {
   tab.click("First call")
   expect tab.texts(css("[role=option] small"))[..2] == ["0 nights", "1 night"]
 }
+
+test "neither Undo nor Redo erases a change that this tab hasn't heard of yet" {
+  tab = open_tab("/")
+  for button in ["Is a local holiday", "Has month-end jobs", "Undo"] { tab.click(button) }
+  saved = tab.stored(:unsent, "roster") else panic("nothing was saved")
+  tab.store(:unsent, "roster", saved.replace("Ana Ribeiro", "Rita"), is_heard: false)
+  tab.click(each("Undo", "Redo"))
+  expect names_on(tab, 1) == ["João", "Rita", "Bruno"] and marks_on(tab, 1) == (0, 1)
+  expect tab.is_disabled("Undo") and tab.is_disabled("Redo")
+}
