@@ -69,12 +69,15 @@ pub fn fill_month(month: YearMonth) {
 
 pub fn replace_roster(replacement: Roster) { change(roster => roster = replacement) }
 
+// Reading again ends the history if another tab has saved a change that this one hasn't heard of.
 pub fn undo_change() {
+  @slot.read_again()
   var roster = copy @current
   if @history.undo(edit roster) { @slot.set(roster.in_place_of(@current)) }
 }
 
 pub fn redo_change() {
+  @slot.read_again()
   var roster = copy @current
   if @history.redo(edit roster) { @slot.set(roster.in_place_of(@current)) }
 }

@@ -156,3 +156,13 @@ test "another program's file isn't offered as a backup because it has a next_id"
   open_file(tab, `{"tasks": [{"id": 1}], "next_id": 2}`)
   expect tab.is_visible("That file isn't a backup of a roster, so nothing has changed.")
 }
+
+test "while nothing can be saved, Undo still takes back just one change" {
+  tab = open_tab("/")
+  tab.click("Keep this one")
+  tab.set_storage_full(true)
+  choose(tab, "First call", "Heitor Campos")
+  choose(tab, "Second call", "Iara Pereira")
+  tab.click("Undo")
+  expect names_on(tab, 1) == ["Heitor", "Ana", "Bruno"]
+}
