@@ -67,3 +67,14 @@ test "after midnight, the night that's under way can still be exchanged" {
   expect names_on(tab, 28) == ["Bruno", "Ana", "João"]
   expect tab.is_visible("João and Bruno have traded places.")
 }
+
+test "an exchange that goes stale as it's clicked is refused, with a warning" {
+  tab = open_tab("/")
+  tab.click("Keep this one")
+  saved = tab.stored(:unsent, "roster") else panic("nothing was saved")
+  without_ana = saved.replace(`"first":10,"second":1,`, `"first":10,"second":3,`)
+  tab.store(:unsent, "roster", without_ana, is_heard: false)
+  tab.click(css(best_button))
+  expect tab.is_visible("The roster has changed, so that exchange no longer works.")
+  expect tab.stored(:unsent, "roster") == without_ana
+}
