@@ -166,3 +166,14 @@ test "while nothing can be saved, Undo still takes back just one change" {
   tab.click("Undo")
   expect names_on(tab, 1) == ["Heitor", "Ana", "Bruno"]
 }
+
+test "the question before a fresh start says when Undo stops bringing the roster back" {
+  (tab, other) = (open_tab("/"), open_tab("/"))
+  tab.click("Start my own")
+  question = tab.texts(css("dialog"))[0]
+  tab.click("Replace")
+  go_to(other, "Systems")
+  other.type("Starts at", "22:00")
+  expect tab.is_disabled("Undo")
+  expect question.contains("another tab") and question.contains("100 more changes")
+}
