@@ -31,7 +31,9 @@ pub live current: Roster = @slot.value
 pub live is_unreadable = @slot.is_unreadable or (@slot.found is none and @earlier.is_unreadable)
 pub live tonight = @current.hours.night_at(clock.now.0, clock.now.1)
 
-var history = undo.History<Roster>.new(max_steps: 100)
+pub const undo_steps = 100
+
+var history = undo.History<Roster>.new(max_steps: undo_steps)
 
 pub live can_undo = @history.can_undo()
 pub live can_redo = @history.can_redo()

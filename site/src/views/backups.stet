@@ -71,8 +71,8 @@ action restore(file: File) {
 }
 
 fn replace_roster(replacement: Roster, description: Str) {
-  detail =
-    "Its people, systems and nights will all go. Undo brings them back until you leave the page."
+  detail = "Its people, systems and nights will all go. Undo brings them back until you leave the "
+    + "page, make {store.undo_steps} more changes, or change anything in another tab."
   if await dialog.confirm(
     "Replace this roster with {description}?",
     detail,
