@@ -37,6 +37,17 @@ Where the brief is silent, the page decides:
 - An exchange is between two people, on one night or on two nights of the same month. Tonight can be exchanged until it ends, by the device's clock.
 - Filling keeps what's been chosen, and never uses a trainee or someone who's away. It leaves a flag sooner than give someone a third night in a row, which it does only when nobody else is free.
 - Past nights are judged by today's team and limits. They're left out of the month's count of flags.
+- If another tab changes a person or a system while you're editing or removing it, your change is refused, and the page says so.
+
+## Questions for the owner
+
+- **Should there be a limit on nights in a row?** There's none. With a team of four and one expert, filling gives that expert all 31 nights, with no warning. The top exchange can make a run of five, and says only "back to back". A limit would leave more flags or empty places.
+- **Should past nights be kept as they were?** Removing someone erases their past nights and tallies, and a new limit or skill changes past flags. Keeping a record would need former members, and each night's facts, to be saved.
+- **Should the night under way be exchangeable?** It is, to its last minute, and the whole night is then tallied to whoever took it over. Exchanges could stop when it starts.
+- **Should an expert's own wait count?** It doesn't, so an expert on first call is never late, however long they may take to answer.
+- **Should time away that's already over be questioned?** It's saved and not listed, so typing last year by mistake leaves that person an expert on this year's nights. The form could warn.
+- **What should happen if the saved roster can't be read?** The page warns and shows the example, which is also what a backup then holds. The next change ends the warning. The damaged text stays in the browser's storage, and the page could offer it as a file.
+- **Should the example's call sheets say that they're made up?** They say so on screen, but not on paper.
 
 ## What's proved
 
@@ -69,6 +80,7 @@ The claims are in site/src/rules, and hold for every roster. They end at the ans
 
 - Choosing someone gives them that place. If they had another that night, the two places are swapped. Nothing else changes, and choosing someone who has been removed does nothing.
 - Someone who's removed is left on no night, and everyone else keeps their places.
+- Saving or removing a person or a system is refused, and changes nothing, exactly when it's no longer as the lead saw it.
 - Saving a person or a system keeps what it's given, and changes no night. Nobody knows a system that's just been added.
 - A backup or a saved roster is read only if it's sound: its ids have each been given out once, and everyone on call is on the team. Choosing, filling, exchanging, and saving or removing a person or a system keep it so, and a newcomer to it inherits no nights. This is proved of each of those edits, so a new kind of edit needs the claim too.
 - No screen calls the functions that remove a person or a system, or replace the roster, until the lead has confirmed. These three claims are in site/src/app.stet, and rely on Stet's experimental model of a page.
@@ -81,11 +93,11 @@ That nobody has two places on a night, that time away doesn't end before it star
 
 - Whom filling picks: avoiding a third night in a row, then flags, and then an uneven share. It's a good guess, and may not be the best roster.
 - The order of the offers, and that none is listed twice.
-- That a roster reads back as it was saved, and that the example is sound. Marking a night and changing the hours have no claims.
+- That a roster reads back as it was saved, and that the example is sound. Marking a night and changing the hours have no claims, and none says that dragging a call order keeps the roster sound.
 - The forms, reading the clock, saving, undo and two tabs at once.
 - All that's drawn or printed. The page tests read back the calendar, the grid, the timelines, the tally and the call sheets. The example's sheets each fit a page of A4, and very long names may need two.
 
-No test sees the browser's print dialog open, or the warning for an exchange that went stale just as it was clicked.
+No test sees the browser's print dialog open, or kills the browser. That Print asks for the dialog, and that changes outlast a crash, were tried by hand in Chromium.
 
 ## The code
 
