@@ -65,6 +65,9 @@ pub fn Roster.person(self, id: PersonId) -> read Person? {
 }
 
 pub fn Roster.system(self, id: SystemId) -> read System? {
+  claim if result is some(found) { found.id == id and @systems.has(found) }
+  claim (result is none) == every system in @systems { system.id != id }
+
   @systems.first_where(system => system.id == id)
 }
 
