@@ -1,4 +1,4 @@
-import ./fixtures { ana, bruno, carla, davi, january, roster_with, trainee }
+import ./fixtures { ana, bruno, carla, davi, january, march, pix_team, roster_with, trainee }
 import ./team { Leave, Person }
 
 const month = YearMonth { year: 2027, month: 1 }
@@ -19,6 +19,14 @@ test "a team of equals shares the month evenly, with no two nights in a row" {
     expect tally(roster, person.id, month).nights is 10 | 11
     expect dates_of(month).all(date => streak(roster, person.id, date, 1) <= 1)
   }
+}
+
+test "nine people who all know the only system share its first calls" {
+  var roster = pix_team(["A", "B", "C", "D", "E", "F", "G", "H", "I"], [])
+  fill_month(edit roster, march(1).year_month(), march(1))
+  tallies = roster.people.map(person => tally(roster, person.id, march(1).year_month()))
+  expect tallies.map(it => it.nights).sorted() == [10, 10, 10, 10, 10, 10, 11, 11, 11]
+  expect tallies.map(it => it.first).sorted() == [3, 3, 3, 3, 3, 4, 4, 4, 4]
 }
 
 // Only Davi knows anything, so filling wants him on every night.

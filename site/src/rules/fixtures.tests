@@ -9,6 +9,8 @@ pub fn january(day: Int) -> Date {
   Date { year: 2027, month: 1, day: 1 }.plus_days(day - 1) else panic("that's off the calendar")
 }
 
+pub fn march(day: Int) -> Date { january(59 + day) }
+
 pub const pix = System { id: SystemId(1), name: "Pix", usual_limit: 5, holiday_limit: 0 }
 
 pub const ledger = System {
@@ -45,5 +47,16 @@ pub fn roster_with(nights: [(Int, List<Person>)]) -> Roster {
     for at, person in called { roster.assign(january(day), Place.all[at], person.id) }
   }
 
+  roster
+}
+
+// Every wait is 10 minutes, and so is the limit of the only system, which just the experts know.
+pub fn pix_team(experts: [Str], others: [Str]) -> Roster {
+  var roster = Roster { systems: [System { id: pix.id, name: "Pix", usual_limit: 10 }], next_id: 2 }
+  for name in experts {
+    roster.save_person(Person { id: PersonId(0), name, wait: 10, knows: [pix.id] })
+  }
+
+  for name in others { roster.save_person(Person { id: PersonId(0), name, wait: 10 }) }
   roster
 }
