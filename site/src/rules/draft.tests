@@ -1,3 +1,4 @@
+import random
 import ./fixtures { ana, bruno, carla, davi, january, march, pix_team, roster_with, trainee }
 import ./team { Leave, Person }
 
@@ -165,6 +166,65 @@ test "every place is filled, and a run of three is made only when nobody rested 
       given = run.filter(day => not is_on_call(before, person, day))
       if run.all(day => is_on_call(after, person, day)) and not given.is_empty() {
         expect given.any(day => not is_anyone_rested_left(after, day))
+      }
+    }
+  }
+}
+
+// The seed decides each person's wait and skills, and who had which nights before 31 January.
+fn drawn_roster(seed: u32, team_size: Int) -> Roster {
+  var rng = random.new(seed), roster = Roster { ..roster_with([]), people: [] }
+  for _ in 0..team_size {
+    knows = roster.systems.map(system => system.id).filter(_ => rng.below(2) == 0)
+    roster.save_person(Person { id: PersonId(0), name: "Ana", wait: 1 + rng.below(8), knows })
+  }
+
+  for day in [16, 18, 20, 22, 24, 26, 29, 30] {
+    for place in Place.all {
+      roster.assign(january(day), place, roster.people[rng.below(team_size)].id)
+    }
+  }
+
+  roster
+}
+
+// How good a call order for the 31st is: its third nights in a row, its flags and its load.
+fn standing(roster: Roster, called: [Person]) -> (Int, Int, Int) {
+  var night = Night {}, third_nights = 0, load = 0
+  for at, person in called {
+    night = night.placing(person.id, Place.all[at])
+    load += tally(roster, person.id, month).nights
+    if is_on_call(roster, person, 30) { load += 3 }
+    if is_on_call(roster, person, 30) and is_on_call(roster, person, 29) {
+      third_nights += 1
+      load += 3
+    }
+  }
+
+  (third_nights, flagged(roster, january(31), night).size, load)
+}
+
+type TeamSize = Int where 3 <= it <= 10
+
+test "no call order that's as good begins with someone who has had fewer first calls" (
+  seed: u32,
+  team_size: TeamSize,
+) {
+  var before = drawn_roster(seed, team_size)
+  kept = before.people[0].id
+  place_kept: Place? = each(none, Place.second, Place.third)
+  if place_kept is some(place) { before.assign(january(31), place, kept) }
+  var after = copy before
+  fill_month(edit after, month, january(31))
+  chosen = after.called(after.night(january(31)))
+  chosen_standing = standing(before, chosen)
+  for first in before.people {
+    if tally(before, first.id, month).first >= tally(before, chosen[0].id, month).first { continue }
+    for second in before.people.filter(it => it != first) {
+      for third in before.people.filter(it => it != first and it != second) {
+        other = [first, second, third]
+        if place_kept is some(place) and other[Int(place)].id != kept { continue }
+        expect standing(before, other) != chosen_standing
       }
     }
   }
