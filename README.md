@@ -36,6 +36,7 @@ Where the brief is silent, the page decides:
 - Nobody has two places on one night. Choosing them again swaps the two.
 - An exchange is between two people, on one night or on two nights of the same month. Tonight can be exchanged until it ends, by the device's clock.
 - Filling keeps what's been chosen, and never uses a trainee or someone who's away. It leaves a flag sooner than give someone a third night in a row, which it does only when nobody else is free.
+- Of call orders that are otherwise as good, filling takes one whose first call has had the fewest first calls that month.
 - Past nights are judged by today's team and limits. They're left out of the month's count of flags.
 - If another tab changes a person or a system while you're editing or removing it, your change is refused, and the page says so.
 

@@ -60,7 +60,7 @@ pub fn fill_month(edit roster: Roster, month: YearMonth, tonight: Date) {
   }
 }
 
-type Candidate { id: PersonId, is_overworked: Bool, load: Int }
+type Candidate { id: PersonId, is_overworked: Bool, load: Int, first_calls: Int }
 type Attempt { night: Night, overworked: Int = 0, flags: Int = 0, load: Int = 0 }
 
 spec fn all_only_fill(attempts: [Attempt], roster: Roster, date: Date) -> Bool {
@@ -87,13 +87,50 @@ fn filled(roster: Roster, date: Date) -> Night {
     }
 
     if next.is_empty() { break }
-    next.sort_by(attempt => (attempt.overworked, attempt.flags, attempt.load))
+    next.sort_by(attempt => attempt.rank())
     next.truncate(beam_width)
     best = next
   }
 
-  best[0].night
+  with_fairest_first(best[0], available, roster, date)
 }
+
+// Of the call orders that are as good as `best`, takes one whose first call has had the fewest. The
+// beam may have dropped it for how it looked half filled, so breaking ties there wouldn't do.
+fn with_fairest_first(best: Attempt, available: [Candidate], roster: Roster, date: Date) -> Night {
+  start = Attempt { night: roster.night(date) }
+  if start.night.order.first is not none { return best.night }
+  free = available.filter(it => not start.night.order.has(it.id))
+  for first in free.sorted_by(it => (it.first_calls, best.night.order.first != it.id)) {
+    if best.night.order.first == first.id { break }
+    if start.adding(first, :first, roster, date).matching(best, free, roster, date) is some(night) {
+      return night
+    }
+  }
+
+  best.night
+}
+
+// Fills the rest of the places that `best` does, if that can be done as well as it does.
+fn Attempt.matching(self, best: Attempt, free: [Candidate], roster: Roster, date: Date) -> Night? {
+  places = @night.order.empty_places().filter(place => best.night.order.at(place) is not none)
+  if places.is_empty() {
+    return if @rank() <= best.rank() { @night } else { none }
+  }
+
+  for candidate in free {
+    // Counting flags is slow, so it's skipped where the load can't come out the same.
+    spare_load = best.load - @load - candidate.load
+    if spare_load < 0 or (places.size == 1 and spare_load > 0) { continue }
+    if @night.order.has(candidate.id) { continue }
+    next = @adding(candidate, places[0], roster, date)
+    if next.matching(best, free, roster, date) is some(night) { return night }
+  }
+
+  none
+}
+
+fn Attempt.rank(self) -> (Int, Int, Int) { (@overworked, @flags, @load) }
 
 fn Attempt.adding(self, candidate: Candidate, place: Place, roster: Roster, date: Date) -> Attempt {
   night = @night.placing(candidate.id, place)
@@ -127,11 +164,12 @@ fn candidates(roster: Roster, date: Date) -> List<Candidate> {
     .filter(person => not person.is_shadowing and not person.is_away(date))
     .map(person => {
       adjoining = streak(roster, person.id, date, -1) + streak(roster, person.id, date, 1)
-      nights = tally(roster, person.id, date.year_month()).nights
+      so_far = tally(roster, person.id, date.year_month())
       Candidate {
         id: person.id,
         is_overworked: adjoining >= 2,
-        load: nights + adjoining * back_to_back_weight,
+        load: so_far.nights + adjoining * back_to_back_weight,
+        first_calls: so_far.first,
       }
     })
 }

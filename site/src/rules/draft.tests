@@ -95,7 +95,7 @@ test "whoever had last night is spared, though the others have had more nights" 
   var roster = roster_with([(1, [bruno, carla, davi]), (3, [bruno, carla, davi]), (30, [ana])])
   roster.systems.clear()
   fill_month(edit roster, month, january(31))
-  expect roster.night(january(31)).order.people() == [bruno.id, carla.id, davi.id]
+  expect roster.night(january(31)).order.people() == [carla.id, bruno.id, davi.id]
 }
 
 test "with nobody to call on, nothing changes" {
