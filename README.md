@@ -14,7 +14,7 @@ It's a web page with no server, written in Stet. Stet's pages are experimental, 
 The first visit shows a made-up team. **Start my own** clears it.
 
 - **Systems** has how soon each system needs an expert, on a usual night, at month-end and on a holiday. The night's hours are set here too.
-- **Team** has who knows which systems, how long to wait for each person, who's shadowing and who's away.
+- **Team** has who knows which systems, how long to wait for each person, who's shadowing and who's away. The most nights in a row is set here too.
 - **Roster** is the month. Open a night to choose its first, second and third call, to mark it for month-end jobs or a holiday, and to see the exchanges that would clear its flags. **Fill empty places** drafts the rest of the month, so mark its nights first.
 - **Tally** counts each person's nights, and **Call sheets** prints a sheet for each system.
 
@@ -35,20 +35,24 @@ Where the brief is silent, the page decides:
 - A holiday with month-end jobs has the tighter of those two limits.
 - Nobody has two places on one night. Choosing them again swaps the two.
 - An exchange is between two people, on one night or on two nights of the same month. Tonight can be exchanged until it ends, by the device's clock.
-- Filling keeps what's been chosen, and never uses a trainee or someone who's away. It leaves a flag sooner than give someone a third night in a row, which it does only when nobody else is free.
+- Filling keeps what's been chosen, and never uses a trainee or someone who's away. It leaves a flag sooner than give someone a third night in a row, which it does only when nobody else is free and the limit allows it.
 - Of call orders that are otherwise as good, filling takes one whose first call has had the fewest first calls that month.
-- Past nights are judged by today's team and limits. They're left out of the month's count of flags.
+- Past nights are judged by today's limits and skills. They're left out of the month's count of flags.
 - If another tab changes a person or a system while you're editing or removing it, your change is refused, and the page says so.
+- If the saved roster can't be read, a warning offers its text as a file. Both stay, through edits and reloads, until you dismiss them or open a backup.
+- The form says when a spell of time away is already over, and still saves it.
+- While the page calls the team made up, so does each printed sheet.
 
-## Questions for the owner
+Nights in a row:
 
-- **Should there be a limit on nights in a row?** There's none. With a team of four and one expert, filling gives that expert all 31 nights, with no warning. The top exchange can make a run of five, and says only "back to back". A limit would leave more flags or empty places.
-- **Should past nights be kept as they were?** Removing someone erases their past nights and tallies, and a new limit or skill changes past flags. Keeping a record would need former members, and each night's facts, to be saved.
-- **Should the night under way be exchangeable?** It is, to its last minute, and the whole night is then tallied to whoever took it over. Exchanges could stop when it starts.
-- **Should an expert's own wait count?** It doesn't, so an expert on first call is never late, however long they may take to answer.
-- **Should time away that's already over be questioned?** It's saved and not listed, so typing last year by mistake leaves that person an expert on this year's nights. The form could warn.
-- **What should happen if the saved roster can't be read?** The page warns and shows the example, which is also what a backup then holds. The next change ends the warning. The damaged text stays in the browser's storage, and the page could offer it as a file.
-- **Should the example's call sheets say that they're made up?** They say so on screen, but not on paper.
+- A run is a person's consecutive nights, in any place, including past nights and other months. The limit on it is from 1 to 14, for everyone. It's 3 at first, and in older saves and backups.
+- Neither filling nor an exchange ever gives anyone a new night in a run over the limit. Filling leaves the place empty, and says why. Swaps within a night are unaffected.
+- You may still choose anyone by hand, and lowering the limit moves nobody. Each night of a run over the limit then has a warning, which isn't a flag.
+
+Someone who leaves:
+
+- Removing someone empties their places from tonight on. It changes no call order, flag or tally of a night that's over, which goes by their details as at removal.
+- Tally lists them, as having left, in the months where they have a night. They can't be chosen, filled in or offered. A newcomer may have their name, and inherits nothing.
 
 ## What's proved
 
