@@ -77,3 +77,10 @@ test "a part that's missing from a backup isn't read as an empty one" {
   expect read_roster(text) is not none
   expect read_roster(text.replace("\"{part}\":", `"other":`)) is none
 }
+
+test "an older backup allows 3 nights in a row, and one with a limit out of range is refused" {
+  parts = `"people": [], "systems": [], "nights": {}, "next_id": 1`
+  expect read_roster("\{{parts}}")?.run_limit == 3
+  expect read_roster("\{{parts}, \"run_limit\": 14}")?.run_limit == 14
+  expect read_roster("\{{parts}, \"run_limit\": {each(0, 15)}}") is none
+}

@@ -3,7 +3,7 @@ import json { Json }
 import time { Date }
 import ./hours { Hours }
 import ./night { Night, Place }
-import ./team { Person, PersonId, System, SystemId, unsaved_id }
+import ./team { Person, PersonId, RunLimit, System, SystemId, unsaved_id }
 
 pub data Roster {
   people: List<Person> = [],
@@ -11,6 +11,7 @@ pub data Roster {
   // Each night is filed under the date that it starts on.
   nights: Map<Date, Night> = Map(),
   hours: Hours = Hours {},
+  run_limit: RunLimit = 3,
   // An id is never used again, so a newcomer can't inherit someone else's nights.
   next_id: Int = 1,
   is_example: Bool = false,

@@ -12,6 +12,9 @@ pub const unsaved_id = 0
 pub type Wait = Int where 1 <= it <= 1440, "Enter from 1 to 1440 minutes."
 pub type Limit = Int where 0 <= it <= 1440, "Enter from 0 to 1440 minutes."
 
+// The most nights in a row that anyone should have.
+pub type RunLimit = Int where 1 <= it <= 14
+
 // The nights that someone is away, by the dates that they start on. Both ends are included.
 pub data Leave { first: Date, last: Date } where first <= last
 

@@ -29,6 +29,12 @@ pub fn open_before_dawn() -> BrowserTab {
 
 pub fn go_to(tab: BrowserTab, screen: Str) { tab.click(role(:tab, screen)) }
 
+pub fn set_run_limit(tab: BrowserTab, entry: Str) {
+  go_to(tab, "Team")
+  tab.type("Most nights in a row", entry)
+  tab.press("enter")
+}
+
 // A table's rows are numbered from 1.
 pub fn cells(tab: BrowserTab, row: Int) -> List<Text> {
   tab.texts(css("tbody tr:nth-child({row}) > *"))

@@ -4,7 +4,7 @@ import icons { Icon }
 import extra/data_table { Column }
 import widgets/dialog
 import widgets/toasts
-import ../rules/team { Person, System, SystemId }
+import ../rules/team { Person, RunLimit, System, SystemId }
 import ../state/store
 import ./person_form { PersonForm }
 import ./tables { RowButtons, every_row }
@@ -68,6 +68,7 @@ pub view TeamScreen() {
       }
     }
   </data_table.Table>
+  <RunLimitField/>
   if @is_form_open {
     <PersonForm key={@editing?.id} person={@editing} on.close={@is_form_open = false}/>
   }
@@ -82,6 +83,25 @@ action remove(person: Person) {
       toasts.show("{words.outdated(person.name)} Nothing was removed.", kind: :warning)
     }
   }
+}
+
+view RunLimitField() {
+  // The field holds text, so that a blank or a word is refused in the same way as 15.
+  fn set(entry: Str) {
+    if entry.trim().to_int() is some(number) and RunLimit.of(number) is some(limit) {
+      store.change(roster => roster.run_limit = limit)
+    } else {
+      toasts.show("Most nights in a row must be a whole number from 1 to 14.", kind: :warning)
+    }
+  }
+
+  <label class="run-limit">
+    "Most nights in a row"
+    <input inputmode="numeric" value="{store.current.run_limit}" on.change={set(value)}/>
+  </label>
+  <p class="lede">
+    "Filling and exchanges keep everyone within this. You can go over it by hand, with a warning."
+  </p>
 }
 
 view Profile(person: Person) {

@@ -1,5 +1,5 @@
 import test_tabs { BrowserTab, css, role }
-import ./pages { cells, flagged_days, go_to, names_on, open_screen }
+import ./pages { cells, flagged_days, go_to, names_on, open_screen, set_run_limit }
 
 with test_tabs
 
@@ -192,4 +192,21 @@ test "a double click removes one spell of time away" {
   for _ in 0..6 { tab.click("Add time away") }
   tab.double_click(css("label + .leave button"))
   expect tab.count(css(".leave")) == 5
+}
+
+test "the most nights in a row is 3 at first, and a new limit outlasts a reload" {
+  entry = each("1", "14")
+  tab = open_screen("Team")
+  expect tab.value("Most nights in a row") == "3"
+  set_run_limit(tab, entry)
+  tab.reload()
+  go_to(tab, "Team")
+  expect tab.value("Most nights in a row") == entry
+}
+
+test "any other limit on nights in a row is refused, with the range" {
+  tab = open_screen("Team")
+  set_run_limit(tab, each("0", "15", "-1", "2.5", "many", ""))
+  expect tab.is_visible("Most nights in a row must be a whole number from 1 to 14.")
+  expect tab.value("Most nights in a row") == "3" and tab.is_disabled("Undo")
 }
