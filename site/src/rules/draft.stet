@@ -4,6 +4,7 @@ import time { Date, YearMonth }
 import ./cover { flagged }
 import ./night { Night, Place }
 import ./roster { Roster, is_sound }
+import ./runs { adds_to_no_long_run, run_through }
 import ./tally { dates_of, tally, works }
 import ./team { Person, PersonId }
 
@@ -47,6 +48,7 @@ spec fn is_draft_of(after: Roster, before: Roster, month: YearMonth, tonight: Da
 pub fn fill_month(edit roster: Roster, month: YearMonth, tonight: Date) {
   claim is_draft_of(roster, old roster, month, tonight)
   claim if is_sound(old roster) { is_sound(roster) }
+  claim adds_to_no_long_run(roster, old roster)
 
   var dates = dates_of(month).filter(date => date >= tonight)
 
@@ -154,38 +156,37 @@ spec fn makes_three_in_a_row(roster: Roster, person: PersonId, date: Date) -> Bo
 }
 
 // Trainees are left for the lead to place, since she knows whom they should shadow.
+fn can_be_drafted(person: Person, date: Date) -> Bool {
+  not person.is_shadowing and not person.is_away(date)
+}
+
 fn candidates(roster: Roster, date: Date) -> List<Candidate> {
   claim every candidate in result { is_available(roster.people, candidate.id, date) }
   claim every candidate in result {
     candidate.is_overworked == makes_three_in_a_row(roster, candidate.id, date)
   }
 
-  roster.people
-    .filter(person => not person.is_shadowing and not person.is_away(date))
-    .map(person => {
-      adjoining = streak(roster, person.id, date, -1) + streak(roster, person.id, date, 1)
-      so_far = tally(roster, person.id, date.year_month())
-      Candidate {
-        id: person.id,
-        is_overworked: adjoining >= 2,
-        load: so_far.nights + adjoining * back_to_back_weight,
-        first_calls: so_far.first,
-      }
-    })
+  roster.people.filter(person => can_be_drafted(person, date)).filter_map(person => {
+    in_a_row = run_through(roster, person.id, date).nights()
+    if in_a_row > roster.run_limit { return none }
+    so_far = tally(roster, person.id, date.year_month())
+    Candidate {
+      id: person.id,
+      is_overworked: in_a_row >= 3,
+      load: so_far.nights + (in_a_row - 1) * back_to_back_weight,
+      first_calls: so_far.first,
+    }
+  })
 }
 
-// How many nights in a row the person has on one side of a date.
-fn streak(roster: Roster, person: PersonId, date: Date, direction: Int) -> Int {
-  require direction == -1 or direction == 1
-  claim result >= 0
-  claim (result >= 1) == works_after(roster, person, date, direction)
-  claim (result >= 2) == (result >= 1 and works_after(roster, person, date, 2 * direction))
-
-  var nights = 0
-  while date.plus_days((nights + 1) * direction) is some(next)
-      and roster.night(next).order.has(person) {
-    nights += 1
-  }
-
-  nights
+// Whether the month has an empty place that someone could take, but for the limit on their run.
+pub fn is_held_back_by_limit(roster: Roster, month: YearMonth, tonight: Date) -> Bool {
+  dates_of(month).any(date => {
+    order = roster.night(date).order
+    date >= tonight and not order.empty_places().is_empty() and roster.people.any(person => {
+      can_be_drafted(person, date)
+        and not order.has(person.id)
+        and run_through(roster, person.id, date).nights() > roster.run_limit
+    })
+  })
 }

@@ -18,7 +18,9 @@ test "a team of equals shares the month evenly, with no two nights in a row" {
   fill_month(edit roster, month, january(1))
   for person in roster.people {
     expect tally(roster, person.id, month).nights is 10 | 11
-    expect dates_of(month).all(date => streak(roster, person.id, date, 1) <= 1)
+    for day in 1..31 {
+      expect not (is_on_call(roster, person, day) and is_on_call(roster, person, day + 1))
+    }
   }
 }
 
@@ -75,6 +77,35 @@ test "a third night in a row is given sooner than leave a place empty" {
   fill_month(edit roster, month, january(31))
   order = roster.night(january(31)).order
   expect order.empty_places() == [] and order.has(bruno.id) and order.has(carla.id)
+}
+
+fn days_in_march(roster: Roster, person: Person) -> List<Int> {
+  dates = dates_of(march(1).year_month())
+  dates.filter(date => roster.night(date).order.has(person.id)).map(date => Int(date.day))
+}
+
+test "the only expert of four gets nights off, though that leaves flags" {
+  var roster = pix_team(["Ana"], ["Bruno", "Carla", "Davi"])
+  fill_month(edit roster, march(1).year_month(), march(1))
+  for person in roster.people {
+    days = days_in_march(roster, person)
+    for at in 3..days.size { expect days[at] - days[at - 3] > 3 }
+  }
+
+  expect days_in_march(roster, roster.people[0]).size <= 24
+  dates = dates_of(march(1).year_month())
+  expect dates.count(date => not flagged(roster, date, roster.night(date)).is_empty()) >= 7
+}
+
+test "a place is left empty sooner than go over the limit, counting February's nights" {
+  var roster = pix_team(["Ana"], [])
+  for day in [-1, 0] { roster.assign(march(day), :first, roster.people[0].id) }
+  var strict = Roster { ..roster, run_limit: 1 }
+  fill_month(edit roster, march(1).year_month(), march(1))
+  expect days_in_march(roster, roster.people[0])
+    == List.filled_by(31, at => at + 1).filter(day => day is not 2 | 6 | 10 | 14 | 18 | 22 | 26 | 30)
+  fill_month(edit strict, march(1).year_month(), march(1))
+  expect days_in_march(strict, strict.people[0]) == List.filled_by(15, at => 2 * at + 2)
 }
 
 test "a marked night gets the only expert ahead of the nights before it" {
@@ -139,33 +170,46 @@ fn is_on_call(roster: Roster, person: Person, day: Int) -> Bool {
   roster.night(january(day)).order.has(person.id)
 }
 
-fn is_anyone_rested_left(roster: Roster, day: Int) -> Bool {
+fn would_have_in_a_row(roster: Roster, person: Person, day: Int, nights: Int) -> Bool {
+  days = List.filled_by(2 * nights - 1, at => day - nights + 1 + at)
+  pattern = days.map(it => if it == day or is_on_call(roster, person, it) { "x" } else { "-" })
+  pattern.join("").contains("x".repeat(nights))
+}
+
+fn is_anyone_left(roster: Roster, day: Int, within: Int) -> Bool {
   roster.people.any(person => {
-    days = [day - 2, day - 1, day, day + 1, day + 2]
-    pattern = days.map(it => if it == day or is_on_call(roster, person, it) { "x" } else { "-" })
-    not is_on_call(roster, person, day) and not pattern.join("").contains("xxx")
+    not is_on_call(roster, person, day) and not would_have_in_a_row(roster, person, day, within + 1)
   })
 }
 
-test "every place is filled, and a run of three is made only when nobody rested is left" (
+test "every place is filled within the limit, and a run of three only when nobody rested is left" (
   chosen: List<(LateDay, Place, u8)>,
   tonight: LateDay,
 ) {
   var before = with_one_expert([])
   before.people.truncate(each(4, 5, 7))
+  before.run_limit = each(1, 2, 3, 14)
   for (day, place, who) in chosen {
     before.assign(january(day), place, before.people[who % before.people.size].id)
   }
 
   var after = copy before
   fill_month(edit after, month, january(tonight))
-  for day in tonight..=31 { expect after.night(january(day)).order.people().size == 3 }
+  for day in tonight..=31 {
+    expect after.night(january(day)).order.people().size == 3
+      or not is_anyone_left(after, day, before.run_limit)
+  }
+
   for person in after.people {
     for middle in 24..=34 {
+      if is_on_call(after, person, middle) and not is_on_call(before, person, middle) {
+        expect not would_have_in_a_row(after, person, middle, before.run_limit + 1)
+      }
+
       run = [middle - 1, middle, middle + 1]
       given = run.filter(day => not is_on_call(before, person, day))
       if run.all(day => is_on_call(after, person, day)) and not given.is_empty() {
-        expect given.any(day => not is_anyone_rested_left(after, day))
+        expect given.any(day => not is_anyone_left(after, day, 2))
       }
     }
   }

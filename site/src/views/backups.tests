@@ -48,7 +48,7 @@ test "a roster can be built from nothing" {
   choose(tab, "First call", "Rita")
   expect flagged_days(tab).size == 30
   tab.click("Fill 92 empty places")
-  expect tab.is_visible("Nobody is free for 62 places.")
+  expect tab.is_visible("Nobody is free for 69 places, within the limit of 3 nights in a row.")
 }
 
 test "each screen of an empty roster says so" {

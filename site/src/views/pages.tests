@@ -1,6 +1,8 @@
 // Helpers for the page tests, whose clock starts on Monday 1 March 2027, at 09:00 UTC. They work on
 // the example roster, and their answers are worked out by hand from rules/example.stet.
+import json
 import test_tabs { BrowserTab, css, open_blank_tab, open_tab, role }
+import ../rules/roster { Roster }
 
 pub fn names_on(tab: BrowserTab, day: Int) -> List<Text> { tab.texts(css("#day-{day} .name")) }
 
@@ -16,6 +18,13 @@ pub fn choose(tab: BrowserTab, place: Str, name: Str) {
 pub fn open_screen(name: Str) -> BrowserTab {
   tab = open_tab("/")
   go_to(tab, name)
+  tab
+}
+
+// Opens the page on this roster, in place of the example.
+pub fn open_with(roster: Roster) -> BrowserTab {
+  tab = open_tab("/")
+  tab.store(:unsent, "roster", json.encode(roster))
   tab
 }
 

@@ -1,5 +1,6 @@
 import icons { Icon }
 import widgets/toasts
+import ../rules/draft { is_held_back_by_limit }
 import ../rules/outlook { Outlook, has_month_end, outlook }
 import ../state/selection
 import ../state/store
@@ -8,6 +9,7 @@ import ./coverage { Coverage }
 import ./first_steps { FirstSteps }
 import ./month_heading { MonthHeading }
 import ./night_panel { NightPanel }
+import ./words
 
 live ahead = outlook(store.current, selection.month, store.tonight)
 
@@ -38,10 +40,12 @@ pub view RosterScreen() {
 fn fill() {
   store.fill_month(selection.month)
   if @ahead.empty_places == 0 { return toasts.show("Every place is filled.", kind: :success) }
-  toasts.show(
-    "Nobody is free for {@ahead.empty_places.with_noun("place", "places")}.",
-    kind: :warning,
-  )
+  var message = "Nobody is free for {@ahead.empty_places.with_noun("place", "places")}"
+  if is_held_back_by_limit(store.current, selection.month, store.tonight) {
+    message += ", within the limit of {words.in_a_row(store.current.run_limit)}"
+  }
+
+  toasts.show("{message}.", kind: :warning)
 }
 
 view Summary() {

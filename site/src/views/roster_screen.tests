@@ -1,5 +1,7 @@
 import test_tabs { BrowserTab, css, open_tab, wait }
-import ./pages { choose, flagged_days, names_on, open_before_dawn, open_night }
+import ../rules/fixtures { march, pix_team }
+import ../rules/team { Leave }
+import ./pages { choose, flagged_days, names_on, open_before_dawn, open_night, open_with }
 
 with test_tabs
 
@@ -49,4 +51,17 @@ test "after midnight, filling reaches the night that's under way, and none that'
   expect names_on(tab, 27) == ["–", "Gabriela", "Iara"]
   expect names_on(tab, 28) == ["Heitor", "Ana", "Bruno"]
   expect tab.is_visible("Every place is filled.")
+}
+
+test "filling mentions the limit just when that kept someone off a night" {
+  (first_night_away, message) = each(
+    (4, "Nobody is free for 90 places."),
+    (5, "Nobody is free for 90 places, within the limit of 3 nights in a row."),
+  )
+
+  var roster = pix_team(["Ana"], [])
+  roster.people[0].leaves = [Leave { first: march(first_night_away), last: march(31) }]
+  tab = open_with(roster)
+  tab.click("Fill 93 empty places")
+  expect tab.is_visible(message)
 }

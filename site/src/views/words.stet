@@ -25,6 +25,8 @@ pub fn hours(night: Hours) -> Text {
   "{hour(night.starts)} until {hour(night.ends)} the next morning"
 }
 
+pub fn in_a_row(nights: Int) -> Text { "{nights.with_noun("night", "nights")} in a row" }
+
 pub fn system_names(systems: [System]) -> Text { systems.map(system => system.name).join(", ") }
 
 // A first name will do, unless a colleague shares it.
