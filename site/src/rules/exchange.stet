@@ -4,6 +4,7 @@ import ./cover { outcome }
 import ./escalation { Outcome }
 import ./night { Night, Place }
 import ./roster { Roster, differs_only_in_calls, is_sound }
+import ./runs { Run, adds_to_no_long_run, is_run_through, run_through }
 import ./tally { move_keeps_tally, tally, works }
 import ./team { PersonId, System }
 
@@ -55,6 +56,25 @@ pub fn Exchange.night_after(self, roster: Roster, date: Date) -> Night {
   night
 }
 
+// The runs that the two people's new nights would lie in, starting with this night's.
+pub fn Exchange.new_runs(self, roster: Roster) -> List<Run> {
+  claim if @here.date == @there.date {
+    result.is_empty()
+  } else {
+    result is [here, there]
+      and here.person == @there.person
+      and is_run_through(here, roster, @here.date, @there.date)
+      and there.person == @here.person
+      and is_run_through(there, roster, @there.date, @here.date)
+  }
+
+  if @is_within_night() { return [] }
+  [
+    run_through(roster, @there.person, @here.date, given_up: @there.date),
+    run_through(roster, @here.person, @there.date, given_up: @here.date),
+  ]
+}
+
 fn Duty.can_be_given_up(self, roster: Roster, tonight: Date) -> Bool {
   @date >= tonight and roster.night(@date).order.at(@place) == @person
 }
@@ -102,9 +122,12 @@ pub fn Exchange.is_allowed(self, roster: Roster, tonight: Date) -> Bool {
   spec is_to_come = tonight <= @here.date and tonight <= @there.date
   spec is_harmless = harms_nothing(roster, @here.date, @night_after(roster, @here.date))
     and harms_nothing(roster, @there.date, @night_after(roster, @there.date))
-  claim result == (can_trade(@here, @there, roster) and is_to_come and is_harmless)
+  spec is_within_limit = every run in @new_runs(roster) { run.nights() <= roster.run_limit }
+  claim result
+    == (can_trade(@here, @there, roster) and is_to_come and is_harmless and is_within_limit)
 
   if not @is_possible(roster, tonight) { return false }
+  if @new_runs(roster).any(run => run.nights() > roster.run_limit) { return false }
   @is_harmless_on(roster, @here.date) and @is_harmless_on(roster, @there.date)
 }
 
@@ -135,6 +158,7 @@ pub fn Exchange.make(self, edit roster: Roster, tonight: Date) -> Bool {
 
   claim differs_only_in_calls(roster, old roster)
   claim if is_sound(old roster) { is_sound(roster) }
+  claim adds_to_no_long_run(roster, old roster)
 
   // Whoever gains a night is on the team, and isn't away on it.
   claim every date: Date {

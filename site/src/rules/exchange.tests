@@ -58,3 +58,18 @@ test "nights in different months can't be exchanged, even if both are in a Janua
   there = Duty { ..carla_for_ana.there, date: january(day) }
   expect not Exchange { ..carla_for_ana, there }.is_allowed(roster, january(8))
 }
+
+test "an exchange isn't made if it would put either person over the limit on nights in a row" {
+  (person, days) = each((ana, [6, 7, 9]), (carla, [11, 13, 14]))
+  var roster = start()
+  for day in days { roster.assign(january(day), :third, person.id) }
+  expect not carla_for_ana.make(edit roster, january(8))
+  roster.run_limit = 4
+  expect carla_for_ana.make(edit roster, january(8))
+}
+
+test "people who are over the limit can still swap places within a night" {
+  roster = Roster { ..roster_with([(8, [carla, ana]), (9, [carla, ana])]), run_limit: 1 }
+  there = Duty { ..carla_for_ana.there, date: january(8) }
+  expect Exchange { ..carla_for_ana, there }.is_allowed(roster, january(8))
+}

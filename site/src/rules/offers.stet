@@ -4,34 +4,23 @@ import ./cover { flagged, outcome }
 import ./exchange { Duty, Exchange, can_trade, is_held }
 import ./night { Place }
 import ./roster { Roster }
+import ./runs { Run }
 import ./tally { dates_of }
-import ./team { PersonId, System }
+import ./team { System }
 
 pub data Offer {
   exchange: Exchange,
   clears: List<System>,
   // The flags that it clears on the other night as well.
   clears_there: List<System>,
-  // Those whose new night would be next to another of theirs.
-  back_to_back: List<PersonId>,
+  // The runs of those whose new night would be next to another of theirs.
+  runs: List<Run>,
 }
 
 spec fn is_cleared(system: System, date: Date, exchange: Exchange, roster: Roster) -> Bool {
   roster.systems.has(system)
     and outcome(roster, system, date, roster.night(date)).is_flagged()
     and not outcome(roster, system, date, exchange.night_after(roster, date)).is_flagged()
-}
-
-// Once the exchange is made, the person has the night before this date or the night after it.
-spec fn has_neighbor(person: PersonId, date: Date, exchange: Exchange, roster: Roster) -> Bool {
-  (date.plus_days(-1) is some(eve) and exchange.night_after(roster, eve).order.has(person))
-    or (date.plus_days(1) is some(next) and exchange.night_after(roster, next).order.has(person))
-}
-
-spec fn is_tired(person: PersonId, exchange: Exchange, roster: Roster) -> Bool {
-  (here, there) = (exchange.here, exchange.there)
-  (person == here.person and has_neighbor(person, there.date, exchange, roster))
-    or (person == there.person and has_neighbor(person, here.date, exchange, roster))
 }
 
 spec fn tells_the_truth(offer: Offer, roster: Roster) -> Bool {
@@ -42,8 +31,8 @@ spec fn tells_the_truth(offer: Offer, roster: Roster) -> Bool {
       and offer.clears_there.has(system)
         == (has_two_nights and is_cleared(system, exchange.there.date, exchange, roster))
   }
-    and every person: PersonId {
-      offer.back_to_back.has(person) == (has_two_nights and is_tired(person, exchange, roster))
+    and every run: Run {
+      offer.runs.has(run) == (exchange.new_runs(roster).has(run) and run.nights() >= 2)
     }
 }
 
@@ -138,14 +127,14 @@ fn offer_of(exchange: Exchange, roster: Roster, tonight: Date) -> Offer? {
   clears = cleared(exchange, roster, exchange.here.date)
   if clears.is_empty() { return none }
   if exchange.is_within_night() {
-    return Offer { exchange, clears, clears_there: [], back_to_back: [] }
+    return Offer { exchange, clears, clears_there: [], runs: [] }
   }
 
   Offer {
     exchange,
     clears,
     clears_there: cleared(exchange, roster, exchange.there.date),
-    back_to_back: back_to_back(exchange, roster),
+    runs: exchange.new_runs(roster).filter(run => run.nights() > 1),
   }
 }
 
@@ -158,23 +147,8 @@ fn cleared(exchange: Exchange, roster: Roster, date: Date) -> List<System> {
   flagged(roster, date, roster.night(date)).filter(system => not remaining.has(system))
 }
 
-fn back_to_back(exchange: Exchange, roster: Roster) -> List<PersonId> {
-  claim every id: PersonId { result.has(id) == is_tired(id, exchange, roster) }
-
-  moves = [(exchange.there.person, exchange.here.date), (exchange.here.person, exchange.there.date)]
-  var found = List<PersonId>()
-  for (person, date) in moves {
-    neighbors = [-1, 1].filter_map(days => date.plus_days(days))
-    if neighbors.any(other => exchange.night_after(roster, other).order.has(person)) {
-      found.push(person)
-    }
-  }
-
-  found
-}
-
 // The best offer clears the most, then tires the fewest people, and then moves them the least.
 fn Offer.rank(self) -> (Int, Int, Int, Int) {
   distance = time.days_between(@exchange.here.date, @exchange.there.date).abs()
-  (-@clears.size, -@clears_there.size, @back_to_back.size, distance)
+  (-@clears.size, -@clears_there.size, @runs.size, distance)
 }

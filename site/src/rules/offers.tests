@@ -1,4 +1,9 @@
 import ./fixtures { ana, bruno, carla, davi, january, ledger, pix, roster_with, trainee }
+import ./team { PersonId }
+
+fn lengths(offer: Offer) -> List<(PersonId, Int)> {
+  offer.runs.map(run => (run.person, run.nights()))
+}
 
 test "a new order on the same night is offered once" {
   found = offers(roster_with([(8, [bruno, ana])]), january(8), january(1))
@@ -21,15 +26,15 @@ test "an offer of two nights in a row says so, and comes last" {
   roster = roster_with([(8, [carla]), (10, [davi, ana]), (11, [carla]), (20, [davi, ana])])
   found = offers(roster, january(8), january(1))
   expect found.map(offer => offer.exchange.there.date.day) == [20, 10]
-  expect found.map(offer => offer.back_to_back) == [[], [carla.id]]
+  expect found.map(lengths) == [[], [(carla.id, 2)]]
 }
 
 test "a neighboring night counts though it's in another month, for either person" {
   (edge, beyond) = each((1, 0), (31, 32))
   to_edge = roster_with([(15, [carla]), (edge, [davi, ana]), (beyond, [carla])])
-  expect offers(to_edge, january(15), january(1)).map(offer => offer.back_to_back) == [[carla.id]]
+  expect offers(to_edge, january(15), january(1)).map(lengths) == [[(carla.id, 2)]]
   at_edge = roster_with([(edge, [carla]), (15, [davi, ana]), (beyond, [ana])])
-  expect offers(at_edge, january(edge), january(1)).map(offer => offer.back_to_back) == [[ana.id]]
+  expect offers(at_edge, january(edge), january(1)).map(lengths) == [[(ana.id, 2)]]
 }
 
 test "a night in another month is never offered" {
@@ -39,7 +44,7 @@ test "a night in another month is never offered" {
 
 test "the night that someone gives up doesn't count as one in a row" {
   roster = roster_with([(8, [carla]), (9, [davi, ana])])
-  expect offers(roster, january(8), january(1)).map(offer => offer.back_to_back) == [[]]
+  expect offers(roster, january(8), january(1)).map(lengths) == [[]]
 }
 
 test "an offer says what it clears on the other night" {
@@ -56,7 +61,13 @@ test "of equal offers, the nearest night comes first, whether it's before or aft
 
 test "this night's flags matter most, then the other night's, and then who's tired" {
   plain = offers(roster_with([(8, [carla]), (10, [davi, ana])]), january(8), january(1))[0]
-  helps_there = Offer { ..plain, clears_there: [pix, ledger], back_to_back: [ana.id] }
-  helps_here = Offer { ..plain, clears: [pix, ledger], back_to_back: [ana.id, carla.id] }
+  run = Run { person: ana.id, first: january(7), last: january(8) }
+  helps_there = Offer { ..plain, clears_there: [pix, ledger], runs: [run] }
+  helps_here = Offer {
+    ..plain,
+    clears: [pix, ledger],
+    runs: [run, Run { ..run, person: carla.id }],
+  }
+
   expect helps_here.rank() < helps_there.rank() and helps_there.rank() < plain.rank()
 }

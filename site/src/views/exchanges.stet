@@ -15,7 +15,8 @@ pub view Exchanges(date: Date) {
 
   if @found.is_empty() {
     <p class="muted no-offers">
-      "No single exchange this month clears a flag here without harming another system. "
+      "No single exchange this month clears a flag here without harming another system, "
+      "or giving someone more than {words.in_a_row(store.current.run_limit)}. "
       "Try choosing someone else above."
     </p>
     return
@@ -53,8 +54,8 @@ view OfferRow(offer: Offer) {
           "Also clears {words.system_names(offer.clears_there)} on {words.day(offer.exchange.there.date)}"
         </p>
       }
-      for person in offer.back_to_back {
-        <p class="warning">"{name(person)} would have nights back to back"</p>
+      for run in offer.runs {
+        <p class="warning">"{name(run.person)} would have {words.in_a_row(run.nights())}"</p>
       }
     </div>
     // The second half of a double click would land on the next offer.

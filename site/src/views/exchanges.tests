@@ -1,5 +1,8 @@
-import test_tabs { css, open_tab, wait }
-import ./pages { choose, flagged_days, names_on, open_before_dawn, open_night }
+import test_tabs { BrowserTab, css, open_tab, wait }
+import ../rules/fixtures { march, pix_team }
+import ./pages {
+  choose, flagged_days, go_to, names_on, open_before_dawn, open_night, open_with, set_run_limit,
+}
 
 with test_tabs
 
@@ -11,7 +14,7 @@ test "an exchange of nights does what it says, and can be undone" {
   expect tab.texts(css(best_terms)) == [
     "Heitor takes 2nd call on Mon 1 Mar", "Ana takes 1st call on Tue 30 Mar",
     "Clears Fraud screening, ATM network", "Also clears Core ledger on Tue 30 Mar",
-    "Ana would have nights back to back",
+    "Ana would have 2 nights in a row",
   ]
   tab.click(css(best_button))
   expect names_on(tab, 1) == ["João", "Heitor", "Bruno"]
@@ -58,6 +61,7 @@ test "a night that no exchange in its month can help says so" {
   tab.click("Next month")
   choose(tab, "First call", "João Batista")
   expect tab.count(css(".no-offers")) == 1 and tab.count(css(".offers li")) == 0
+  expect tab.has_text(css(".no-offers"), "or giving someone more than 3 nights in a row.")
 }
 
 test "after midnight, the night that's under way can still be exchanged" {
@@ -77,4 +81,36 @@ test "an exchange that goes stale as it's clicked is refused, with a warning" {
   tab.click(css(best_button))
   expect tab.is_visible("The roster has changed, so that exchange no longer works.")
   expect tab.stored(:unsent, "roster") == without_ana
+}
+
+// The night that each offer gives up, and its warning.
+fn all_warnings(tab: BrowserTab) -> List<Text> {
+  while tab.is_visible("Show more") { tab.click("Show more") }
+  (moves, warnings) = (tab.texts(css(".terms p:nth-child(2)")), tab.texts(css(".terms .warning")))
+  List.filled_by(moves.size, at => "{moves[at].words().list()[6]}: {warnings[at]}").sorted()
+}
+
+test "an offer gives the length of the run, and none goes over the limit" {
+  var roster = pix_team(["Ana", "Carla"], ["Bruno"])
+  for day in [8, 9, 11, 20] {
+    roster.assign(march(day), :first, roster.people[0].id)
+    roster.assign(march(day), :second, roster.people[1].id)
+  }
+
+  roster.assign(march(10), :first, roster.people[2].id)
+  tab = open_with(roster)
+  open_night(tab, 10)
+  within_three = all_warnings(tab)
+  expect within_three == [
+    "11: Ana would have 3 nights in a row", "11: Carla would have 3 nights in a row",
+    "8: Ana would have 3 nights in a row", "8: Carla would have 3 nights in a row",
+    "9: Ana would have 2 nights in a row", "9: Carla would have 2 nights in a row",
+  ]
+  set_run_limit(tab, "4")
+  go_to(tab, "Roster")
+  more: List<Text> = [
+    "20: Ana would have 4 nights in a row",
+    "20: Carla would have 4 nights in a row",
+  ]
+  expect all_warnings(tab) == (within_three + more).sorted()
 }
