@@ -41,7 +41,7 @@ main { max-width: 96rem; margin: 0 auto; padding: 1rem 1.5rem 4rem; }
 
 .mark { display: inline-flex; }
 .mark.month-end { color: var(--primary-text); }
-.mark.holiday { color: var(--warning); }
+.mark.holiday, .mark.long-run { color: var(--warning); }
 
 @media (max-width: 40rem) {
   main, .top-bar, .notice { padding-inline: 0.6rem; }

@@ -2,9 +2,10 @@
 import time { Date, YearMonth }
 import ./cover { flagged, outcome }
 import ./roster { Roster }
+import ./runs { long_runs }
 import ./tally { dates_of }
 
-pub data Outlook { nights_left: Int, flagged_nights: List<Date>, flags: Int, empty_places: Int }
+pub data Outlook { nights_left: Int, flagged_nights: List<Date>, flags: Int, empty_places: Int, long_run_nights: Int }
 
 spec fn flags_on(roster: Roster, date: Date) -> Int {
   flagged(roster, date, roster.night(date)).size
@@ -23,6 +24,7 @@ pub fn outlook(roster: Roster, month: YearMonth, tonight: Date) -> Outlook {
   claim result.flagged_nights == left.filter(date => flags_on(roster, date) > 0)
   claim result.flags == left.sum(date => flags_on(roster, date))
   claim result.empty_places == left.sum(date => roster.night(date).order.empty_places().size)
+  claim result.long_run_nights == left.count(date => not long_runs(roster, date).is_empty())
 
   dates = dates_of(month).filter(date => date >= tonight)
   flagged_nights = dates.filter(date => not flagged(roster, date, roster.night(date)).is_empty())
@@ -37,6 +39,7 @@ pub fn outlook(roster: Roster, month: YearMonth, tonight: Date) -> Outlook {
     flagged_nights,
     flags: dates.sum(date => flagged(roster, date, roster.night(date)).size),
     empty_places: dates.sum(date => roster.night(date).order.empty_places().size),
+    long_run_nights: dates.count(date => not long_runs(roster, date).is_empty()),
   }
 }
 

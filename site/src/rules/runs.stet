@@ -64,3 +64,14 @@ pub fn run_through(roster: Roster, person: PersonId, date: Date, given_up: Date?
 
   Run { person, first, last }
 }
+
+// The runs over the limit that this night lies in.
+pub fn long_runs(roster: Roster, date: Date) -> List<Run> {
+  claim every run in result { is_run_through(run, roster, date, none) }
+  claim every person: PersonId {
+    is_in_long_run(roster, person, date) == any run in result { run.person == person }
+  }
+
+  runs = roster.night(date).order.people().map(person => run_through(roster, person, date))
+  runs.filter(run => run.nights() > roster.run_limit)
+}

@@ -22,7 +22,7 @@
 .day.over { border-color: transparent; background: var(--secondary); color: var(--muted-foreground); }
 .day[aria-pressed="true"] { border-color: var(--ring); box-shadow: 0 0 0 2px var(--ring); }
 
-.top { display: flex; align-items: center; gap: 0.2rem; margin-bottom: 0.2rem; }
+.top { display: flex; flex-wrap: wrap; align-items: center; gap: 0.2rem; margin-bottom: 0.2rem; }
 .top b { margin-inline-end: auto; font-size: 0.9rem; }
 [aria-current] b { padding: 0 0.45rem; border-radius: 1rem; background: var(--primary); color: var(--primary-foreground); }
 

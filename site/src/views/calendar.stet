@@ -3,10 +3,11 @@ import icons { Icon }
 import time { Date }
 import ../rules/cover
 import ../rules/night { Night, Place }
+import ../rules/runs { long_runs }
 import ../rules/tally { dates_of }
 import ../state/selection
 import ../state/store
-import ./marks { Marks }
+import ./marks { LongRunMark, Marks }
 import ./words
 
 table days_moved(key: Str) -> Int? {
@@ -41,6 +42,7 @@ pub view Calendar() {
   <p class="legend">
     <span><Marks night={Night { has_month_end: true }}/>"Month-end"</span>
     <span><Marks night={Night { is_holiday: true }}/>"Holiday"</span>
+    <span><LongRunMark/>"Too many nights in a row"</span>
     <span class="shadowing">"Shadowing"</span>
     <span class="away">"Away"</span>
   </p>
@@ -66,6 +68,7 @@ view Day(date: Date) {
       <span class="sr-only">{words.weekday(date)}</span>
       <b>"{date.day}"</b>
       <Marks night={@night}/>
+      if not long_runs(store.current, date).is_empty() { <LongRunMark/> }
     </span>
     for place in Place.all { <Name date={date} place={place}/> }
     if @night.order.is_empty() {

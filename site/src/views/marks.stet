@@ -1,4 +1,4 @@
-// The signs for month-end jobs and holidays.
+// The signs for month-end jobs, holidays and runs over the limit.
 import icons { Icon }
 import ../rules/night { Night }
 
@@ -13,4 +13,10 @@ pub view Marks(night: Night) {
       <Icon name={icons.party_popper}/>
     </span>
   }
+}
+
+pub view LongRunMark() {
+  <span class="mark long-run" role="img" aria-label="Too many nights in a row">
+    <Icon name={icons.triangle_alert}/>
+  </span>
 }

@@ -1,6 +1,7 @@
 // The night that's open.
 import time { Date }
 import ../rules/night { Night }
+import ../rules/runs { long_runs }
 import ../state/store
 import ./call_order { CallOrderEditor }
 import ./ladder { Ladder }
@@ -23,6 +24,12 @@ pub view NightPanel(date: Date) {
     </header>
     <section>
       <CallOrderEditor key={date.day_number()} date={date}/>
+      for run in long_runs(store.current, date) {
+        <p class="alert warning">
+          "{words.name_of(run.person, store.current)} has {words.in_a_row(run.nights())}, "
+          "and the limit is {store.current.run_limit}."
+        </p>
+      }
       <Kinds date={date} night={@night}/>
     </section>
     <section>

@@ -63,6 +63,12 @@ view Summary() {
     if @ahead.next_flagged(selection.date) is some(date) {
       <button class="link" on.click={selection.open(date)}>"Next flagged night"</button>
     }
+    if @ahead.long_run_nights > 0 {
+      <p class="warning long-runs">
+        "Someone has more than {words.in_a_row(store.current.run_limit)} "
+        "on {@ahead.long_run_nights} of {@ahead.nights_left.with_noun("night", "nights")} left."
+      </p>
+    }
     if @ahead.nights_left > 0 and not has_month_end(store.current, selection.month) {
       <p class="warning">"No night is marked for month-end jobs yet."</p>
     }

@@ -1,7 +1,9 @@
 import test_tabs { BrowserTab, css, open_tab, wait }
 import ../rules/fixtures { march, pix_team }
 import ../rules/team { Leave }
-import ./pages { choose, flagged_days, names_on, open_before_dawn, open_night, open_with }
+import ./pages {
+  choose, flagged_days, go_to, names_on, open_before_dawn, open_night, open_with, set_run_limit,
+}
 
 with test_tabs
 
@@ -64,4 +66,51 @@ test "filling mentions the limit just when that kept someone off a night" {
   tab = open_with(roster)
   tab.click("Fill 93 empty places")
   expect tab.is_visible(message)
+}
+
+fn warned_days(tab: BrowserTab) -> List<Text> { tab.texts(css(".day:has(.long-run) b")) }
+
+test "a run over the limit can be chosen by hand, and each of its nights warns in both months" {
+  tab = open_with(pix_team(["Ana"], []))
+  months = [([30, 31], 31, "Next month"), ([1, 2], 30, "Previous month")]
+  for (days, _, to_other_month) in months {
+    for day in days {
+      expect warned_days(tab) == [] and tab.count(css(".long-runs")) == 0
+      open_night(tab, day)
+      choose(tab, "First call", "Ana")
+    }
+
+    tab.click(to_other_month)
+  }
+
+  for (days, left, to_other_month) in months {
+    expect warned_days(tab) == days.map(day => "{day}")
+    expect tab.texts(css(".long-runs"))
+      == ["Someone has more than 3 nights in a row on 2 of {left} nights left."]
+    for day in days {
+      open_night(tab, day)
+      expect names_on(tab, day)[0] == "Ana" and not flagged_days(tab).has("{day}")
+      expect tab.texts(css("#night .alert")) == ["Ana has 4 nights in a row, and the limit is 3."]
+    }
+
+    tab.click(to_other_month)
+  }
+}
+
+test "lowering the limit moves nobody, and the summary counts each night that's left once" {
+  set_time_limit(120s)
+  var roster = pix_team(["Ana"], ["Bruno"])
+  for day in 1..=3 { roster.assign(march(day), :first, roster.people[0].id) }
+  for day in 2..=3 { roster.assign(march(day), :third, roster.people[1].id) }
+  tab = open_with(roster)
+  wait(24h)
+  set_run_limit(tab, "1")
+  go_to(tab, "Roster")
+  open_night(tab, 2)
+  expect names_on(tab, 2) == ["Ana", "–", "Bruno"] and warned_days(tab) == ["1", "2", "3"]
+  expect tab.texts(css("#night .alert")) == [
+    "Ana has 3 nights in a row, and the limit is 1.",
+    "Bruno has 2 nights in a row, and the limit is 1.",
+  ]
+  expect tab.is_visible("Someone has more than 1 night in a row on 2 of 30 nights left.")
 }
