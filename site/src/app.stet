@@ -16,7 +16,7 @@ import ./views/systems_screen { SystemsScreen }
 import ./views/roster_screen { RosterScreen }
 
 // No screen removes a person or a system, or replaces the roster, without asking.
-claim before Roster.remove_person(_, _) { dialog.confirm returned true }
+claim before Roster.remove_person(_, _, _) { dialog.confirm returned true }
 claim before Roster.remove_system(_, _) { dialog.confirm returned true }
 claim before store.replace_roster(_) { dialog.confirm returned true }
 

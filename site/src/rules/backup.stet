@@ -18,19 +18,22 @@ pub fn read_roster(text: Str) -> Roster? {
 
   _ = try json.try_decode<Required>(text)
   roster = try json.try_decode<Roster>(text)
-  if has_sound_ids(roster) and calls_only_its_team(roster) { roster } else { none }
+  if has_sound_ids(roster) and calls_no_stranger(roster) { roster } else { none }
 }
 
 fn has_sound_ids(roster: Roster) -> Bool {
-  claim result == are_ids_sound(roster.people, roster.systems, roster.next_id)
+  claim result == are_ids_sound(roster.people + roster.leavers, roster.systems, roster.next_id)
 
-  ids = roster.people.map(person => Int(person.id)) + roster.systems.map(system => Int(system.id))
+  people = roster.people + roster.leavers
+  ids = people.map(person => Int(person.id)) + roster.systems.map(system => Int(system.id))
   if Set.of(ids).size < ids.size or roster.next_id <= unsaved_id { return false }
   ids.all(id => unsaved_id < id < roster.next_id)
 }
 
-fn calls_only_its_team(roster: Roster) -> Bool {
+fn calls_no_stranger(roster: Roster) -> Bool {
   claim result == has_no_strangers(roster)
 
-  roster.nights.all((_, night) => night.order.people().all(id => roster.person(id) is not none))
+  roster.nights.all(
+    (_, night) => night.order.people().all(id => roster.person_or_leaver(id) is not none)
+  )
 }

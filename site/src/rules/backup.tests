@@ -13,6 +13,9 @@ test "a roster that contradicts itself is refused" {
   sound = roster_with([(8, [ana, bruno])])
   expect read_roster(json.encode(Roster { ..sound, people: [ana] })) is none
   expect read_roster(json.encode(Roster { ..sound, people: [ana, bruno, ana] })) is none
+  expect read_roster(json.encode(Roster { ..sound, leavers: [ana] })) is none
+  with_next_id = Person { ..ana, id: PersonId(sound.next_id) }
+  expect read_roster(json.encode(Roster { ..sound, leavers: [with_next_id] })) is none
   expect read_roster(json.encode(Roster { ..sound, next_id: 7 })) is none
   expect read_roster(json.encode(sound).replace(`"second":4`, `"second":3`)) is none
 }
@@ -38,9 +41,9 @@ test "a roster reads back after any edits, even those about someone who has gone
         roster.save_person(Person { ..ana, id: PersonId(id) }, seen)
       }
       :remove_person(id) => if copy roster.person(PersonId(id)) is some(seen) {
-        roster.remove_person(seen)
+        roster.remove_person(seen, january(8))
       } else {
-        expect roster.remove_person(Person { ..ana, id: PersonId(id) }) fails _
+        expect roster.remove_person(Person { ..ana, id: PersonId(id) }, january(8)) fails _
       }
       :save_system(id) => {
         seen = copy roster.system(SystemId(id))

@@ -27,10 +27,12 @@ spec fn can_move(duty: Duty, to: Date, roster: Roster) -> Bool {
     and not person.is_away(to)
 }
 
-// Two people hold these places, on one night or on two that each can move to.
+// Two people on the team hold these places, on one night or on two that each can move to.
 pub spec fn can_trade(here: Duty, there: Duty, roster: Roster) -> Bool {
   can_both_move = can_move(here, there.date, roster) and can_move(there, here.date, roster)
   here.person != there.person
+    and roster.person(here.person) is not none
+    and roster.person(there.person) is not none
     and is_held(here, roster)
     and is_held(there, roster)
     and (here.date == there.date or can_both_move)
@@ -76,6 +78,8 @@ pub fn Exchange.new_runs(self, roster: Roster) -> List<Run> {
 }
 
 fn Duty.can_be_given_up(self, roster: Roster, tonight: Date) -> Bool {
+  // A leaver's last night is under way again if the closing hour is made later that morning.
+  if roster.person(@person) is none { return false }
   @date >= tonight and roster.night(@date).order.at(@place) == @person
 }
 

@@ -71,3 +71,9 @@ test "this night's flags matter most, then the other night's, and then who's tir
 
   expect helps_here.rank() < helps_there.rank() and helps_there.rank() < plain.rank()
 }
+
+test "a leaver isn't offered, though their last night is under way again" {
+  var roster = roster_with([(8, [bruno, ana])])
+  roster.remove_person(each(ana, bruno), january(9))
+  expect offers(roster, january(8), january(8)) == []
+}

@@ -7,6 +7,8 @@ import ./team { Person, PersonId, RunLimit, System, SystemId, unsaved_id }
 
 pub data Roster {
   people: List<Person> = [],
+  // Those who were removed but kept a night, with their details as they were then.
+  leavers: List<Person> = [],
   systems: List<System> = [],
   // Each night is filed under the date that it starts on.
   nights: Map<Date, Night> = Map(),
@@ -25,7 +27,8 @@ pub data Outdated {}
 // A roster that isn't sound is refused when it's read, so an edit that broke this would lose the
 // lead's work at the next reload.
 pub spec fn is_sound(roster: Roster) -> Bool {
-  are_ids_sound(roster.people, roster.systems, roster.next_id) and has_no_strangers(roster)
+  are_ids_sound(roster.people + roster.leavers, roster.systems, roster.next_id)
+    and has_no_strangers(roster)
 }
 
 // Each id has been given out, and just once.
@@ -47,7 +50,7 @@ pub spec fn are_ids_sound(people: [Person], systems: [System], next_id: Int) -> 
 pub spec fn has_no_strangers(roster: Roster) -> Bool {
   every date: Date {
     every id: PersonId {
-      if roster.night(date).order.has(id) { roster.person(id) is not none }
+      if roster.night(date).order.has(id) { roster.person_or_leaver(id) is not none }
     }
   }
 }
@@ -65,6 +68,19 @@ pub fn Roster.person(self, id: PersonId) -> read Person? {
   @people.first_where(person => person.id == id)
 }
 
+pub fn Roster.person_or_leaver(self, id: PersonId) -> read Person? {
+  claim if result is some(found) {
+    found.id == id and (@people.has(found) or @leavers.has(found))
+  }
+
+  claim (result is none) == (@person(id) is none and not @has_left(id))
+
+  if @person(id) is some(person) { return person }
+  @leavers.first_where(leaver => leaver.id == id)
+}
+
+pub fn Roster.has_left(self, id: PersonId) -> Bool { @leavers.any(leaver => leaver.id == id) }
+
 pub fn Roster.system(self, id: SystemId) -> read System? {
   claim if result is some(found) { found.id == id and @systems.has(found) }
   claim (result is none) == every system in @systems { system.id != id }
@@ -77,9 +93,13 @@ pub fn Roster.holder(self, date: Date, place: Place) -> read Person? {
 }
 
 pub fn Roster.person_at(self, night: Night, place: Place) -> read Person? {
-  claim if night.order.at(place) is some(id) { result == @person(id) } else { result is none }
+  claim if night.order.at(place) is some(id) {
+    result == @person_or_leaver(id)
+  } else {
+    result is none
+  }
 
-  @person(try night.order.at(place))
+  @person_or_leaver(try night.order.at(place))
 }
 
 pub fn Roster.called(self, night: Night) -> List<Person> {
@@ -139,7 +159,7 @@ pub fn Roster.save_person(edit self, person: Person, seen: Person? = none) {
   if @person(person.id) != seen { fail Outdated {} }
 
   // Nobody has the next id yet, so no night can hold it.
-  prove if is_sound(self) { @person(PersonId(@next_id)) is none }
+  prove if is_sound(self) { @person_or_leaver(PersonId(@next_id)) is none }
   if @people.find_where(other => other.id == person.id) is some(at) {
     @people[at] = person
   } else {
@@ -148,26 +168,39 @@ pub fn Roster.save_person(edit self, person: Person, seen: Person? = none) {
   }
 }
 
-pub fn Roster.remove_person(edit self, seen: Person) {
+pub fn Roster.remove_person(edit self, seen: Person, tonight: Date) {
   claim fails == ((old self).person(seen.id) != seen)
   claim if fails { identical(self, old self) }
   claim if is_sound(old self) { is_sound(self) }
-  claim fails or every _, night in @nights { not night.order.has(seen.id) }
+  claim fails or every date, night in @nights { date < tonight or not night.order.has(seen.id) }
   claim fails or @people == (old @people).filter(person => person.id != seen.id)
 
   // Everyone else keeps their places, and nobody moves up into the empty one.
   claim fails or every date: Date {
     every place: Place {
       held = (old self).night(date).order.at(place)
-      @night(date).order.at(place) == if held == seen.id { none } else { held }
+      @night(date).order.at(place) == if held == seen.id and date >= tonight { none } else { held }
     }
   }
 
-  claim differs_only_in_calls(self, Roster { ..old self, people: @people })
+  // A night that's over calls the same people, and all their details are the same.
+  claim if is_sound(old self) {
+    every date: Date {
+      every place: Place {
+        date >= tonight or @holder(date, place) == (old self).holder(date, place)
+      }
+    }
+  }
+
+  claim differs_only_in_calls(self, Roster { ..old self, people: @people, leavers: @leavers })
 
   if @person(seen.id) != seen { fail Outdated {} }
   @people.retain(person => person.id != seen.id)
-  for _, edit night in @nights { night.order = night.order.without(seen.id) }
+  for date, edit night in @nights {
+    if date >= tonight { night.order = night.order.without(seen.id) }
+  }
+
+  if @nights.any((_, night) => night.order.has(seen.id)) { @leavers.push(seen) }
 }
 
 // It's the same team, apart from who knows this one system.
@@ -187,11 +220,13 @@ pub fn Roster.save_system(edit self, system: System, seen: System? = none) {
   claim identical(self, Roster {
     ..old self,
     people: @people,
+    leavers: @leavers,
     systems: @systems,
     next_id: @next_id,
   })
 
   claim differs_only_in_knowing(@people, old @people, SystemId(old @next_id))
+  claim differs_only_in_knowing(@leavers, old @leavers, SystemId(old @next_id))
   claim every at, other in old @systems { other.id == system.id or @systems[at] == other }
   claim fails
     or if seen is none {
@@ -202,7 +237,8 @@ pub fn Roster.save_system(edit self, system: System, seen: System? = none) {
 
   // A new system has no expert until the lead names one.
   claim if succeeds and seen is none {
-    @systems.last() is some(added) and every person in @people { not person.knows.has(added.id) }
+    @systems.last() is some(added)
+      and every person in @people + @leavers { not person.knows.has(added.id) }
   }
 
   if @system(system.id) != seen { fail Outdated {} }
@@ -211,7 +247,8 @@ pub fn Roster.save_system(edit self, system: System, seen: System? = none) {
   } else {
     // A backup, or a form that outlived its roster, may say that someone knows this id already.
     id = SystemId(@next_id)
-    @forget(id)
+    forget(edit @people, id)
+    forget(edit @leavers, id)
     @systems.push(System { ..system, id })
     @next_id += 1
   }
@@ -227,15 +264,14 @@ pub fn Roster.remove_system(edit self, seen: System) {
 
   if @system(seen.id) != seen { fail Outdated {} }
   @systems.retain(system => system.id != seen.id)
-  @forget(seen.id)
+  forget(edit @people, seen.id)
 }
 
-fn Roster.forget(edit self, id: SystemId) {
-  claim identical(self, Roster { ..old self, people: @people })
-  claim differs_only_in_knowing(@people, old @people, id)
-  claim every person in @people { not person.knows.has(id) }
+fn forget(edit people: List<Person>, id: SystemId) {
+  claim differs_only_in_knowing(people, old people, id)
+  claim every person in people { not person.knows.has(id) }
 
-  for edit person in @people { person.knows.retain(known => known != id) }
+  for edit person in people { person.knows.retain(known => known != id) }
 }
 
 pub fn Roster.set_knows(edit self, id: PersonId, system: SystemId, knows: Bool) {

@@ -10,9 +10,11 @@ fn read_clock() -> (Date, Hour) {
   (time.date(local), time.time_of_day(local).hour)
 }
 
+pub fn read_again() { @now = read_clock() }
+
 task keep_time {
   loop {
     await sleep(1m)
-    @now = read_clock()
+    read_again()
   }
 }

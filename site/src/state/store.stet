@@ -9,7 +9,7 @@ import ../rules/exchange { Exchange }
 import ../rules/hours { Hours }
 import ../rules/night { Night, Place }
 import ../rules/roster { Roster }
-import ../rules/team { PersonId }
+import ../rules/team { Person, PersonId }
 import ./clock
 
 var first_visit = example_roster(Hours {}.night_at(clock.now.0, clock.now.1))
@@ -67,6 +67,13 @@ pub fn make_exchange(exchange: Exchange) -> Bool {
 pub fn fill_month(month: YearMonth) {
   earliest = copy @tonight
   change(roster => draft.fill_month(edit roster, month, earliest))
+}
+
+// `tonight` can be a minute behind, which would cost the person a night that has just ended.
+pub fn remove_person(seen: Person) {
+  clock.read_again()
+  (today, hour) = copy clock.now
+  change(roster => roster.remove_person(seen, roster.hours.night_at(today, hour)))
 }
 
 pub fn replace_roster(replacement: Roster) { change(roster => roster = replacement) }

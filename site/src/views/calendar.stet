@@ -88,7 +88,7 @@ view Day(date: Date) {
 view Name(date: Date, place: Place) {
   if store.current.holder(date, place) is some(person) {
     <span class="name" class.shadowing={person.is_shadowing} class.away={person.is_away(date)}>
-      {words.short_name(person, store.current.people)}
+      {words.short_name(person, store.current)}
     </span>
   } else {
     <span class="name muted">"–"</span>

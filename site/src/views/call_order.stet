@@ -74,6 +74,7 @@ view Picker(date: Date, place: Place) {
 view Who(person: Person, date: Date) {
   <span class="who">
     <b>{person.name}</b>
+    if store.current.has_left(person.id) { <span class="badge">"Has left"</span> }
     if person.is_shadowing { <span class="badge">"Shadowing"</span> }
     if person.is_away(date) { <span class="badge danger">"Away"</span> }
   </span>

@@ -40,7 +40,7 @@ view Callers(called: [Person], span: Int) {
   <ol class="callers">
     for at, person in called {
       <li style.width="{percent(person.wait, span)}%">
-        <b>{words.short_name(person, store.current.people)}</b>
+        <b>{words.short_name(person, store.current)}</b>
         <small>"at {called[..at].sum(earlier => earlier.wait)} min"</small>
       </li>
     }

@@ -14,7 +14,8 @@ import ./words
 live ahead = outlook(store.current, selection.month, store.tonight)
 
 pub view RosterScreen() {
-  if store.current.people.is_empty() or store.current.systems.is_empty() {
+  has_nobody = store.current.people.is_empty() and store.current.leavers.is_empty()
+  if has_nobody or store.current.systems.is_empty() {
     <FirstSteps/>
     return
   }

@@ -90,7 +90,7 @@ view Experts(system: System) {
   if @experts.is_empty() {
     <span class="badge danger">"No expert"</span>
   } else {
-    {@experts.map(person => words.short_name(person, store.current.people)).join(", ")}
+    {@experts.map(person => words.short_name(person, store.current)).join(", ")}
   }
 }
 

@@ -77,9 +77,9 @@ pub view TeamScreen() {
 action remove(person: Person) {
   skip if running
 
-  detail = "This leaves their place empty on every night, including those that are over."
+  detail = "This empties their places from tonight on. Nights that are over keep them, and are still tallied."
   if await dialog.confirm("Remove {person.name}?", detail, accept: "Remove", is_destructive: true) {
-    store.change(roster => roster.remove_person(person)) catch _ {
+    store.remove_person(person) catch _ {
       toasts.show("{words.outdated(person.name)} Nothing was removed.", kind: :warning)
     }
   }

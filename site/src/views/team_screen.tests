@@ -1,5 +1,8 @@
-import test_tabs { BrowserTab, css, role }
-import ./pages { cells, flagged_days, go_to, names_on, open_screen, set_run_limit }
+import test_tabs { BrowserTab, css, role, wait }
+import ../rules/fixtures { march, pix_team }
+import ./pages {
+  cells, flagged_days, go_to, names_on, open_night, open_screen, open_with, set_run_limit,
+}
 
 with test_tabs
 
@@ -209,4 +212,36 @@ test "any other limit on nights in a row is refused, with the range" {
   set_run_limit(tab, each("0", "15", "-1", "2.5", "many", ""))
   expect tab.is_visible("Most nights in a row must be a whole number from 1 to 14.")
   expect tab.value("Most nights in a row") == "3" and tab.is_disabled("Undo")
+}
+
+test "a night that ended seconds ago keeps the team's last member, and is still shown" {
+  var roster = pix_team(["Ana"], [])
+  roster.hours.ends = 10
+  for day in [0, 1] { roster.assign(march(day), :first, roster.people[0].id) }
+
+  // The page reads the clock each minute, so this night ends between two readings.
+  wait(30s)
+  (other, tab) = (open_with(roster), open_screen("Team"))
+  tab.click("Remove Ana")
+  wait(59m + 40s)
+  tab.click("Remove")
+  expect names_on(other, 1) == ["–", "–", "–"]
+  other.click("Previous month")
+  expect names_on(other, 28) == ["Ana", "–", "–"]
+}
+
+test "a leaver is told apart from a namesake, and isn't among those to choose" {
+  var roster = pix_team(["Ana Ribeiro", "Ana Prado"], [])
+  roster.assign(march(0), :first, roster.people[0].id)
+  tab = open_with(roster)
+  go_to(tab, "Team")
+  for button in ["Remove Ana Ribeiro", "Remove"] { tab.click(button) }
+  expect tab.texts(css(".profile b")) == ["Ana Prado"]
+  go_to(tab, "Roster")
+  tab.click("Previous month")
+  open_night(tab, 28)
+  expect tab.texts(css(".reach")) == ["Ana Ribeiro, on the first call"]
+  expect tab.texts(css("#call-first .badge")) == ["Has left"]
+  tab.click("First call")
+  expect tab.texts(css("[role=option] .who")) == ["Ana Prado", "Nobody"]
 }

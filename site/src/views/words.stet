@@ -29,14 +29,18 @@ pub fn in_a_row(nights: Int) -> Text { "{nights.with_noun("night", "nights")} in
 
 pub fn system_names(systems: [System]) -> Text { systems.map(system => system.name).join(", ") }
 
-// A first name will do, unless a colleague shares it.
-pub fn short_name(person: Person, team: [Person]) -> Text {
+// A first name will do, unless a colleague shares it, even one who has left.
+pub fn short_name(person: Person, roster: Roster) -> Text {
   first = person.name.cut(' ').0
-  if team.count(other => other.name.cut(' ').0 == first) > 1 { person.name } else { first }
+  if namesakes(roster.people, first) + namesakes(roster.leavers, first) > 1 { person.name } else { first }
+}
+
+fn namesakes(people: [Person], first_name: Str) -> Int {
+  people.count(person => person.name.cut(' ').0 == first_name)
 }
 
 pub fn name_of(id: PersonId, roster: Roster) -> Text {
-  short_name(roster.person(id) else panic("nobody has this id"), roster.people)
+  short_name(roster.person_or_leaver(id) else panic("nobody has this id"), roster)
 }
 
 pub fn outdated(name: Str) -> Text { "Another tab has changed {name} in the meantime." }
