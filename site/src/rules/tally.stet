@@ -1,7 +1,7 @@
 // Counts each person's nights in a month.
 import time { Date, YearMonth }
-import ./roster { Roster }
-import ./team { PersonId }
+import ./roster { Roster, is_sound }
+import ./team { Person, PersonId }
 
 pub fn dates_of(month: YearMonth) -> List<Date> {
   claim result.size == time.days_in_month(month.year, month.month)
@@ -47,6 +47,25 @@ pub fn tally(roster: Roster, person: PersonId, month: YearMonth) -> Tally {
   }
 
   total
+}
+
+// The team, and then the leavers who have a night in the month.
+pub fn people_to_tally(roster: Roster, month: YearMonth) -> List<Person> {
+  claim every person: Person {
+    has_night = any date in dates_of(month) { works(roster, person.id, date) }
+    result.has(person) == (roster.people.has(person) or (roster.leavers.has(person) and has_night))
+  }
+
+  // Nobody who worked a night goes unpaid for it, or is paid twice.
+  claim if is_sound(roster) {
+    every date in dates_of(month) {
+      every id: PersonId {
+        if works(roster, id, date) { result.count(person => person.id == id) == 1 }
+      }
+    }
+  }
+
+  roster.people + roster.leavers.filter(leaver => tally(roster, leaver.id, month).nights > 0)
 }
 
 pub spec fn works(roster: Roster, person: PersonId, date: Date) -> Bool {

@@ -1,13 +1,7 @@
 import test_tabs { BrowserTab, css, open_blank_tab, open_tab }
-import ./pages { choose, flagged_days, go_to, names_on }
+import ./pages { choose, flagged_days, go_to, names_on, open_file }
 
 with test_tabs
-
-fn open_file(tab: BrowserTab, contents: [u8]) {
-  tab.add_file("chosen.json", "application/json", contents)
-  tab.click("Backups")
-  tab.type(css("input[type=file]"), "chosen.json")
-}
 
 test "a backup carries the roster to another browser" {
   tab = open_tab("/")

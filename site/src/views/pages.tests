@@ -1,7 +1,7 @@
 // Helpers for the page tests, whose clock starts on Monday 1 March 2027, at 09:00 UTC. They work on
 // the example roster, and their answers are worked out by hand from rules/example.stet.
 import json
-import test_tabs { BrowserTab, css, open_blank_tab, open_tab, role }
+import test_tabs { BrowserTab, css, open_blank_tab, open_tab, role, wait }
 import ../rules/roster { Roster }
 
 pub fn names_on(tab: BrowserTab, day: Int) -> List<Text> { tab.texts(css("#day-{day} .name")) }
@@ -22,8 +22,10 @@ pub fn open_screen(name: Str) -> BrowserTab {
 }
 
 // Opens the page on this roster, in place of the example.
-pub fn open_with(roster: Roster) -> BrowserTab {
-  tab = open_tab("/")
+pub fn open_with(roster: Roster, delay: Duration = 0s) -> BrowserTab {
+  tab = open_blank_tab()
+  wait(delay)
+  tab.visit("/")
   tab.store(:unsent, "roster", json.encode(roster))
   tab
 }
@@ -37,6 +39,12 @@ pub fn open_before_dawn() -> BrowserTab {
 }
 
 pub fn go_to(tab: BrowserTab, screen: Str) { tab.click(role(:tab, screen)) }
+
+pub fn open_file(tab: BrowserTab, contents: [u8]) {
+  tab.add_file("chosen.json", "application/json", contents)
+  tab.click("Backups")
+  tab.type(css("input[type=file]"), "chosen.json")
+}
 
 pub fn set_run_limit(tab: BrowserTab, entry: Str) {
   go_to(tab, "Team")

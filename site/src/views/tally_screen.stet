@@ -2,7 +2,7 @@
 import fields
 import extra/data_table
 import ../rules/night { Place }
-import ../rules/tally { Tally, dates_of, tally }
+import ../rules/tally { Tally, dates_of, people_to_tally, tally }
 import ../rules/team { PersonId }
 import ../state/selection
 import ../state/store
@@ -16,7 +16,7 @@ Row is fields.Fields
 pub view TallyScreen() {
   var query = every_row
 
-  live rows = store.current.people.map(person => {
+  live rows = people_to_tally(store.current, selection.month).map(person => {
     Row {
       id: person.id,
       name: person.name,
@@ -48,7 +48,8 @@ pub view TallyScreen() {
     view cell(row, field) {
       match field {
         "month" => <Strip person={row.id}/>
-        "name" | "tally.nights" => <b>{@table.cell_text(row, field)}</b>
+        "name" => <Name row={row}/>
+        "tally.nights" => <b>{@table.cell_text(row, field)}</b>
         else => "{@table.cell_text(row, field)}"
       }
     }
@@ -56,6 +57,11 @@ pub view TallyScreen() {
   <p class="legend wide-only">
     for place in Place.all { <span><i data-place={place}></i>{place.label}</span> }
   </p>
+}
+
+view Name(row: Row) {
+  <b>{row.name}</b>
+  if store.current.has_left(row.id) { " " <span class="badge">"Has left"</span> }
 }
 
 view Strip(person: PersonId) {

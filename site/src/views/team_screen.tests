@@ -220,12 +220,13 @@ test "a night that ended seconds ago keeps the team's last member, and is still 
   for day in [0, 1] { roster.assign(march(day), :first, roster.people[0].id) }
 
   // The page reads the clock each minute, so this night ends between two readings.
-  wait(30s)
-  (other, tab) = (open_with(roster), open_screen("Team"))
+  (other, tab) = (open_with(roster, delay: 30s), open_screen("Team"))
   tab.click("Remove Ana")
   wait(59m + 40s)
+  expect other.count(css("#day-1[aria-current]")) == 0
   tab.click("Remove")
-  expect names_on(other, 1) == ["–", "–", "–"]
+  wait(20s)
+  expect other.count(css("#day-1[aria-current]")) == 1 and names_on(other, 1) == ["–", "–", "–"]
   other.click("Previous month")
   expect names_on(other, 28) == ["Ana", "–", "–"]
 }
