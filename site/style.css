@@ -21,8 +21,8 @@ main { max-width: 96rem; margin: 0 auto; padding: 1rem 1.5rem 4rem; }
 .top-bar [role="tablist"] { border: none; box-shadow: none; }
 .top-bar [role="tab"][aria-selected="true"] { color: var(--moon); }
 
-.notice { padding: 0.4rem 1.5rem; border-radius: 0; font-size: 0.85rem; }
-.notice.example { display: flex; flex-wrap: wrap; align-items: baseline; gap: 0 1rem; background: var(--warning-soft); }
+.notice { display: flex; flex-wrap: wrap; align-items: baseline; gap: 0 1rem; padding: 0.4rem 1.5rem; border-radius: 0; font-size: 0.85rem; }
+.notice.example { background: var(--warning-soft); }
 
 .screen-heading { display: flex; flex-wrap: wrap; align-items: center; gap: 0.25rem; margin-bottom: 0.75rem; }
 .screen-heading h2 { font-size: 1.5rem; }

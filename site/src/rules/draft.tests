@@ -102,8 +102,9 @@ test "a place is left empty sooner than go over the limit, counting February's n
   for day in [-1, 0] { roster.assign(march(day), :first, roster.people[0].id) }
   var strict = Roster { ..roster, run_limit: 1 }
   fill_month(edit roster, march(1).year_month(), march(1))
-  expect days_in_march(roster, roster.people[0])
-    == List.filled_by(31, at => at + 1).filter(day => day is not 2 | 6 | 10 | 14 | 18 | 22 | 26 | 30)
+  expect days_in_march(roster, roster.people[0]) == List
+    .filled_by(31, at => at + 1)
+    .filter(day => day is not 2 | 6 | 10 | 14 | 18 | 22 | 26 | 30)
   fill_month(edit strict, march(1).year_month(), march(1))
   expect days_in_march(strict, strict.people[0]) == List.filled_by(15, at => 2 * at + 2)
 }

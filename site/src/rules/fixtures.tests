@@ -57,6 +57,9 @@ pub fn pix_team(experts: [Str], others: [Str]) -> Roster {
     roster.save_person(Person { id: PersonId(0), name, wait: 10, knows: [pix.id] })
   }
 
-  for name in others { roster.save_person(Person { id: PersonId(0), name, wait: 10 }) }
+  for name in others {
+    roster.save_person(Person { id: PersonId(0), name, wait: 10 })
+  }
+
   roster
 }

@@ -5,7 +5,13 @@ import ./roster { Roster }
 import ./runs { long_runs }
 import ./tally { dates_of }
 
-pub data Outlook { nights_left: Int, flagged_nights: List<Date>, flags: Int, empty_places: Int, long_run_nights: Int }
+pub data Outlook {
+  nights_left: Int,
+  flagged_nights: List<Date>,
+  flags: Int,
+  empty_places: Int,
+  long_run_nights: Int,
+}
 
 spec fn flags_on(roster: Roster, date: Date) -> Int {
   flagged(roster, date, roster.night(date)).size

@@ -54,11 +54,15 @@ pub fn run_through(roster: Roster, person: PersonId, date: Date, given_up: Date?
   claim result.person == person and is_run_through(result, roster, date, given_up)
 
   var first = date, last = date
-  while first.plus_days(-1) is some(eve) and eve != given_up and roster.night(eve).order.has(person) {
+  while first.plus_days(-1) is some(eve)
+      and eve != given_up
+      and roster.night(eve).order.has(person) {
     first = eve
   }
 
-  while last.plus_days(1) is some(next) and next != given_up and roster.night(next).order.has(person) {
+  while last.plus_days(1) is some(next)
+      and next != given_up
+      and roster.night(next).order.has(person) {
     last = next
   }
 

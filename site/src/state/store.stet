@@ -1,4 +1,5 @@
 // The roster, which is saved in this browser at every change.
+import json
 import storage
 import time { Date, YearMonth }
 import extra/undo
@@ -27,8 +28,17 @@ live slot = storage.slot(
   on.outside_change: @history.clear(),
 )
 
+live is_unreadable = @slot.is_unreadable or (@slot.found is none and @earlier.is_unreadable)
+
+data Unreadable { text: Text, is_dismissed: Bool = false }
+Unreadable is json.Json
+
+// Text that couldn't be read is kept here once something has taken its place. The slot's own copy
+// wouldn't do, since it makes none of what an earlier version saved.
+live set_aside = storage.slot<Unreadable?>("unreadable", none, area: :unsent)
+
+pub live has_unreadable_text = @is_unreadable or @set_aside.value?.is_dismissed == false
 pub live current: Roster = @slot.value
-pub live is_unreadable = @slot.is_unreadable or (@slot.found is none and @earlier.is_unreadable)
 pub live tonight = @current.hours.night_at(clock.now.0, clock.now.1)
 
 pub const undo_steps = 100
@@ -38,8 +48,19 @@ var history = undo.History<Roster>.new(max_steps: undo_steps)
 pub live can_undo = @history.can_undo()
 pub live can_redo = @history.can_redo()
 
+// Reading again ends the history if another tab has saved a change that this one hasn't heard of.
+fn prepare_to_save() {
+  @slot.read_again()
+  if @is_unreadable and unreadable_text() is some(text) {
+    @set_aside.set(Unreadable { text })
+  } else if @set_aside.has_failed {
+    @set_aside.set(@set_aside.value)
+  }
+}
+
 // Returns whether anything changed.
 pub fn change<E>(make_change: pure fn(edit Roster) fails E) -> ignorable Bool fails E {
+  prepare_to_save()
   before = @slot.change(roster => {
     kept = copy roster
     make_change(edit roster)
@@ -78,15 +99,30 @@ pub fn remove_person(seen: Person) {
 
 pub fn replace_roster(replacement: Roster) { change(roster => roster = replacement) }
 
-// Reading again ends the history if another tab has saved a change that this one hasn't heard of.
 pub fn undo_change() {
-  @slot.read_again()
+  prepare_to_save()
   var roster = copy @current
   if @history.undo(edit roster) { @slot.set(roster.in_place_of(@current)) }
 }
 
 pub fn redo_change() {
-  @slot.read_again()
+  prepare_to_save()
   var roster = copy @current
   if @history.redo(edit roster) { @slot.set(roster.in_place_of(@current)) }
+}
+
+pub fn unreadable_text() -> Text? {
+  @slot.read_again()
+  @set_aside.read_again()
+  if not @is_unreadable { return @set_aside.value?.text }
+  Storage.get(if @slot.is_unreadable { :unsent } else { :local }, "roster")
+}
+
+pub fn dismiss_unreadable_text() {
+  text = unreadable_text() else return
+  @set_aside.set(Unreadable { text, is_dismissed: true })
+  if @is_unreadable and not @set_aside.has_failed {
+    // The slot wouldn't save a roster that hasn't changed.
+    _ = Storage.set(:unsent, "roster", json.encode(@current))
+  }
 }

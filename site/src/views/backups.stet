@@ -60,17 +60,23 @@ fn download() {
   Files.download(File([json.encode(store.current)], "roster-{clock.now.0}.json"))
 }
 
+fn download_unreadable_text() {
+  text = store.unreadable_text() else return
+  Files.download(File([text], "unreadable-roster-{clock.now.0}.txt"))
+}
+
 action restore(file: File) {
   skip if running
 
   if await Files.read_text(file) is some(text) and read_roster(text) is some(roster) {
-    await replace_roster(roster, "the backup")
+    if await replace_roster(roster, "the backup") { store.dismiss_unreadable_text() }
   } else {
     toasts.show("That file isn't a backup of a roster, so nothing has changed.", kind: :error)
   }
 }
 
-fn replace_roster(replacement: Roster, description: Str) {
+// Returns whether the lead agreed.
+fn replace_roster(replacement: Roster, description: Str) -> ignorable Bool {
   detail = "Its people, systems and nights will all go. Undo brings them back until you leave the "
     + "page, make {store.undo_steps} more changes, or change anything in another tab."
   if await dialog.confirm(
@@ -82,14 +88,21 @@ fn replace_roster(replacement: Roster, description: Str) {
     store.replace_roster(replacement)
     selection.show(:roster)
     @is_open = false
+    return true
   }
+
+  false
 }
 
 pub view Notices() {
-  if store.is_unreadable {
-    <p class="notice alert danger" role="alert">
-      "The roster that's saved in this browser couldn't be read. If you have a backup, open it."
-    </p>
+  if store.has_unreadable_text {
+    <div class="notice alert danger" role="alert">
+      <span>
+        "The roster that was saved in this browser couldn't be read. If you have a backup, open it."
+      </span>
+      <button class="link" on.click={download_unreadable_text()}>"Download its text"</button>
+      <button class="link" on.click={store.dismiss_unreadable_text()}>"Dismiss"</button>
+    </div>
   }
   if store.current.is_example {
     <div class="notice example">

@@ -138,11 +138,86 @@ test "a roster that an earlier version saved is carried on, and doesn't come bac
   expect tab.is_visible("Set up your roster")
 }
 
-test "a damaged roster from an earlier version is reported until another takes its place" {
-  tab = open_after_upgrade(`{"people": 3`)
-  expect tab.has_text(css(".notice[role=alert]"), "couldn't be read")
+const damaged = `{"people": 3`
+
+type Saver = this_version | earlier_version
+
+fn open_damaged(saver: Saver, text: Str = damaged) -> BrowserTab {
+  if saver == :earlier_version { return open_after_upgrade(text) }
+  tab = open_tab("/")
+  tab.store(:unsent, "roster", text)
+  tab.reload()
+  tab
+}
+
+fn is_warned(tab: BrowserTab) -> Bool {
+  tab.count(css(".notice", showing: "couldn't be read")) == 1
+}
+
+fn offered_text(tab: BrowserTab) -> Text {
+  earlier_files = tab.downloads().size
+  tab.click("Download its text")
+  tab.downloads()[earlier_files].text()
+}
+
+test "a damaged roster's text is offered unchanged, through edits, fresh starts and reloads" {
+  set_time_limit(120s)
+  text = each(damaged, "", " João\r\n\"\\")
+  tab = open_damaged(each(Saver.all), text)
+  expect is_warned(tab) and offered_text(tab) == text
+  tab.click("Is a local holiday")
+  tab.reload()
+  expect tab.is_checked("Is a local holiday") and is_warned(tab) and offered_text(tab) == text
   for button in ["Start my own", "Replace"] { tab.click(button) }
-  expect tab.count(css(".notice[role=alert]")) == 0
+  expect is_warned(tab) and offered_text(tab) == text
+}
+
+test "a dismissed warning stays away in every tab, until the roster is damaged again" {
+  set_time_limit(120s)
+  (tab, other) = (open_damaged(each(Saver.all)), open_tab("/"))
+  is_edited = each(false, true)
+  if is_edited { other.click("Is a local holiday") }
+  tab.click("Dismiss")
+  tab.reload()
+  expect not is_warned(tab) and not is_warned(other)
+  expect tab.is_checked("Is a local holiday") == is_edited
+
+  again = each(damaged, "[")
+  tab.store(:unsent, "roster", again, is_heard: false)
+  tab.click("Has month-end jobs")
+  expect is_warned(tab) and offered_text(tab) == again
+}
+
+test "opening a backup ends the warning, but not if it's refused or canceled" {
+  backup = json.encode(Roster {})
+  tab = open_damaged(each(Saver.all))
+  open_file(tab, "[]")
+  tab.click("Close")
+  open_file(tab, backup)
+  for button in ["Cancel", "Close"] { tab.click(button) }
+  expect is_warned(tab)
+  open_file(tab, backup)
+  tab.click("Replace")
+  tab.reload()
+  expect not is_warned(tab) and tab.is_visible("Set up your roster")
+}
+
+test "dismissing the warning doesn't erase the only copy of the text" {
+  tab = open_damaged(:this_version, "Rita's roster")
+  tab.click("Dismiss")
+  expect (tab.stored(:unsent, "unreadable") else "").contains("Rita's roster")
+}
+
+test "a damaged roster's text outlasts a spell when nothing could be saved" {
+  set_time_limit(120s)
+  tab = open_damaged(each(Saver.all))
+  tab.set_storage_full(true)
+  tab.click("Is a local holiday")
+  expect offered_text(tab) == damaged
+  tab.set_storage_full(false)
+  tab.click(each("Has month-end jobs", "Undo"))
+  tab.reload()
+  expect offered_text(tab) == damaged
 }
 
 test "another program's file isn't offered as a backup because it has a next_id" {

@@ -15,6 +15,7 @@ live ahead = outlook(store.current, selection.month, store.tonight)
 
 pub view RosterScreen() {
   has_nobody = store.current.people.is_empty() and store.current.leavers.is_empty()
+
   if has_nobody or store.current.systems.is_empty() {
     <FirstSteps/>
     return

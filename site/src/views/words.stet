@@ -32,7 +32,11 @@ pub fn system_names(systems: [System]) -> Text { systems.map(system => system.na
 // A first name will do, unless a colleague shares it, even one who has left.
 pub fn short_name(person: Person, roster: Roster) -> Text {
   first = person.name.cut(' ').0
-  if namesakes(roster.people, first) + namesakes(roster.leavers, first) > 1 { person.name } else { first }
+  if namesakes(roster.people, first) + namesakes(roster.leavers, first) > 1 {
+    person.name
+  } else {
+    first
+  }
 }
 
 fn namesakes(people: [Person], first_name: Str) -> Int {
