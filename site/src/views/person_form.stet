@@ -113,6 +113,9 @@ view Leaves(edit entries: List<LeaveEntry>) {
       >
         <Icon name={icons.x}/>
       </button>
+      if @entries[at].last is some(last) and last < store.tonight {
+        <small class="warning" role="status">"This time away is already over."</small>
+      }
     </div>
   }
   <div>

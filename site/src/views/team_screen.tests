@@ -1,7 +1,8 @@
 import test_tabs { BrowserTab, css, role, wait }
 import ../rules/fixtures { march, pix_team }
 import ./pages {
-  cells, flagged_days, go_to, names_on, open_night, open_screen, open_with, set_run_limit,
+  cells, flagged_days, go_to, names_on, open_before_dawn, open_night, open_screen, open_with,
+  set_run_limit,
 }
 
 with test_tabs
@@ -184,6 +185,30 @@ test "time away in another year can't pass for this year's" {
   add_time_away(tab, 1, "{first}-03-04", "{last}-03-09")
   tab.click("Save")
   expect cells(tab, 1)[8] == listed
+}
+
+test "the form says which time away is over, and still saves it" {
+  tab = open_screen("Team")
+  tab.click("Edit Ana Ribeiro")
+  add_time_away(tab, 1, "2026-03-04", "2026-03-09")
+  add_time_away(tab, 2, "2027-02-25", "2027-03-01")
+  add_time_away(tab, 3, "2027-02-25", "2027-02-28")
+  expect said_to_be_over(tab) == [true, false, true]
+  for button in ["Save", "Edit Ana Ribeiro"] { tab.click(button) }
+  expect said_to_be_over(tab) == [true, false, true]
+}
+
+test "after midnight, time away isn't over while its last night is under way" {
+  tab = open_before_dawn()
+  go_to(tab, "Team")
+  tab.click("Edit Ana Ribeiro")
+  add_time_away(tab, 1, "2027-02-25", "2027-02-27")
+  add_time_away(tab, 2, "2027-02-25", "2027-02-28")
+  expect said_to_be_over(tab) == [true, false]
+}
+
+fn said_to_be_over(tab: BrowserTab) -> List<Bool> {
+  tab.texts(css(".leave")).map(text => text.contains("This time away is already over."))
 }
 
 test "a double click removes one spell of time away" {
