@@ -53,6 +53,6 @@ main { max-width: 96rem; margin: 0 auto; padding: 1rem 1.5rem 4rem; }
 @page { size: A4; margin: 12mm; }
 
 @media print {
-  .top-bar, .notice.example, .sheets .screen-heading, .screen-heading button { display: none; }
+  .top-bar, .notice, .sheets .screen-heading, .screen-heading button { display: none; }
   main { padding: 0; }
 }

@@ -35,6 +35,7 @@ pub view CallSheet(system: System, month: YearMonth) {
   <article class="call-sheet light">
     <header>
       <h3>{system.name}</h3>
+      if store.current.is_example { <strong class="danger">"This team is made up."</strong> }
       <p>"Call sheet for " <b>{words.month(month)}</b> ", as of {words.day(clock.now.0)}"</p>
     </header>
     <p class="directions">

@@ -3,6 +3,10 @@ import ./pages { go_to, open_night, open_screen }
 
 with test_tabs
 
+// This is the room inside A4's margins, in pixels.
+const paper_width = 703
+const paper_height = 1032
+
 fn line(tab: BrowserTab, day: Int) -> Text {
   parts = tab.texts(css("tbody tr:nth-child({day}) :is(b, span, small)"))
   parts.filter(part => not part.is_empty()).join(" | ")
@@ -62,13 +66,37 @@ test "April's sheet says whom to call in the small hours of 1 April" {
 
 test "a printout has only the sheets, and one fits a page of A4" {
   set_time_limit(120s)
-  (width, height) = (703, 1032)  // This is the room inside the margins, in pixels.
   tab = open_screen("Call sheets")
   tab.type("Sheets to print", "Fraud screening")
   tab.set_printing(true)
-  tab.resize(width, height)
+  tab.resize(paper_width, paper_height)
   sheet = tab.bounding_box(css(".call-sheet"))
-  expect sheet.y == 0.0 and sheet.height <= F64(height)
+  expect sheet.y == 0.0 and sheet.height <= F64(paper_height)
+}
+
+test "each sheet says that the team is made up, until it's kept" {
+  tab = open_screen("Call sheets")
+  expect tab.count(css(".call-sheet", showing: "This team is made up.")) == 6
+  tab.click("Keep this one")
+  expect tab.count(css(".call-sheet")) == 6 and not tab.has_text(css("body"), "made up")
+}
+
+test "a made-up sheet of 32 nights says so on paper and fits its page, even under a warning" {
+  set_time_limit(120s)
+  tab = open_screen("Roster")
+  tab.store(:unsent, "roster", "damaged")
+  for button in ["Next month", "Fill 90 empty places", "Next month", "Fill 93 empty places"] {
+    tab.click(button)
+  }
+
+  go_to(tab, "Call sheets")
+  expect tab.is_visible("Download its text")
+  tab.set_printing(true)
+  tab.resize(paper_width, paper_height)
+  expect tab.count(css("tbody tr")) == 6 * 32
+  expect tab.texts(css(".call-sheet strong")) == List.filled(6, "This team is made up.")
+  sheets = tab.bounding_boxes(css(".call-sheet"))
+  expect sheets[0].y == 0.0 and sheets.all(sheet => sheet.height <= F64(paper_height))
 }
 
 test "a sheet says which month and hours it's for, and which column is called first" {
