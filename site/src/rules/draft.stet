@@ -4,7 +4,7 @@ import time { Date, YearMonth }
 import ./cover { flagged }
 import ./night { Night, Place }
 import ./roster { Roster, is_sound }
-import ./runs { adds_to_no_long_run, run_through }
+import ./runs { adds_to_no_long_run, adds_within_limit, one_more_night, run_through }
 import ./tally { dates_of, tally, works }
 import ./team { Person, PersonId }
 
@@ -56,23 +56,36 @@ pub fn fill_month(edit roster: Roster, month: YearMonth, tonight: Date) {
   dates.sort_by(date => not (roster.night(date).has_month_end or roster.night(date).is_holiday))
   for date in dates {
     invariant is_draft_of(roster, old roster, month, tonight)
+    invariant adds_to_no_long_run(roster, old roster)
 
+    spec before = roster
     night = filled(roster, date)
     if night != roster.night(date) { roster.nights[date] = night }
+    proof one_more_night(old roster, before, roster, date)
   }
 }
 
 type Candidate { id: PersonId, is_overworked: Bool, load: Int, first_calls: Int }
 type Attempt { night: Night, overworked: Int = 0, flags: Int = 0, load: Int = 0 }
 
+spec fn is_fill(night: Night, roster: Roster, date: Date) -> Bool {
+  only_fills(night, roster.night(date), roster.people, date)
+    and adds_within_limit(night, roster, date)
+}
+
 spec fn all_only_fill(attempts: [Attempt], roster: Roster, date: Date) -> Bool {
-  every attempt in attempts {
-    only_fills(attempt.night, roster.night(date), roster.people, date)
+  every attempt in attempts { is_fill(attempt.night, roster, date) }
+}
+
+spec fn all_can_fill(available: [Candidate], roster: Roster, date: Date) -> Bool {
+  every candidate in available {
+    is_available(roster.people, candidate.id, date)
+      and run_through(roster, candidate.id, date).nights() <= roster.run_limit
   }
 }
 
 fn filled(roster: Roster, date: Date) -> Night {
-  claim only_fills(result, roster.night(date), roster.people, date)
+  claim is_fill(result, roster, date)
 
   available = candidates(roster, date)
   var best: List<Attempt> = [Attempt { night: roster.night(date) }]
@@ -100,6 +113,9 @@ fn filled(roster: Roster, date: Date) -> Night {
 // Of the call orders that are as good as `best`, takes one whose first call has had the fewest. The
 // beam may have dropped it for how it looked half filled, so breaking ties there wouldn't do.
 fn with_fairest_first(best: Attempt, available: [Candidate], roster: Roster, date: Date) -> Night {
+  proved require is_fill(best.night, roster, date) and all_can_fill(available, roster, date)
+  claim is_fill(result, roster, date)
+
   start = Attempt { night: roster.night(date) }
   if start.night.order.first is not none { return best.night }
   free = available.filter(it => not start.night.order.has(it.id))
@@ -115,6 +131,9 @@ fn with_fairest_first(best: Attempt, available: [Candidate], roster: Roster, dat
 
 // Fills the rest of the places that `best` does, if that can be done as well as it does.
 fn Attempt.matching(self, best: Attempt, free: [Candidate], roster: Roster, date: Date) -> Night? {
+  proved require is_fill(@night, roster, date) and all_can_fill(free, roster, date)
+  claim if result is some(found) { is_fill(found, roster, date) }
+
   places = @night.order.empty_places().filter(place => best.night.order.at(place) is not none)
   if places.is_empty() {
     return if @rank() <= best.rank() { @night } else { none }
@@ -155,19 +174,33 @@ spec fn makes_three_in_a_row(roster: Roster, person: PersonId, date: Date) -> Bo
     or (works_after(roster, person, date, 1) and works_after(roster, person, date, 2))
 }
 
+fn nights_in_a_row(roster: Roster, person: PersonId, date: Date) -> Int {
+  claim result == run_through(roster, person, date).nights()
+  claim (result >= 3) == makes_three_in_a_row(roster, person, date)
+
+  run = run_through(roster, person, date)
+  spec before = date.day_number() - run.first.day_number()
+  spec after = run.last.day_number() - date.day_number()
+  prove (before >= 1) == works_after(roster, person, date, -1)
+  prove (after >= 1) == works_after(roster, person, date, 1)
+  prove (before >= 2) == (before >= 1 and works_after(roster, person, date, -2))
+  prove (after >= 2) == (after >= 1 and works_after(roster, person, date, 2))
+  run.nights()
+}
+
 // Trainees are left for the lead to place, since she knows whom they should shadow.
 fn can_be_drafted(person: Person, date: Date) -> Bool {
   not person.is_shadowing and not person.is_away(date)
 }
 
 fn candidates(roster: Roster, date: Date) -> List<Candidate> {
-  claim every candidate in result { is_available(roster.people, candidate.id, date) }
+  claim all_can_fill(result, roster, date)
   claim every candidate in result {
     candidate.is_overworked == makes_three_in_a_row(roster, candidate.id, date)
   }
 
   roster.people.filter(person => can_be_drafted(person, date)).filter_map(person => {
-    in_a_row = run_through(roster, person.id, date).nights()
+    in_a_row = nights_in_a_row(roster, person.id, date)
     if in_a_row > roster.run_limit { return none }
     so_far = tally(roster, person.id, date.year_month())
     Candidate {
@@ -186,7 +219,7 @@ pub fn is_held_back_by_limit(roster: Roster, month: YearMonth, tonight: Date) ->
     date >= tonight and not order.empty_places().is_empty() and roster.people.any(person => {
       can_be_drafted(person, date)
         and not order.has(person.id)
-        and run_through(roster, person.id, date).nights() > roster.run_limit
+        and nights_in_a_row(roster, person.id, date) > roster.run_limit
     })
   })
 }

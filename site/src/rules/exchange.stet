@@ -4,7 +4,7 @@ import ./cover { outcome }
 import ./escalation { Outcome }
 import ./night { Night, Place }
 import ./roster { Roster, differs_only_in_calls, is_sound }
-import ./runs { Run, adds_to_no_long_run, is_run_through, run_through }
+import ./runs { Run, adds_to_no_long_run, is_run_through, length_decides, run_through, would_work }
 import ./tally { move_keeps_tally, tally, works }
 import ./team { PersonId, System }
 
@@ -200,6 +200,7 @@ pub fn Exchange.make(self, edit roster: Roster, tonight: Date) -> Bool {
   night_there = @night_after(roster, @there.date)
   roster.nights[@here.date] = night_here
   roster.nights[@there.date] = night_there
+  proof keeps_runs_short(self, old roster, roster)
   prove every person: PersonId {
     every month: YearMonth {
       tally(roster, person, month).nights == tally(old roster, person, month).nights
@@ -209,4 +210,27 @@ pub fn Exchange.make(self, edit roster: Roster, tonight: Date) -> Bool {
   }
 
   true
+}
+
+proof fn keeps_runs_short(exchange: Exchange, before: Roster, after: Roster) {
+  require can_trade(exchange.here, exchange.there, before) and after.run_limit == before.run_limit
+  require every date: Date { after.night(date) == exchange.night_after(before, date) }
+  require every run in exchange.new_runs(before) { run.nights() <= before.run_limit }
+  claim adds_to_no_long_run(after, before)
+
+  if not exchange.is_within_night() {
+    (here, there) = (exchange.here, exchange.there)
+    prove every date: Date {
+      works(after, there.person, date)
+        == would_work(before, there.person, date, here.date, there.date)
+    }
+
+    prove every date: Date {
+      works(after, here.person, date)
+        == would_work(before, here.person, date, there.date, here.date)
+    }
+
+    length_decides(exchange.new_runs(before)[0], after, here.date)
+    length_decides(exchange.new_runs(before)[1], after, there.date)
+  }
 }

@@ -1,6 +1,7 @@
 // All that the support lead has entered.
 import json { Json }
 import time { Date }
+import ./cover { flagged }
 import ./hours { Hours }
 import ./night { Night, Place }
 import ./team { Person, PersonId, RunLimit, System, SystemId, unsaved_id }
@@ -192,15 +193,37 @@ pub fn Roster.remove_person(edit self, seen: Person, tonight: Date) {
     }
   }
 
+  // No flag comes or goes on a night that's over.
+  claim if is_sound(old self) {
+    every date: Date {
+      date >= tonight
+        or flagged(self, date, @night(date)) == flagged(old self, date, (old self).night(date))
+    }
+  }
+
   claim differs_only_in_calls(self, Roster { ..old self, people: @people, leavers: @leavers })
 
   if @person(seen.id) != seen { fail Outdated {} }
   @people.retain(person => person.id != seen.id)
-  for date, edit night in @nights {
-    if date >= tonight { night.order = night.order.without(seen.id) }
-  }
-
+  vacate(edit @nights, seen.id, tonight)
   if @nights.any((_, night) => night.order.has(seen.id)) { @leavers.push(seen) }
+}
+
+spec fn vacated(night: Night, date: Date, person: PersonId, from: Date) -> Night {
+  if date >= from { Night { ..night, order: night.order.without(person) } } else { night }
+}
+
+fn vacate(edit nights: Map<Date, Night>, person: PersonId, from: Date) {
+  claim every date: Date { nights.has(date) == (old nights).has(date) }
+  claim every date, night in old nights { nights[date] == vacated(night, date, person, from) }
+
+  for date, edit night in nights {
+    invariant every other, before in old nights {
+      nights[other] == if _rest.has(other) { before } else { vacated(before, other, person, from) }
+    }
+
+    if date >= from { night.order = night.order.without(person) }
+  }
 }
 
 // It's the same team, apart from who knows this one system.

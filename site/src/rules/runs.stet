@@ -1,5 +1,6 @@
 // A run is a person's consecutive nights, in any place and in any month.
 import time { Date }
+import ./night { Night }
 import ./roster { Roster }
 import ./tally { works }
 import ./team { PersonId }
@@ -38,15 +39,32 @@ pub spec fn adds_to_no_long_run(after: Roster, before: Roster) -> Bool {
   }
 }
 
-// With `date` and without `given_up`, the person has each night of the run, and neither of those
-// next to it.
-pub spec fn is_run_through(run: Run, roster: Roster, date: Date, given_up: Date?) -> Bool {
+// The person's nights, with `date` and without `given_up`.
+pub spec fn would_work(
+  roster: Roster,
+  person: PersonId,
+  other: Date,
+  date: Date,
+  given_up: Date?,
+) -> Bool {
+  other == date or (other != given_up and works(roster, person, other))
+}
+
+spec fn is_unbroken(run: Run, roster: Roster, date: Date, given_up: Date?) -> Bool {
   is_between(date, run.first, run.last) and every other: Date {
-    if run.first.day_number() - 1 <= other.day_number() <= run.last.day_number() + 1 {
-      is_between(other, run.first, run.last)
-        == (other == date or (other != given_up and works(roster, run.person, other)))
+    if is_between(other, run.first, run.last) {
+      would_work(roster, run.person, other, date, given_up)
     }
   }
+}
+
+// The person would have each night of the run, and neither of those next to it.
+pub spec fn is_run_through(run: Run, roster: Roster, date: Date, given_up: Date?) -> Bool {
+  is_unbroken(run, roster, date, given_up)
+    and not (run.first.plus_days(-1) is some(eve)
+      and would_work(roster, run.person, eve, date, given_up))
+    and not (run.last.plus_days(1) is some(next)
+      and would_work(roster, run.person, next, date, given_up))
 }
 
 // The run that the date would lie in, if the person had that night and didn't have `given_up`.
@@ -57,12 +75,16 @@ pub fn run_through(roster: Roster, person: PersonId, date: Date, given_up: Date?
   while first.plus_days(-1) is some(eve)
       and eve != given_up
       and roster.night(eve).order.has(person) {
+    invariant is_unbroken(Run { person, first, last }, roster, date, given_up)
+
     first = eve
   }
 
   while last.plus_days(1) is some(next)
       and next != given_up
       and roster.night(next).order.has(person) {
+    invariant is_unbroken(Run { person, first, last }, roster, date, given_up)
+
     last = next
   }
 
@@ -76,6 +98,48 @@ pub fn long_runs(roster: Roster, date: Date) -> List<Run> {
     is_in_long_run(roster, person, date) == any run in result { run.person == person }
   }
 
+  prove every person: PersonId {
+    is_in_long_run(roster, person, date)
+      == (works(roster, person, date)
+        and run_through(roster, person, date).nights() > roster.run_limit)
+  } by {
+    if works(roster, person, date) {
+      length_decides(run_through(roster, person, date), roster, date)
+    }
+  }
+
   runs = roster.night(date).order.people().map(person => run_through(roster, person, date))
   runs.filter(run => run.nights() > roster.run_limit)
+}
+
+pub proof fn length_decides(run: Run, roster: Roster, date: Date) {
+  require is_run_through(run, roster, date, none) and works(roster, run.person, date)
+  claim is_in_long_run(roster, run.person, date) == (run.nights() > roster.run_limit)
+}
+
+// Whoever `night` adds to the date would have a run that's within the limit.
+pub spec fn adds_within_limit(night: Night, roster: Roster, date: Date) -> Bool {
+  every person: PersonId {
+    if night.order.has(person) and not works(roster, person, date) {
+      run_through(roster, person, date).nights() <= roster.run_limit
+    }
+  }
+}
+
+// A night that's added within the limit doesn't put one that was added earlier over it.
+pub proof fn one_more_night(start: Roster, before: Roster, after: Roster, date: Date) {
+  require adds_to_no_long_run(before, start) and after.run_limit == before.run_limit
+  require every other: Date { other == date or after.night(other) == before.night(other) }
+  require adds_within_limit(after.night(date), before, date)
+  claim adds_to_no_long_run(after, start)
+
+  prove every person: PersonId {
+    every other: Date {
+      if is_in_long_run(after, person, other) { is_in_long_run(before, person, other) }
+    }
+  } by {
+    if works(after, person, date) and not works(before, person, date) {
+      length_decides(run_through(before, person, date), after, date)
+    }
+  }
 }

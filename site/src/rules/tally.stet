@@ -60,8 +60,16 @@ pub fn people_to_tally(roster: Roster, month: YearMonth) -> List<Person> {
   claim if is_sound(roster) {
     every date in dates_of(month) {
       every id: PersonId {
-        if works(roster, id, date) { result.count(person => person.id == id) == 1 }
+        if works(roster, id, date) {
+          any person in result { person.id == id }
+        }
       }
+    }
+  }
+
+  claim if is_sound(roster) {
+    every i, a in result {
+      every j, b in result { i == j or a.id != b.id }
     }
   }
 
