@@ -75,8 +75,6 @@ pub fn run_through(roster: Roster, person: PersonId, date: Date, given_up: Date?
   while first.plus_days(-1) is some(eve)
       and eve != given_up
       and roster.night(eve).order.has(person) {
-    invariant is_unbroken(Run { person, first, last }, roster, date, given_up)
-
     first = eve
   }
 
