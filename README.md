@@ -39,7 +39,7 @@ Where the brief is silent, the page decides:
 - Of call orders that are otherwise as good, filling takes one whose first call has had the fewest first calls that month.
 - Past nights are judged by today's limits and skills. They're left out of the month's count of flags.
 - If another tab changes a person or a system while you're editing or removing it, your change is refused, and the page says so.
-- If the saved roster can't be read, a warning offers its text as a file. Both stay, through edits and reloads, until you dismiss them or open a backup.
+- If the saved roster can't be read, a warning offers its text as a file. Both stay, through edits and reloads, until you dismiss them or open a backup. If it happens again meanwhile, the newer text is offered.
 - The form says when a spell of time away is already over, and still saves it.
 - While the page calls the team made up, so does each printed sheet.
 
@@ -53,6 +53,7 @@ Someone who leaves:
 
 - Removing someone empties their places from tonight on. It changes no call order, flag or tally of a night that's over, which goes by their details as at removal.
 - Tally lists them, as having left, in the months where they have a night. They can't be chosen, filled in or offered. A newcomer may have their name, and inherits nothing.
+- You can still give their past place to someone else by hand, and only Undo puts them back. If a later closing hour reopens their last night, they stay on it.
 
 ## What's proved
 
@@ -68,13 +69,19 @@ The claims are in site/src/rules, and hold for every roster. They end at the ans
 **Dates and tallies**
 
 - A person's tally is the number of that month's dates on which they're on call. Their first, second and third calls add up to it, and each of those, like their month-end and holiday nights, is an exact count.
+- A month's tally lists the team, and just those leavers who have a night in it. In a sound roster, everyone who's on call that month is listed, and nobody twice.
 - Until a night's closing hour, the morning belongs to the date before.
+
+**Nights in a row**
+
+- After filling or an exchange, nobody has a new night that lies in a run over the limit.
+- A night warns of exactly the people for whom it lies in such a run, with each run's true length. The month counts exactly those nights, among the ones that are left.
 
 **Exchanges**
 
-- An exchange is allowed exactly when two people hold its places, neither night is over, and no system would be newly flagged, lose its expert, or get later when it's already late. Across two nights, both must also be in one month, and each person must be on the team, and neither away nor already on call on their new night.
+- An exchange is allowed exactly when two people on the team hold its places, neither night is over, and no system would be newly flagged, lose its expert, or get later when it's already late. Across two nights, both must also be in one month, and each person must be neither away nor already on call on their new night, which mustn't then lie in a run over the limit.
 - It's checked when it's offered, and again when it's made. One that passes puts each person in the other's place, and leaves everyone's number of nights the same in every month. Every other place, the marks, the people, the systems and the hours stay as they were. One that's refused changes nothing.
-- The offers are all the allowed exchanges that clear a flag on that night. Each names exactly the systems that it clears, and the people whose new night is next to another of theirs, even in another month. Their order is only tested.
+- The offers are all the allowed exchanges that clear a flag on that night. Each names exactly the systems that it clears, and the run of each person whose new night is next to another of theirs, even in another month. Their order is only tested.
 
 **Filling a month**
 
@@ -84,22 +91,23 @@ The claims are in site/src/rules, and hold for every roster. They end at the ans
 **Editing**
 
 - Choosing someone gives them that place. If they had another that night, the two places are swapped. Nothing else changes, and choosing someone who has been removed does nothing.
-- Someone who's removed is left on no night, and everyone else keeps their places.
+- Someone who's removed is off the team and on no night from tonight on, and everyone else keeps their places. Each night that's over keeps its call order, and in a sound roster its people's details and its flags too.
 - Saving or removing a person or a system is refused, and changes nothing, exactly when it's no longer as the lead saw it.
 - Saving a person or a system keeps what it's given, and changes no night. Nobody knows a system that's just been added.
-- A backup or a saved roster is read only if it's sound: its ids have each been given out once, and everyone on call is on the team. Choosing, filling, exchanging, and saving or removing a person or a system keep it so, and a newcomer to it inherits no nights. This is proved of each of those edits, so a new kind of edit needs the claim too.
+- A backup or a saved roster is read only if it's sound: its ids have each been given out once, and everyone on call is on the team or has left it. Choosing, filling, exchanging, and saving or removing a person or a system keep it so, and a newcomer to it inherits no nights. This is proved of each of those edits, so a new kind of edit needs the claim too.
 - No screen calls the functions that remove a person or a system, or replace the roster, until the lead has confirmed. These three claims are in site/src/app.stet, and rely on Stet's experimental model of a page.
 
 ## What's checked at run time
 
-That nobody has two places on a night, that time away doesn't end before it starts, and that waits, limits and hours are in range are parts of their types. They're checked whenever one is made or loaded.
+That nobody has two places on a night, that time away doesn't end before it starts, and that waits, limits, hours and the most nights in a row are in range are parts of their types. They're checked whenever one is made or loaded.
 
 ## What's only tested
 
-- Whom filling picks: avoiding a third night in a row, then flags, and then an uneven share. It's a good guess, and may not be the best roster.
+- Whom filling picks: avoiding a third night in a row, then flags, then an uneven share of nights, and then of first calls. It's a good guess, and may not be the best roster.
+- That filling leaves a place empty only when nobody can take it within the limit, and when its message mentions the limit.
 - The order of the offers, and that none is listed twice.
-- That a roster reads back as it was saved, and that the example is sound. Marking a night and changing the hours have no claims, and none says that dragging a call order keeps the roster sound.
-- The forms, reading the clock, saving, undo and two tabs at once.
+- That a roster reads back as it was saved, and that the example is sound. Marking a night, and changing the hours or the most nights in a row, have no claims, and none says that dragging a call order keeps the roster sound.
+- The forms, reading the clock, saving, keeping an unreadable roster's text, undo and two tabs at once.
 - All that's drawn or printed. The page tests read back the calendar, the grid, the timelines, the tally and the call sheets. The example's sheets each fit a page of A4, and very long names may need two.
 
 No test sees the browser's print dialog open, or kills the browser. That Print asks for the dialog, and that changes outlast a crash, were tried by hand in Chromium.
