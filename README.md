@@ -55,6 +55,18 @@ Someone who leaves:
 - Tally lists them, as having left, in the months where they have a night. They can't be chosen, filled in or offered. A newcomer may have their name, and inherits nothing.
 - You can still give their past place to someone else by hand, and only Undo puts them back. If a later closing hour reopens their last night, they stay on it.
 
+Cover:
+
+- An absence is a place, from tonight on, held by a team member who's away that night. The month's summary counts them, and links to the next, going round to the first. They aren't flags.
+- Cover can be found for any place that a team member holds from tonight on. **It never harms a system, changes a night that's over, or gives anyone a new night on which they're away or in a run over the limit.** A system is harmed if it's newly flagged, loses its expert, or gets later when it's already late.
+- A stand-in replaces the person, and gives up no night. They're on the team, and the first of these that applies rules them out: already on call, shadowing, away, too many nights in a row, or every order would harm a system.
+- The night's people may be reordered among its held places. Of the orders that harm no system, the one that's taken has the fewest flags, then moves the fewest others, and then calls the stand-in earliest. A leaver whose last night has reopened may be moved too, but stays on it.
+- Stand-ins are listed by fewest flags left, then shortest run, then fewest nights that month, and then who was added first.
+- Cover's exchanges are all the allowed ones with another night, even if they clear nothing, except those that bring a trainee here. They're ranked as the other offers are.
+- The lists follow the roster while they're open, and a choice is checked again when it's made. It's refused if it's no longer allowed, or if the covered night's call order has changed. Otherwise it gets the order that was shown, even if another has become better.
+- A plan takes the month's absences by date, and then by their call order before the plan. Each gets its first stand-in, counting the earlier steps, or else stays and is listed as uncovered. It makes no exchanges, and one that covers nobody can only be cancelled.
+- **Accepting a plan makes exactly the changes that it showed, or none.** It's refused if the roster has changed or a night has ended since it was shown. One Undo takes it all back.
+
 ## What's proved
 
 The claims are in site/src/rules, and hold for every roster. They end at the answers that those functions give. Passing them the right night, and showing what they say, is only tested.
