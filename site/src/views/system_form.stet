@@ -8,9 +8,11 @@ import ./words
 // Edits a system, or adds one if `system` is none.
 pub view SystemForm(system: System?, on.close) {
   var name: Text = system?.name else ""
-  var usual_limit: Limit? = system?.usual_limit
-  var month_end_limit: Limit? = system?.month_end_limit
-  var holiday_limit: Limit? = system?.holiday_limit
+
+  // A field that's tied to a Limit would refuse -1 without giving the range.
+  var usual_limit: Int? = system?.usual_limit
+  var month_end_limit: Int? = system?.month_end_limit
+  var holiday_limit: Int? = system?.holiday_limit
   var problem: Text? = none
 
   fn save() {
@@ -23,12 +25,18 @@ pub view SystemForm(system: System?, on.close) {
       return
     }
 
+    limits = [limit, @month_end_limit else limit, @holiday_limit else limit]
+    if limits.any(minutes => Limit.of(minutes) is none) {
+      @problem = "Each limit must be from 0 to 1440 minutes."
+      return
+    }
+
     entered = System {
       id,
       name: unicode.trim(@name),
-      usual_limit: limit,
-      month_end_limit: @month_end_limit,
-      holiday_limit: @holiday_limit,
+      usual_limit: Limit(limit),
+      month_end_limit: @month_end_limit.map(minutes => Limit(minutes)),
+      holiday_limit: @holiday_limit.map(minutes => Limit(minutes)),
     }
 
     seen = copy system

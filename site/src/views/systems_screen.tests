@@ -78,3 +78,16 @@ test "a form that was left open doesn't loosen a limit that another tab has tigh
   stale.click("Save")
   expect cells(other, 2)[1] == "0 min"
 }
+
+test "a limit that's out of range is refused with its range, and both ends are accepted" {
+  (field, column) = each(("Usual night", 1), ("Month-end night", 2), ("Holiday night", 3))
+  (outside, inside) = each(("-1", "0"), ("1441", "1440"))
+  tab = open_screen("Systems")
+  tab.click("Edit Cards")
+  tab.type(field, outside)
+  tab.click("Save")
+  expect tab.texts(css("dialog .alert")) == ["Each limit must be from 0 to 1440 minutes."]
+  tab.type(field, inside)
+  tab.click("Save")
+  expect cells(tab, 2)[column] == "{inside} min"
+}
