@@ -1,4 +1,7 @@
 import test_tabs { BrowserTab, css, open_tab }
+import ../rules/fixtures { pix, pix_team }
+import ../rules/team { System, SystemId }
+import ./pages { open_with }
 
 with test_tabs
 
@@ -26,4 +29,22 @@ test "the grid's columns are the nights of the month that's open" {
   tab.click("Next month")
   expect tab.texts(css(".coverage thead th"))[1..] == List.filled_by(30, at => "{at + 1}")
   expect tab.count(css(".coverage button[data-verdict=no_expert]")) == 6 * 30
+}
+
+test "no system's name is cut short, on a desktop or a phone" {
+  set_time_limit(120s)
+  var roster = pix_team(["Ana"], [])
+  for name in ["Internet banking retail", "Internet banking business", "CONCILIACAO_NOTURNA_PJ"] {
+    roster.save_system(System { ..pix, id: SystemId(0), name })
+  }
+
+  tab = open_with(roster)
+  for width in [1280, 390] {
+    tab.resize(width, 800)
+    for row in 1..=4 {
+      expect not tab.overflows_horizontally(
+        css(".coverage tbody tr:nth-child({row}) > :first-child")
+      )
+    }
+  }
 }
