@@ -1,9 +1,11 @@
 .callers, .ladder { margin: 0; padding: 0; list-style: none; font-size: 0.8rem; line-height: 1.3; }
 li { margin: 0; }
 
-.callers { display: flex; }
-.callers li { display: grid; min-width: 0; padding: 0.15rem 0 0.15rem 0.35rem; border-inline-start: 2px solid var(--primary); background: var(--selected); }
-.callers b, .callers small { overflow: hidden; text-overflow: ellipsis; white-space: nowrap; }
+/* The span pushes a label along to its bar, and gives way if the label would run off the end. */
+.callers li { position: relative; display: flex; padding-bottom: 7px; }
+.callers p { flex: none; max-width: 100%; overflow-wrap: anywhere; }
+.callers small { white-space: nowrap; }
+.callers i { position: absolute; bottom: 2px; height: 5px; min-width: 1px; background: var(--primary); }
 
 .ladder { display: grid; gap: 0.5rem; }
 .ladder li { --tone: var(--success); display: grid; grid-template-columns: auto 1fr auto; gap: 0.15rem 0.5rem; }

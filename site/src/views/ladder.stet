@@ -36,12 +36,16 @@ pub view Ladder(date: Date) {
   </p>
 }
 
+// Each has a row of their own, since a short wait's bar has no room for a label.
 view Callers(called: [Person], span: Int) {
   <ol class="callers">
     for at, person in called {
-      <li style.width="{percent(person.wait, span)}%">
-        <b>{words.short_name(person, store.current)}</b>
-        <small>"at {called[..at].sum(earlier => earlier.wait)} min"</small>
+      rings_at = called[..at].sum(earlier => earlier.wait)
+      start = percent(rings_at, span)
+      <li>
+        <span style.width="{start}%"></span>
+        <p><b>{words.short_name(person, store.current)}</b>" "<small>"at {rings_at} min"</small></p>
+        <i style.inset-inline-start="{start}%" style.width="{percent(person.wait, span)}%"></i>
       </li>
     }
   </ol>

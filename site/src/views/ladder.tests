@@ -1,5 +1,7 @@
 import test_tabs { BrowserTab, css, open_tab }
-import ./pages { choose, open_night }
+import ../rules/fixtures { march, pix_team }
+import ../rules/night { Place }
+import ./pages { choose, open_night, open_with }
 
 with test_tabs
 
@@ -30,7 +32,8 @@ fn drawn_minutes(tab: BrowserTab, selector: Str) -> Text {
 test "the waits and the limits are drawn to scale" {
   set_time_limit(120s)
   tab = open_tab("/")
-  expect drawn_minutes(tab, ".callers li") == "10 5 10"
+  expect drawn_minutes(tab, ".callers i") == "10 5 10"
+  expect drawn_minutes(tab, ".callers span") == "0 10 15"
   expect drawn_minutes(tab, ".track .waited") == "10 10 25 15 25 15"
   expect drawn_minutes(tab, ".track .allowed") == "5 10 20 25 25 25"
 }
@@ -48,4 +51,26 @@ test "an empty night says so" {
   tab = open_tab("/")
   tab.click("Next month")
   expect tab.is_visible("Nobody is on call, so no system has an expert.")
+}
+
+test "each name and time on the timeline can be read, however short the wait" {
+  set_time_limit(120s)
+  waits = each([2, 30, 30], [30, 2, 2], [1440, 1, 1])
+  var roster = pix_team(["Ana"], ["Bruno", "Maximiliano"])
+  for at, place in Place.all {
+    roster.people[at].wait = waits[at]
+    roster.assign(march(1), place, roster.people[at].id)
+  }
+
+  tab = open_with(roster)
+  tab.resize(390, 800)
+  expect tab.texts(css(".callers p"))
+    == ["Ana at 0 min", "Bruno at {waits[0]} min", "Maximiliano at {waits[0] + waits[1]} min"]
+  line = tab.bounding_box(css(".callers"))
+  labels = tab.bounding_boxes(css(".callers p"))
+  for at, label in labels {
+    expect not tab.overflows_horizontally(css(".callers li:nth-child({at + 1}) p"))
+    expect line.x <= label.x and label.x + label.width <= line.x + line.width + 0.5
+    expect labels[..at].all(other => not other.overlaps(label))
+  }
 }
