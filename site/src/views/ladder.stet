@@ -3,26 +3,37 @@ import icons { Icon }
 import time { Date }
 import ../rules/cover
 import ../rules/escalation { Outcome }
-import ../rules/team { Person }
+import ../rules/team { Person, System }
 import ../state/store
 import ./words
+
+fn span_of(called: [Person]) -> Int { called.sum(person => person.wait) }
 
 // Where a time falls on a line that's as long as all the night's waits together.
 fn percent(minutes: Int, span: Int) -> F64 { 100.0 * F64(min(minutes, span)) / F64(span) }
 
-pub view Ladder(date: Date) {
-  live night = store.current.night(date)
-  live called = store.current.called(@night)
-  live span = @called.sum(person => person.wait)
+pub view Ladder(date: Date, systems: [System]) {
+  live called = store.current.called(store.current.night(date))
 
   if @called.is_empty() {
     <p class="alert danger">"Nobody is on call, so no system has an expert."</p>
     return
   }
 
-  <Callers called={@called} span={@span}/>
+  <Callers called={@called} span={span_of(@called)}/>
+  <Rungs date={date} systems={systems}/>
+  <p class="legend">
+    <span><i class="allowed"></i>"Within the limit"</span>
+    <span><i class="waited"></i>"Wait for the first expert"</span>
+  </p>
+}
+
+pub view Rungs(date: Date, systems: [System]) {
+  live night = store.current.night(date)
+  live span = span_of(store.current.called(@night))
+
   <ul class="ladder">
-    for system in store.current.systems {
+    for system in systems {
       <Rung
         name={system.name}
         outcome={cover.outcome(store.current, system, date, @night)}
@@ -30,10 +41,6 @@ pub view Ladder(date: Date) {
       />
     }
   </ul>
-  <p class="legend">
-    <span><i class="allowed"></i>"Within the limit"</span>
-    <span><i class="waited"></i>"Wait for the first expert"</span>
-  </p>
 }
 
 // Each has a row of their own, since a short wait's bar has no room for a label.

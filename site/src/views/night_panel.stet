@@ -4,16 +4,16 @@ import ../rules/night { Night }
 import ../rules/runs { long_runs }
 import ../state/store
 import ./call_order { CallOrderEditor }
-import ./ladder { Ladder }
+import ./ladder { Ladder, Rungs }
 import ./exchanges { Exchanges }
 import ../rules/cover
 import ./words
 
 pub view NightPanel(date: Date) {
   live night = store.current.night(date)
-  live can_mend = date >= store.tonight
-    and not @night.order.is_empty()
-    and not cover.flagged(store.current, date, @night).is_empty()
+  live flagged = cover.flagged(store.current, date, @night)
+  live in_time = store.current.systems.filter(system => not @flagged.has(system))
+  live can_mend = date >= store.tonight and not @night.order.is_empty() and not @flagged.is_empty()
 
   <aside id="night" tabindex="-1" aria-label="The chosen night">
     <header class="dark">
@@ -32,14 +32,27 @@ pub view NightPanel(date: Date) {
       }
       <Kinds date={date} night={@night}/>
     </section>
-    <section>
-      <h3>"Time to reach an expert"</h3>
-      <Ladder date={date}/>
-    </section>
+    if not @flagged.is_empty() {
+      <section>
+        <h3>"Time to reach an expert"</h3>
+        <Ladder date={date} systems={@flagged}/>
+      </section>
+    }
     if @can_mend {
       <section>
         <h3>"Exchanges that would help"</h3>
         <Exchanges key={date.day_number()} date={date}/>
+      </section>
+    }
+    if not @in_time.is_empty() {
+      <section>
+        if @flagged.is_empty() {
+          <h3>"Time to reach an expert"</h3>
+          <Ladder date={date} systems={@in_time}/>
+        } else {
+          <h3>"Systems that are in time"</h3>
+          <Rungs date={date} systems={@in_time}/>
+        }
       </section>
     }
   </aside>
