@@ -2,7 +2,7 @@
 import time { Date }
 import ./night { Place }
 import ./roster { Roster }
-import ./team { Person, PersonId, System, SystemId }
+import ./team { Leave, Person, PersonId, System, SystemId }
 
 // The days run on past the month's edges, so 0 is 31 December, and 32 is 1 February.
 pub fn january(day: Int) -> Date {
@@ -62,4 +62,31 @@ pub fn pix_team(experts: [Str], others: [Str]) -> Roster {
   }
 
   roster
+}
+
+// A Pix team such as "Ana★, Bruno", in the order added, where a star marks an expert.
+pub fn starred_team(names: Str) -> Roster {
+  var roster = pix_team([], [])
+  for entry in names.split_text(", ") {
+    knows: List<SystemId> = if entry.ends_with("★") { [pix.id] } else { [] }
+    roster.save_person(Person { id: PersonId(0), name: entry.replace("★", ""), wait: 10, knows })
+  }
+
+  roster
+}
+
+fn position(roster: Roster, name: Str) -> Int {
+  roster.people.find_where(person => person.name == name) else panic("nobody has this name")
+}
+
+pub fn id_of(roster: Roster, name: Str) -> PersonId { roster.people[position(roster, name)].id }
+
+// The days of this and `send_away` are in March.
+pub fn put_on_call(edit roster: Roster, day: Int, names: [Str]) {
+  for at, name in names { roster.assign(march(day), Place.all[at], id_of(roster, name)) }
+}
+
+pub fn send_away(edit roster: Roster, name: Str, first: Int, last: Int) {
+  at = position(roster, name)
+  roster.people[at].leaves.push(Leave { first: march(first), last: march(last) })
 }

@@ -69,7 +69,7 @@ pub fn offers(roster: Roster, date: Date, tonight: Date) -> List<Offer> {
   found
 }
 
-fn duties(roster: Roster, date: Date) -> List<Duty> {
+pub fn duties(roster: Roster, date: Date) -> List<Duty> {
   claim every duty: Duty {
     result.has(duty) == (duty.date == date and is_held(duty, roster))
   }

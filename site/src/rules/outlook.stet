@@ -1,6 +1,8 @@
 // What still needs attention in a month. Nights that are over are left out.
 import time { Date, YearMonth }
+import ./absences { absences }
 import ./cover { flagged, outcome }
+import ./exchange { Duty }
 import ./roster { Roster }
 import ./runs { long_runs }
 import ./tally { dates_of }
@@ -11,6 +13,7 @@ pub data Outlook {
   flags: Int,
   empty_places: Int,
   long_run_nights: Int,
+  absences: List<Duty>,
 }
 
 spec fn flags_on(roster: Roster, date: Date) -> Int {
@@ -31,6 +34,7 @@ pub fn outlook(roster: Roster, month: YearMonth, tonight: Date) -> Outlook {
   claim result.flags == left.sum(date => flags_on(roster, date))
   claim result.empty_places == left.sum(date => roster.night(date).order.empty_places().size)
   claim result.long_run_nights == left.count(date => not long_runs(roster, date).is_empty())
+  claim result.absences == absences(roster, month, tonight)
 
   dates = dates_of(month).filter(date => date >= tonight)
   flagged_nights = dates.filter(date => not flagged(roster, date, roster.night(date)).is_empty())
@@ -46,13 +50,20 @@ pub fn outlook(roster: Roster, month: YearMonth, tonight: Date) -> Outlook {
     flags: dates.sum(date => flagged(roster, date, roster.night(date)).size),
     empty_places: dates.sum(date => roster.night(date).order.empty_places().size),
     long_run_nights: dates.count(date => not long_runs(roster, date).is_empty()),
+    absences: absences(roster, month, tonight),
   }
 }
 
-// After the last flagged night, this goes round to the first.
-pub fn Outlook.next_flagged(self, after: Date) -> Date? {
-  if @flagged_nights.first_where(date => date > after) is some(date) { return date }
-  @flagged_nights.first()
+pub fn Outlook.next_flagged(self, after: Date) -> Date? { next_of(@flagged_nights, after) }
+
+pub fn Outlook.next_absence(self, after: Date) -> Date? {
+  next_of(@absences.map(absence => absence.date), after)
+}
+
+// After the last date, this goes round to the first.
+fn next_of(dates: [Date], after: Date) -> Date? {
+  if dates.first_where(date => date > after) is some(date) { return date }
+  dates.first()
 }
 
 pub fn has_month_end(roster: Roster, month: YearMonth) -> Bool {

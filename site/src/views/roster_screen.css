@@ -5,4 +5,7 @@
   .roster :global(#night) { grid-row: span 2; }
 }
 
-.summary { display: flex; flex-wrap: wrap; align-items: baseline; gap: 0.2rem 0.75rem; margin-bottom: 0.9rem; }
+.summary, .absences { display: flex; flex-wrap: wrap; align-items: baseline; gap: 0.2rem 0.75rem; }
+.summary { margin-bottom: 0.9rem; }
+.absences { width: 100%; }
+.absences p { font-weight: 600; }

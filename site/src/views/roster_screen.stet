@@ -65,6 +65,12 @@ view Summary() {
     if @ahead.next_flagged(selection.date) is some(date) {
       <button class="link" on.click={selection.open(date)}>"Next flagged night"</button>
     }
+    if @ahead.next_absence(selection.date) is some(date) {
+      <div class="absences">
+        <p class="warning">{@ahead.absences.size.with_noun("absence", "absences")}</p>
+        <button class="link" on.click={selection.open(date)}>"Next absence"</button>
+      </div>
+    }
     if @ahead.long_run_nights > 0 {
       <p class="warning long-runs">
         "Someone has more than {words.in_a_row(store.current.run_limit)} "

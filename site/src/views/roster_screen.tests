@@ -1,5 +1,5 @@
 import test_tabs { BrowserTab, css, open_tab, wait }
-import ../rules/fixtures { march, pix_team }
+import ../rules/fixtures { march, pix_team, put_on_call, send_away, starred_team }
 import ../rules/team { Leave }
 import ./pages {
   choose, flagged_days, go_to, names_on, open_before_dawn, open_night, open_with, set_run_limit,
@@ -113,4 +113,22 @@ test "lowering the limit moves nobody, and the summary counts each night that's 
     "Bruno has 2 nights in a row, and the limit is 1.",
   ]
   expect tab.is_visible("Someone has more than 1 night in a row on 2 of 30 nights left.")
+}
+
+test "the summary counts absences apart from flags, and the next comes round to the first again" {
+  var roster = starred_team("Ana★, Bruno, Carla")
+  for day in 1..=31 { put_on_call(edit roster, day, ["Ana"]) }
+  for day in [10, 20] { put_on_call(edit roster, day, ["Ana", "Bruno", "Carla"]) }
+  send_away(edit roster, "Bruno", 10, 20)
+  send_away(edit roster, "Carla", 10, 10)
+  tab = open_with(roster)
+  expect tab.texts(css(".absences p")) == ["3 absences"]
+  expect summary(tab) == ["Every system reaches an expert in time, on every night that's left."]
+  for night in ["Wed 10", "Sat 20", "Wed 10"] {
+    tab.click("Next absence")
+    expect tab.is_visible("Night of {night} Mar")
+  }
+
+  tab.click("Next month")
+  expect tab.count(css(".absences")) == 0
 }
