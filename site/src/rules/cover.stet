@@ -82,3 +82,30 @@ pub fn flagged(roster: Roster, date: Date, night: Night) -> List<System> {
   called = roster.called(night)
   roster.systems.filter(system => outcome_among(called, system, date, night).is_flagged())
 }
+
+// The system had an expert, and is now flagged with none or with a later one.
+spec fn is_harmed(before: Outcome, after: Outcome) -> Bool {
+  earlier = before.reach else return false
+  later = after.reach else return true
+  later.minutes > after.limit and later.minutes > earlier.minutes
+}
+
+pub spec fn harms_nothing(roster: Roster, date: Date, after: Night) -> Bool {
+  every system in roster.systems {
+    not is_harmed(
+      outcome(roster, system, date, roster.night(date)),
+      outcome(roster, system, date, after),
+    )
+  }
+}
+
+pub fn is_harmless(roster: Roster, date: Date, after: Night) -> Bool {
+  claim result == harms_nothing(roster, date, after)
+
+  before = roster.night(date)
+  (called_before, called_after) = (roster.called(before), roster.called(after))
+  roster.systems.all(system => {
+    earlier = outcome_among(called_before, system, date, before)
+    outcome_among(called_after, system, date, after).is_no_worse_than(earlier)
+  })
+}

@@ -1,7 +1,6 @@
 // Two people trade places, either across two nights or within one.
 import time { Date, YearMonth }
-import ./cover { outcome }
-import ./escalation { Outcome }
+import ./cover { harms_nothing, is_harmless, outcome }
 import ./night { Night, Place }
 import ./roster { Roster, differs_only_in_calls, is_sound }
 import ./runs { Run, adds_to_no_long_run, is_run_through, length_decides, run_through, would_work }
@@ -77,7 +76,10 @@ pub fn Exchange.new_runs(self, roster: Roster) -> List<Run> {
   ]
 }
 
-fn Duty.can_be_given_up(self, roster: Roster, tonight: Date) -> Bool {
+pub fn Duty.can_be_given_up(self, roster: Roster, tonight: Date) -> Bool {
+  claim result
+    == (roster.person(@person) is not none and @date >= tonight and is_held(self, roster))
+
   // A leaver's last night is under way again if the closing hour is made later that morning.
   if roster.person(@person) is none { return false }
   @date >= tonight and roster.night(@date).order.at(@place) == @person
@@ -99,26 +101,7 @@ fn Exchange.is_possible(self, roster: Roster, tonight: Date) -> Bool {
 fn Exchange.is_harmless_on(self, roster: Roster, date: Date) -> Bool {
   claim result == harms_nothing(roster, date, @night_after(roster, date))
 
-  (before, after) = (roster.night(date), @night_after(roster, date))
-  roster.systems.all(system => {
-    outcome(roster, system, date, after).is_no_worse_than(outcome(roster, system, date, before))
-  })
-}
-
-// The system had an expert, and is now flagged with none or with a later one.
-spec fn is_harmed(before: Outcome, after: Outcome) -> Bool {
-  earlier = before.reach else return false
-  later = after.reach else return true
-  later.minutes > after.limit and later.minutes > earlier.minutes
-}
-
-spec fn harms_nothing(roster: Roster, date: Date, after: Night) -> Bool {
-  every system in roster.systems {
-    not is_harmed(
-      outcome(roster, system, date, roster.night(date)),
-      outcome(roster, system, date, after),
-    )
-  }
+  is_harmless(roster, date, @night_after(roster, date))
 }
 
 pub fn Exchange.is_allowed(self, roster: Roster, tonight: Date) -> Bool {

@@ -83,7 +83,9 @@ pub fn id_of(roster: Roster, name: Str) -> PersonId { roster.people[position(ros
 
 // The days of this and `send_away` are in March.
 pub fn put_on_call(edit roster: Roster, day: Int, names: [Str]) {
-  for at, name in names { roster.assign(march(day), Place.all[at], id_of(roster, name)) }
+  for at, name in names {
+    roster.assign(march(day), Place.all[at], id_of(roster, name))
+  }
 }
 
 pub fn send_away(edit roster: Roster, name: Str, first: Int, last: Int) {

@@ -75,6 +75,27 @@ pub fn CallOrder.moving(self, from: Place, to: Place) -> CallOrder {
   CallOrder { first: holders[0], second: holders[1], third: holders[2] }
 }
 
+// The same people hold the same places, in any order.
+pub spec fn is_reordering(after: CallOrder, before: CallOrder) -> Bool {
+  every place: Place {
+    if after.at(place) is some(person) {
+      before.at(place) is not none and before.has(person)
+    } else {
+      before.at(place) is none
+    }
+  }
+}
+
+pub fn CallOrder.reorderings(self) -> List<CallOrder> {
+  claim every order: CallOrder { result.has(order) == is_reordering(order, self) }
+
+  (a, b, c) = (@first, @second, @third)
+  orders = [(a, b, c), (a, c, b), (b, a, c), (b, c, a), (c, a, b), (c, b, a)].map(
+    ((first, second, third)) => CallOrder { first, second, third }
+  )
+  orders.filter(order => Place.all.all(place => (order.at(place) is none) == (@at(place) is none)))
+}
+
 pub fn CallOrder.without(self, person: PersonId) -> CallOrder {
   CallOrder {
     first: if @first == person { none } else { @first },
