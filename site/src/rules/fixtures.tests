@@ -1,4 +1,5 @@
 // A small team for the tests of the rules.
+import random
 import time { Date }
 import ./night { Place }
 import ./roster { Roster }
@@ -91,4 +92,40 @@ pub fn put_on_call(edit roster: Roster, day: Int, names: [Str]) {
 pub fn send_away(edit roster: Roster, name: Str, first: Int, last: Int) {
   at = position(roster, name)
   roster.people[at].leaves.push(Leave { first: march(first), last: march(last) })
+}
+
+// A team with three systems, whose nights and time away run from 26 March into April.
+pub fn drawn_week(seed: u32) -> Roster {
+  var rng = random.new(seed)
+  var roster = Roster { run_limit: 1 + rng.below(4) }
+  for name in ["Pix", "Cards", "Ledger"] {
+    usual_limit = 5 * rng.below(5)
+    roster.save_system(System { id: SystemId(0), name, usual_limit, holiday_limit: 5 })
+  }
+
+  for at in 0..3 + rng.below(8) {
+    roster.save_person(Person {
+      id: PersonId(0),
+      name: "{at}",
+      wait: 5 + 5 * rng.below(3),
+      knows: roster.systems.map(system => system.id).filter(_ => rng.below(2) == 0),
+      is_shadowing: rng.below(6) == 0,
+    })
+
+    first = 26 + rng.below(8)
+    send_away(edit roster, "{at}", first, first + rng.below(4))
+  }
+
+  for day in 26..=33 {
+    if rng.below(4) == 0 {
+      roster.change_night(march(day), night => night.is_holiday = true)
+    }
+
+    for place in Place.all {
+      person = roster.people[rng.below(roster.people.size)].id
+      if rng.below(6) > 0 { roster.assign(march(day), place, person) }
+    }
+  }
+
+  roster
 }
