@@ -39,6 +39,12 @@ main { max-width: 96rem; margin: 0 auto; padding: 1rem 1.5rem 4rem; }
 .legend { display: flex; flex-wrap: wrap; gap: 0.25rem 1rem; margin-top: 0.5rem; color: var(--muted-foreground); font-size: 0.75rem; }
 .legend > span { display: inline-flex; align-items: center; gap: 0.35rem; }
 
+/* A list of exchanges or of stand-ins. */
+.choices { display: grid; gap: 0.4rem; margin: 0; padding: 0; list-style: none; }
+.choices li { display: flex; align-items: center; gap: 0.5rem; margin: 0; padding: 0.45rem 0.7rem; border: 1px solid var(--border); border-radius: 8px; }
+.choices .terms { flex: 1; }
+.choices p { font-size: 0.8rem; line-height: 1.4; }
+
 .mark { display: inline-flex; }
 .mark.month-end { color: var(--primary-text); }
 .mark.holiday, .mark.long-run { color: var(--warning); }

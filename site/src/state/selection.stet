@@ -1,5 +1,8 @@
 // The screen and the night that are open. Every screen shows that night's month.
 import time { Date }
+import ../rules/exchange { Duty }
+import ../rules/offers { duties }
+import ../rules/team { PersonId }
 import ./store
 
 pub table Screen | label: Str {
@@ -13,6 +16,13 @@ pub table Screen | label: Str {
 pub var screen = Screen.roster
 pub var date: Date = store.tonight
 pub live month = @date.year_month()
+
+var seeking_cover: (PersonId, Date)? = none
+
+// The place on the open night whose cover is listed. It follows its holder if they're moved.
+pub live to_cover: Duty? = duties(store.current, @date).first_where(duty => {
+  @seeking_cover == (duty.person, duty.date) and duty.can_be_given_up(store.current, store.tonight)
+})
 
 pub fn show(screen: Screen) { @screen = screen }
 
@@ -28,3 +38,10 @@ pub fn move_months(months: Int) {
   next = @month.plus_months(months) else return
   @date = if next == store.tonight.year_month() { store.tonight } else { next.first_day() }
 }
+
+pub fn open_cover(duty: Duty) {
+  @seeking_cover = (duty.person, duty.date)
+  Window.focus("cover")
+}
+
+pub fn close_cover() { @seeking_cover = none }

@@ -9,6 +9,7 @@ import ../rules/example { example_roster }
 import ../rules/exchange { Exchange }
 import ../rules/hours { Hours }
 import ../rules/night { Night, Place }
+import ../rules/replacement { Replacement }
 import ../rules/roster { Roster }
 import ../rules/team { Person, PersonId }
 import ./clock
@@ -90,11 +91,20 @@ pub fn fill_month(month: YearMonth) {
   change(roster => draft.fill_month(edit roster, month, earliest))
 }
 
-// `tonight` can be a minute behind, which would cost the person a night that has just ended.
-pub fn remove_person(seen: Person) {
+// `tonight` can be a minute behind, which would cost someone a night that has just ended. So this
+// gives the change the night that's under way now.
+fn change_from_tonight<E>(make_change: pure fn(edit Roster, Date) fails E) -> ignorable Bool fails E {
   clock.read_again()
   (today, hour) = copy clock.now
-  change(roster => roster.remove_person(seen, roster.hours.night_at(today, hour)))
+  change(roster => make_change(edit roster, roster.hours.night_at(today, hour)))
+}
+
+pub fn remove_person(seen: Person) {
+  change_from_tonight((roster, earliest) => roster.remove_person(seen, earliest))
+}
+
+pub fn make_replacement(replacement: Replacement) -> Bool {
+  change_from_tonight((roster, earliest) => { _ = replacement.make(edit roster, earliest) })
 }
 
 pub fn replace_roster(replacement: Roster) { change(roster => roster = replacement) }

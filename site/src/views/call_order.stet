@@ -3,10 +3,13 @@ import time { Date }
 import extra/sortable { Sortable }
 import widgets/menus
 import ../rules/cover
+import ../rules/exchange { Duty }
 import ../rules/night { Place }
 import ../rules/tally { tally }
 import ../rules/team { Person, PersonId }
+import ../state/selection
 import ../state/store
+import ./words
 
 type Slot { place: Place, holder: PersonId? }
 
@@ -32,8 +35,22 @@ pub view CallOrderEditor(date: Date) {
     by_handle_only={true}
     on.move={reorder(Place.all[value.from.index], Place.all[value.to.index])}
   >
-    view row(slot) { <Picker date={date} place={slot.place}/> }
+    view row(slot) {
+      <Picker date={date} place={slot.place}/>
+      if slot.holder is some(person) { <CoverButton duty={Duty { person, date, place: slot.place }}/> }
+    }
   </Sortable>
+}
+
+view CoverButton(duty: Duty) {
+  if not duty.can_be_given_up(store.current, store.tonight) { return }
+  <button
+    class="small find-cover"
+    aria-label="Find cover for {words.name_of(duty.person, store.current)}"
+    on.click={selection.open_cover(duty)}
+  >
+    "Find cover"
+  </button>
 }
 
 view Picker(date: Date, place: Place) {

@@ -22,7 +22,7 @@ pub view Exchanges(date: Date) {
     return
   }
 
-  <ul class="offers">
+  <ul class="choices offers">
     for offer in @found[..min(@shown, @found.size)] key offer.exchange { <OfferRow offer={offer}/> }
   </ul>
   if @found.size > @shown {

@@ -2,10 +2,12 @@
 import time { Date }
 import ../rules/night { Night }
 import ../rules/runs { long_runs }
+import ../state/selection
 import ../state/store
 import ./call_order { CallOrderEditor }
 import ./ladder { Ladder, Rungs }
 import ./exchanges { Exchanges }
+import ./find_cover { FindCover }
 import ../rules/cover
 import ./words
 
@@ -36,6 +38,11 @@ pub view NightPanel(date: Date) {
       <section>
         <h3>"Time to reach an expert"</h3>
         <Ladder date={date} systems={@flagged}/>
+      </section>
+    }
+    if selection.to_cover is some(duty) {
+      <section id="cover" tabindex="-1" aria-label="Cover">
+        <FindCover key={duty.person} duty={duty}/>
       </section>
     }
     if @can_mend {

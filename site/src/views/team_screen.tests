@@ -15,6 +15,13 @@ test "ticking a system makes someone its expert" {
   expect tab.texts(css("#day-1 .flags")) == ["Pix"]
 }
 
+// Flagged systems come first, so a system's rung is found by its name.
+fn on_rung(tab: BrowserTab, system: Str, part: Str) -> Text {
+  at = tab.texts(css(".ladder .system")).find_where(name => name == system)
+    else panic("it has no rung")
+  tab.texts(css(part))[at]
+}
+
 test "a trainee counts once he's no longer shadowing, and a longer wait delays those after him" {
   tab = open_screen("Team")
   tab.click("Edit João Batista")
@@ -22,8 +29,8 @@ test "a trainee counts once he's no longer shadowing, and a longer wait delays t
   tab.type(css("#wait"), "26")
   tab.click("Save")
   go_to(tab, "Roster")
-  expect tab.texts(css(".reach"))[0] == "João, on the first call"
-  expect tab.texts(css(".verdict"))[3] == "1 min late"
+  expect on_rung(tab, "Pix", ".reach") == "João, on the first call"
+  expect on_rung(tab, "Core ledger", ".verdict") == "1 min late"
 }
 
 test "a new person needs a name and a wait, and one who shares a first name is named in full" {
@@ -73,7 +80,7 @@ test "removing someone empties their places, and Undo brings those back" {
   tab.click("Undo")
   expect names_on(tab, 1) == ["João", "Ana", "Bruno"]
   tab.click("Redo")
-  expect tab.texts(css(".verdict"))[0] == "No expert"
+  expect on_rung(tab, "Pix", ".verdict") == "No expert"
 }
 
 test "saving a person's form untouched loses nothing" {
@@ -107,7 +114,8 @@ test "unticking a system takes its expert away" {
   tab = open_screen("Team")
   tab.click("Ana Ribeiro knows Cards")
   go_to(tab, "Roster")
-  expect tab.texts(css(".verdict"))[..2] == ["5 min late", "No expert"]
+  expect ["Pix", "Cards"].map(system => on_rung(tab, system, ".verdict"))
+    == ["5 min late", "No expert"]
 }
 
 test "two people can't have one name" {

@@ -2,6 +2,8 @@
 import time { Date, YearMonth }
 import ../rules/hours { Hours }
 import ../rules/escalation { Outcome }
+import ../rules/night { CallOrder, Place }
+import ../rules/replacement { Replacement }
 import ../rules/roster { Roster }
 import ../rules/team { Person, PersonId, System }
 
@@ -45,6 +47,19 @@ fn namesakes(people: [Person], first_name: Str) -> Int {
 
 pub fn name_of(id: PersonId, roster: Roster) -> Text {
   short_name(roster.person_or_leaver(id) else panic("nobody has this id"), roster)
+}
+
+pub fn call_order(order: CallOrder, roster: Roster) -> Text {
+  places = Place.all.map(place => {
+    holder = order.at(place).map(id => name_of(id, roster)) else "empty"
+    "{place.ordinal} {holder}"
+  })
+
+  places.join(", ")
+}
+
+pub fn covers(replacement: Replacement, roster: Roster) -> Text {
+  "{name_of(replacement.stand_in, roster)} covers {name_of(replacement.duty.person, roster)}"
 }
 
 pub fn outdated(name: Str) -> Text { "Another tab has changed {name} in the meantime." }
