@@ -1,7 +1,8 @@
 // Two people trade places, either across two nights or within one.
 import time { Date, YearMonth }
 import ./cover { harms_nothing, is_harmless, outcome }
-import ./night { Night, Place }
+import ./night { CallOrder, Night, Place }
+import ./replacement { is_safe_cover }
 import ./roster { Roster, differs_only_in_calls, is_sound }
 import ./runs { Run, adds_to_no_long_run, is_run_through, length_decides, run_through, would_work }
 import ./tally { move_keeps_tally, tally, works }
@@ -193,6 +194,39 @@ pub fn Exchange.make(self, edit roster: Roster, tonight: Date) -> Bool {
   }
 
   true
+}
+
+// It takes the person off this night, and doesn't bring a trainee in their place.
+pub fn Exchange.gives_cover(self, roster: Roster) -> Bool {
+  claim result
+    == (@here.date != @there.date and roster.person(@there.person)?.is_shadowing == false)
+
+  not @is_within_night()
+    and roster.person(@there.person) is some(person)
+    and not person.is_shadowing
+}
+
+// `seen` is this night's call order as the lead saw it.
+pub fn Exchange.make_as_cover(self, edit roster: Roster, seen: CallOrder, tonight: Date) -> Bool {
+  claim result
+    == (@is_allowed(old roster, tonight)
+      and @gives_cover(old roster)
+      and (old roster).night(@here.date).order == seen)
+  claim if not result { identical(roster, old roster) }
+  claim if result {
+    every date: Date {
+      every place: Place {
+        roster.night(date).order.at(place) == holder_after(self, old roster, date, place)
+      }
+    }
+  }
+
+  claim if result { not works(roster, @here.person, @here.date) }
+  claim is_safe_cover(roster, old roster, tonight)
+  claim if is_sound(old roster) { is_sound(roster) }
+
+  if roster.night(@here.date).order != seen or not @gives_cover(roster) { return false }
+  @make(edit roster, tonight)
 }
 
 proof fn keeps_runs_short(exchange: Exchange, before: Roster, after: Roster) {

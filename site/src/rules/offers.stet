@@ -1,4 +1,4 @@
-// Finds the exchanges that would clear a night's flags, and puts the best first.
+// Finds the exchanges that would clear a night's flags or cover one place, and puts the best first.
 import time { Date }
 import ./cover { flagged, outcome }
 import ./exchange { Duty, Exchange, can_trade, is_held }
@@ -69,6 +69,26 @@ pub fn offers(roster: Roster, date: Date, tonight: Date) -> List<Offer> {
   found
 }
 
+// These needn't clear anything.
+pub fn cover_offers(roster: Roster, duty: Duty, tonight: Date) -> List<Offer> {
+  claim every offer in result { tells_the_truth(offer, roster) }
+  claim every exchange: Exchange {
+    is_offered = any offer in result { offer.exchange == exchange }
+    is_offered
+      == (exchange.here == duty
+        and exchange.gives_cover(roster)
+        and exchange.is_allowed(roster, tonight))
+  }
+
+  allowed = exchanges_with(roster, duty.date).filter(exchange => {
+    exchange.here == duty and exchange.gives_cover(roster) and exchange.is_allowed(roster, tonight)
+  })
+
+  var found = allowed.map(exchange => terms_of(exchange, roster))
+  found.sort_by(offer => offer.rank())
+  found
+}
+
 pub fn duties(roster: Roster, date: Date) -> List<Duty> {
   claim every duty: Duty {
     result.has(duty) == (duty.date == date and is_held(duty, roster))
@@ -124,8 +144,15 @@ fn offer_of(exchange: Exchange, roster: Roster, tonight: Date) -> Offer? {
   }
 
   if not exchange.is_allowed(roster, tonight) { return none }
+  offer = terms_of(exchange, roster)
+  if offer.clears.is_empty() { none } else { offer }
+}
+
+fn terms_of(exchange: Exchange, roster: Roster) -> Offer {
+  claim result.exchange == exchange and tells_the_truth(result, roster)
+  claim result.clears == cleared(exchange, roster, exchange.here.date)
+
   clears = cleared(exchange, roster, exchange.here.date)
-  if clears.is_empty() { return none }
   if exchange.is_within_night() {
     return Offer { exchange, clears, clears_there: [], runs: [] }
   }

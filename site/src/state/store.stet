@@ -8,7 +8,7 @@ import ../rules/draft
 import ../rules/example { example_roster }
 import ../rules/exchange { Exchange }
 import ../rules/hours { Hours }
-import ../rules/night { Night, Place }
+import ../rules/night { CallOrder, Night, Place }
 import ../rules/replacement { Replacement }
 import ../rules/roster { Roster }
 import ../rules/team { Person, PersonId }
@@ -105,6 +105,10 @@ pub fn remove_person(seen: Person) {
 
 pub fn make_replacement(replacement: Replacement) -> Bool {
   change_from_tonight((roster, earliest) => { _ = replacement.make(edit roster, earliest) })
+}
+
+pub fn exchange_as_cover(exchange: Exchange, seen: CallOrder) -> Bool {
+  change_from_tonight((roster, earliest) => { _ = exchange.make_as_cover(edit roster, seen, earliest) })
 }
 
 pub fn replace_roster(replacement: Roster) { change(roster => roster = replacement) }

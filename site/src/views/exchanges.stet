@@ -23,7 +23,9 @@ pub view Exchanges(date: Date) {
   }
 
   <ul class="choices offers">
-    for offer in @found[..min(@shown, @found.size)] key offer.exchange { <OfferRow offer={offer}/> }
+    for offer in @found[..min(@shown, @found.size)] key offer.exchange {
+      <OfferRow offer={offer} on.accept={accept(offer.exchange)}/>
+    }
   </ul>
   if @found.size > @shown {
     <button class="ghost small" on.click={@shown += offers_at_a_time}>"Show more"</button>
@@ -34,24 +36,24 @@ fn name(person: PersonId) -> Text { words.name_of(person, store.current) }
 
 fn accept(exchange: Exchange) {
   if store.make_exchange(exchange) {
-    toasts.show(
-      "{name(exchange.here.person)} and {name(exchange.there.person)} have traded places.",
-      kind: :success,
-    )
+    toasts.show(words.traded(exchange, store.current), kind: :success)
   } else {
     toasts.show("The roster has changed, so that exchange no longer works.", kind: :warning)
   }
 }
 
-view OfferRow(offer: Offer) {
+pub view OfferRow(offer: Offer, on.accept) {
   <li>
     <div class="terms">
       <Move person={offer.exchange.there.person} to={offer.exchange.here}/>
       <Move person={offer.exchange.here.person} to={offer.exchange.there}/>
-      <p class="success">"Clears {words.system_names(offer.clears)}"</p>
+      if not offer.clears.is_empty() {
+        <p class="success">"Clears {words.system_names(offer.clears)}"</p>
+      }
       if not offer.clears_there.is_empty() {
         <p class="success">
-          "Also clears {words.system_names(offer.clears_there)} on {words.day(offer.exchange.there.date)}"
+          if offer.clears.is_empty() { "Clears " } else { "Also clears " }
+          "{words.system_names(offer.clears_there)} on {words.day(offer.exchange.there.date)}"
         </p>
       }
       for run in offer.runs {
@@ -59,7 +61,7 @@ view OfferRow(offer: Offer) {
       }
     </div>
     // The second half of a double click would land on the next offer.
-    <button class="small" on.click={if event.click_count <= 1 { accept(offer.exchange) }}>
+    <button class="small" on.click={if event.click_count <= 1 { on.accept() }}>
       if offer.exchange.is_within_night() { "Swap order" } else { "Exchange" }
     </button>
   </li>

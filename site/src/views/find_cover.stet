@@ -1,13 +1,18 @@
 // Who could take one person's place on a night.
 import icons { Icon }
 import widgets/toasts
-import ../rules/exchange { Duty }
+import ../rules/exchange { Duty, Exchange }
+import ../rules/night { CallOrder }
+import ../rules/offers { cover_offers }
 import ../rules/replacement { Obstacle, Replacement }
 import ../rules/stand_ins { StandIn, ruled_out, stand_ins }
 import ../rules/team { PersonId }
 import ../state/selection
 import ../state/store
+import ./exchanges { OfferRow }
 import ./words
+
+const exchanges_at_first = 5
 
 table reason(obstacle: Obstacle) -> Str {
   :on_call   => "is already on call"
@@ -42,6 +47,30 @@ pub view FindCover(duty: Duty) {
       for other in @unable { <li>"{name(other.person)} {reason(other.obstacle)}"</li> }
     </ul>
   }
+  <h4>"Exchanges"</h4>
+  <CoverExchanges duty={duty} seen={store.current.night(duty.date).order}/>
+}
+
+view CoverExchanges(duty: Duty, seen: CallOrder) {
+  var shows_all = false
+  live found = cover_offers(store.current, duty, store.tonight)
+  live shown = if @shows_all { @found.size } else { min(@found.size, exchanges_at_first) }
+
+  if @found.is_empty() {
+    <p>"No other night this month can be exchanged for this one."</p>
+    return
+  }
+
+  <ul class="choices exchanges">
+    for offer in @found[..@shown] key offer.exchange {
+      <OfferRow offer={offer} on.accept={trade(offer.exchange, seen)}/>
+    }
+  </ul>
+  if @shown < @found.size {
+    <button class="ghost small" on.click={@shows_all = true}>
+      "Show all {@found.size} exchanges"
+    </button>
+  }
 }
 
 // The focus goes back to the call order, which a long list may have scrolled out of sight.
@@ -50,14 +79,21 @@ fn close(duty: Duty) {
   Window.focus("call-{duty.place.name}")
 }
 
-fn choose(replacement: Replacement) {
-  if not store.make_replacement(replacement) {
-    return toasts.show(
-      "The roster has changed or the night has ended, so that cover no longer works.",
-      kind: :warning,
-    )
-  }
+fn refuse() {
+  toasts.show(
+    "The roster has changed or the night has ended, so that cover no longer works.",
+    kind: :warning,
+  )
+}
 
+fn trade(exchange: Exchange, seen: CallOrder) {
+  if not store.exchange_as_cover(exchange, seen) { return refuse() }
+  toasts.show(words.traded(exchange, store.current), kind: :success)
+  close(exchange.here)
+}
+
+fn choose(replacement: Replacement) {
+  if not store.make_replacement(replacement) { return refuse() }
   toasts.show(
     "{words.covers(replacement, store.current)} on {words.day(replacement.duty.date)}.",
     kind: :success,

@@ -41,6 +41,11 @@ test "an absence on an unflagged night is covered, and the tally and the sheet f
     "Davi would have 3 nights this month | 1st Ana, 2nd Davi, 3rd empty",
     "Carla would have 2 nights this month | 1st Ana, 2nd Carla, 3rd empty | 2 nights in a row",
   ]
+  expect rows(tab, ".exchanges") == [
+    "Carla takes 2nd call on Wed 10 Mar | Bruno takes 1st call on Thu 11 Mar",
+    "Davi takes 2nd call on Wed 10 Mar | Bruno takes 1st call on Sat 20 Mar",
+    "Davi takes 2nd call on Wed 10 Mar | Bruno takes 1st call on Mon 22 Mar",
+  ]
   tab.click("Choose Elisa")
   expect tab.is_visible("Elisa covers Bruno on Wed 10 Mar.")
   expect tab.count(css(".absences")) == 0 and tab.count(css("#cover")) == 0
@@ -90,7 +95,8 @@ test "everyone else is named with a reason, and a run counts the next month's ni
   for person in ["Ana", "Davi"] { send_away(edit roster, person, 31, 31) }
   for day in 32..=34 { put_on_call(edit roster, day, ["Carla"]) }
   tab = find_cover(roster, 31, "Ana")
-  expect rows(tab, ".stand-ins") == []
+  expect rows(tab, ".stand-ins") == [] and rows(tab, ".exchanges") == []
+  expect tab.is_visible("No other night this month can be exchanged for this one.")
   expect reasons(tab) == [
     "Bruno is already on call",
     "Carla would have too many nights in a row",
@@ -123,7 +129,7 @@ test "a night that ended seconds ago isn't covered" {
   tab = open_with(bruno_is_away(), delay: 24h * 9 + 22h - 30s)
   tab.click("Find cover for Bruno")
   wait(40s)
-  tab.click("Choose Elisa")
+  tab.click(css("#cover {each(".stand-ins", ".exchanges")} li:first-child button"))
   expect tab.is_visible(refusal) and names_on(tab, 10) == ["Ana", "Bruno", "–"]
   expect tab.count(css(".find-cover")) == 0 and tab.count(css("#cover")) == 0
 }
@@ -139,4 +145,65 @@ test "the list follows its person when another tab moves them, and goes when the
   roster.remove_person(copy roster.people[1], march(1))
   tab.store(:unsent, "roster", json.encode(roster))
   expect tab.count(css("#cover")) == 0
+}
+
+fn with_a_trainee() -> Roster {
+  var roster = starred_team("Ana★, Bruno, Carla★, João★")
+  roster.people[3].is_shadowing = true
+  put_on_call(edit roster, 10, ["Ana", "Bruno"])
+  put_on_call(edit roster, 20, ["Carla", "João"])
+  roster
+}
+
+test "an exchange is offered though it clears nothing, and keeps everyone's tally" {
+  tab = find_cover(with_a_trainee(), 10, "Ana")
+  expect tab.texts(css(".stand-ins b")) == ["Carla"]
+  expect rows(tab, ".exchanges")
+    == ["Carla takes 1st call on Wed 10 Mar | Ana takes 1st call on Sat 20 Mar"]
+  tab.click("Exchange")
+  expect tab.is_visible("Ana and Carla have traded places.")
+  expect names_on(tab, 10) == ["Carla", "Bruno", "–"] and names_on(tab, 20) == ["Ana", "João", "–"]
+  go_to(tab, "Tally")
+  for row in 1..=4 { expect cells(tab, row)[2] == "1" }
+}
+
+test "no exchange brings a trainee here, or harms the other night" {
+  tab = find_cover(with_a_trainee(), 10, "Bruno")
+  expect tab.texts(css(".stand-ins b")) == ["Carla"] and rows(tab, ".exchanges") == []
+}
+
+test "an exchange is refused if it now brings a trainee or someone away, or the order has changed" {
+  var roster = with_a_trainee()
+  tab = find_cover(roster, 20, "João")
+  expect rows(tab, ".exchanges")
+    == ["Bruno takes 2nd call on Sat 20 Mar | João takes 2nd call on Wed 10 Mar"]
+  match each(1, 2, 3) {
+    1 => roster.people[1].is_shadowing = true
+    2 => send_away(edit roster, "Bruno", 20, 20)
+    else => put_on_call(edit roster, 20, ["Carla", "João", "Ana"])
+  }
+
+  tab.store(:unsent, "roster", json.encode(roster), is_heard: false)
+  tab.click("Exchange")
+  expect tab.is_visible(refusal) and tab.stored(:unsent, "roster") == json.encode(roster)
+}
+
+test "exchanges are ranked by what they clear, who's tired and how far, and all can be shown" {
+  var roster = starred_team("Ana★, Bruno, Carla★, Davi★")
+  for day in [10, 13] { put_on_call(edit roster, day, ["Ana"]) }
+  for person in ["Ana", "Davi"] { send_away(edit roster, person, 10, 10) }
+  for day in [3, 12, 15, 20] { put_on_call(edit roster, day, ["Davi", "Bruno"]) }
+  put_on_call(edit roster, 25, ["Bruno"])
+  put_on_call(edit roster, 30, ["Carla"])
+  tab = find_cover(roster, 10, "Ana")
+  expect rows(tab, ".exchanges").size == 5
+  tab.click("Show all 6 exchanges")
+  expect rows(tab, ".exchanges").map(row => row.cut_text("Ana takes ").1 else "") == [
+    "1st call on Tue 30 Mar | Clears Pix",
+    "1st call on Thu 25 Mar | Clears Pix on Thu 25 Mar",
+    "2nd call on Mon 15 Mar",
+    "2nd call on Wed 3 Mar",
+    "2nd call on Sat 20 Mar",
+    "2nd call on Fri 12 Mar | Ana would have 2 nights in a row",
+  ]
 }

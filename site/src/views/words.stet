@@ -2,6 +2,7 @@
 import time { Date, YearMonth }
 import ../rules/hours { Hours }
 import ../rules/escalation { Outcome }
+import ../rules/exchange { Exchange }
 import ../rules/night { CallOrder, Place }
 import ../rules/replacement { Replacement }
 import ../rules/roster { Roster }
@@ -60,6 +61,10 @@ pub fn call_order(order: CallOrder, roster: Roster) -> Text {
 
 pub fn covers(replacement: Replacement, roster: Roster) -> Text {
   "{name_of(replacement.stand_in, roster)} covers {name_of(replacement.duty.person, roster)}"
+}
+
+pub fn traded(exchange: Exchange, roster: Roster) -> Text {
+  "{name_of(exchange.here.person, roster)} and {name_of(exchange.there.person, roster)} have traded places."
 }
 
 pub fn outdated(name: Str) -> Text { "Another tab has changed {name} in the meantime." }
