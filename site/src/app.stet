@@ -9,6 +9,7 @@ import ./rules/roster { Roster }
 import ./state/selection { Screen }
 import ./state/store
 import ./views/backups { BackupButton, BackupDialog, Notices }
+import ./views/plan_dialog { PlanDialog }
 import ./views/sheets_screen { SheetsScreen }
 import ./views/tally_screen { TallyScreen }
 import ./views/team_screen { TeamScreen }
@@ -53,6 +54,7 @@ view Page() {
       </tabs.Panel>
     </main>
     <BackupDialog/>
+    <PlanDialog/>
     <dialog.ConfirmDialog/>
     <toasts.ToastList/>
     <tooltips.Tooltips/>

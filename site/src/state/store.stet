@@ -9,6 +9,7 @@ import ../rules/example { example_roster }
 import ../rules/exchange { Exchange }
 import ../rules/hours { Hours }
 import ../rules/night { CallOrder, Night, Place }
+import ../rules/plan { Plan }
 import ../rules/replacement { Replacement }
 import ../rules/roster { Roster }
 import ../rules/team { Person, PersonId }
@@ -109,6 +110,17 @@ pub fn make_replacement(replacement: Replacement) -> Bool {
 
 pub fn exchange_as_cover(exchange: Exchange, seen: CallOrder) -> Bool {
   change_from_tonight((roster, earliest) => { _ = exchange.make_as_cover(edit roster, seen, earliest) })
+}
+
+// A plan that began from a stale clock or roster could never be accepted.
+pub fn plan_cover(month: YearMonth) -> Plan {
+  clock.read_again()
+  @slot.read_again()
+  Plan(@current, month, @tonight)
+}
+
+pub fn accept_plan(plan: Plan) -> Bool {
+  change_from_tonight((roster, earliest) => { _ = plan.accept(edit roster, earliest) })
 }
 
 pub fn replace_roster(replacement: Roster) { change(roster => roster = replacement) }

@@ -94,10 +94,8 @@ fn trade(exchange: Exchange, seen: CallOrder) {
 
 fn choose(replacement: Replacement) {
   if not store.make_replacement(replacement) { return refuse() }
-  toasts.show(
-    "{words.covers(replacement, store.current)} on {words.day(replacement.duty.date)}.",
-    kind: :success,
-  )
+  covers = words.covers(replacement.stand_in, replacement.duty.person, store.current)
+  toasts.show("{covers} on {words.day(replacement.duty.date)}.", kind: :success)
   close(replacement.duty)
 }
 

@@ -9,6 +9,7 @@ import ./coverage { Coverage }
 import ./first_steps { FirstSteps }
 import ./month_heading { MonthHeading }
 import ./night_panel { NightPanel }
+import ./plan_dialog { PlanButton }
 import ./words
 
 live ahead = outlook(store.current, selection.month, store.tonight)
@@ -69,6 +70,7 @@ view Summary() {
       <div class="absences">
         <p class="warning">{@ahead.absences.size.with_noun("absence", "absences")}</p>
         <button class="link" on.click={selection.open(date)}>"Next absence"</button>
+        <PlanButton/>
       </div>
     }
     if @ahead.long_run_nights > 0 {

@@ -4,7 +4,6 @@ import ../rules/hours { Hours }
 import ../rules/escalation { Outcome }
 import ../rules/exchange { Exchange }
 import ../rules/night { CallOrder, Place }
-import ../rules/replacement { Replacement }
 import ../rules/roster { Roster }
 import ../rules/team { Person, PersonId, System }
 
@@ -59,8 +58,8 @@ pub fn call_order(order: CallOrder, roster: Roster) -> Text {
   places.join(", ")
 }
 
-pub fn covers(replacement: Replacement, roster: Roster) -> Text {
-  "{name_of(replacement.stand_in, roster)} covers {name_of(replacement.duty.person, roster)}"
+pub fn covers(stand_in: PersonId, absent: PersonId, roster: Roster) -> Text {
+  "{name_of(stand_in, roster)} covers {name_of(absent, roster)}"
 }
 
 pub fn traded(exchange: Exchange, roster: Roster) -> Text {
