@@ -94,7 +94,8 @@ pub fn fill_month(month: YearMonth) {
 
 // `tonight` can be a minute behind, which would cost someone a night that has just ended. So this
 // gives the change the night that's under way now.
-fn change_from_tonight<E>(make_change: pure fn(edit Roster, Date) fails E) -> ignorable Bool fails E {
+fn change_from_tonight<E>(make_change: pure fn(edit Roster, Date) fails E) -> ignorable Bool
+    fails E {
   clock.read_again()
   (today, hour) = copy clock.now
   change(roster => make_change(edit roster, roster.hours.night_at(today, hour)))
@@ -109,7 +110,9 @@ pub fn make_replacement(replacement: Replacement) -> Bool {
 }
 
 pub fn exchange_as_cover(exchange: Exchange, seen: CallOrder) -> Bool {
-  change_from_tonight((roster, earliest) => { _ = exchange.make_as_cover(edit roster, seen, earliest) })
+  change_from_tonight((roster, earliest) => {
+    _ = exchange.make_as_cover(edit roster, seen, earliest)
+  })
 }
 
 // A plan that began from a stale clock or roster could never be accepted.

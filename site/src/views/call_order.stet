@@ -37,7 +37,9 @@ pub view CallOrderEditor(date: Date) {
   >
     view row(slot) {
       <Picker date={date} place={slot.place}/>
-      if slot.holder is some(person) { <CoverButton duty={Duty { person, date, place: slot.place }}/> }
+      if slot.holder is some(person) {
+        <CoverButton duty={Duty { person, date, place: slot.place }}/>
+      }
     }
   </Sortable>
 }
