@@ -1,5 +1,5 @@
 // Finds the exchanges that would clear a night's flags or cover one place, and puts the best first.
-import time { Date }
+import time { Date, YearMonth }
 import ./cover { flagged, outcome }
 import ./exchange { Duty, Exchange, can_trade, is_held }
 import ./night { Place }
@@ -84,7 +84,20 @@ pub fn cover_offers(roster: Roster, duty: Duty, tonight: Date) -> List<Offer> {
     exchange.here == duty and exchange.gives_cover(roster) and exchange.is_allowed(roster, tonight)
   })
 
+  prove every exchange: Exchange {
+    if exchange.here == duty
+        and exchange.gives_cover(roster)
+        and exchange.is_allowed(roster, tonight) {
+      allowed.has(exchange)
+    }
+  }
+
   var found = allowed.map(exchange => terms_of(exchange, roster))
+  prove every at, exchange in allowed { found[at].exchange == exchange }
+  prove every exchange in allowed {
+    any offer in found { offer.exchange == exchange }
+  }
+
   found.sort_by(offer => offer.rank())
   found
 }
@@ -96,6 +109,21 @@ pub fn duties(roster: Roster, date: Date) -> List<Duty> {
 
   order = roster.night(date).order
   Place.all.filter_map(place => order.at(place).map(person => Duty { person, date, place }))
+}
+
+pub fn duties_in(roster: Roster, month: YearMonth) -> List<Duty> {
+  claim every duty: Duty {
+    result.has(duty) == (duty.date.year_month() == month and is_held(duty, roster))
+  }
+
+  in_month = dates_of(month).flat_map(date => duties(roster, date))
+  prove every duty: Duty {
+    if duty.date.year_month() == month and is_held(duty, roster) { in_month.has(duty) }
+  } by {
+    prove dates_of(month)[duty.date.day - 1] == duty.date
+  }
+
+  in_month
 }
 
 spec fn has_pairs(found: [Exchange], heres: [Duty], theres: [Duty], date: Date) -> Bool {
@@ -112,13 +140,7 @@ fn exchanges_with(roster: Roster, date: Date) -> List<Exchange> {
     }
   }
 
-  in_month = dates_of(date.year_month()).flat_map(other => duties(roster, other))
-  prove every duty: Duty {
-    if duty.date.year_month() == date.year_month() and is_held(duty, roster) { in_month.has(duty) }
-  } by {
-    prove dates_of(date.year_month())[duty.date.day - 1] == duty.date
-  }
-
+  in_month = duties_in(roster, date.year_month())
   on_date = duties(roster, date)
   var found = List<Exchange>()
   for i, here in on_date {

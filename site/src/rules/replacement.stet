@@ -98,3 +98,9 @@ pub fn Replacement.make(self, edit roster: Roster, tonight: Date) -> Bool {
   roster.nights[@duty.date] = @night_after(roster)
   true
 }
+
+// Cover that's safe at each step is safe as a whole.
+pub proof fn one_more_cover(start: Roster, before: Roster, after: Roster, tonight: Date) {
+  require is_safe_cover(before, start, tonight) and is_safe_cover(after, before, tonight)
+  claim is_safe_cover(after, start, tonight)
+}
