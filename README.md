@@ -15,7 +15,8 @@ The first visit shows a made-up team. **Start my own** clears it.
 
 - **Systems** has how soon each system needs an expert, on a usual night, at month-end and on a holiday. The night's hours are set here too.
 - **Team** has who knows which systems, how long to wait for each person, who's shadowing and who's away. The most nights in a row is set here too.
-- **Roster** is the month. Open a night to choose its first, second and third call, to mark it for month-end jobs or a holiday, and to see the exchanges that would clear its flags. **Fill empty places** drafts the rest of the month, so mark its nights first.
+- **Roster** is the month. Open a night to choose its first, second and third call, to mark it for month-end jobs or a holiday, and to see the exchanges that would clear its flags. Its flagged systems come first. **Fill empty places** drafts the rest of the month, so mark its nights first.
+- **Find cover**, beside a name in the open night, lists who could stand in for them, and then the nights that they could exchange. **Cover all absences** appears above the calendar when someone's on call while away, and shows a plan for the month.
 - **Tally** counts each person's nights, and **Call sheets** prints a sheet for each system.
 
 Ctrl+Z undoes a change, and the arrow keys move through the calendar. The roster is kept only in your browser, so use **Backups**, at the top right, to keep a copy.
@@ -46,7 +47,7 @@ Where the brief is silent, the page decides:
 Nights in a row:
 
 - A run is a person's consecutive nights, in any place, including past nights and other months. The limit on it is from 1 to 14, for everyone. It's 3 at first, and in older saves and backups.
-- Neither filling nor an exchange ever gives anyone a new night in a run over the limit. Filling leaves the place empty, and says why. Swaps within a night are unaffected.
+- Filling, exchanges and cover never give anyone a new night in a run over the limit. Filling leaves the place empty, and says why. Swaps within a night are unaffected.
 - You may still choose anyone by hand, and lowering the limit moves nobody. Each night of a run over the limit then has a warning, which isn't a flag.
 
 Someone who leaves:
@@ -86,7 +87,7 @@ The claims are in site/src/rules, and hold for every roster. They end at the ans
 
 **Nights in a row**
 
-- After filling or an exchange, nobody has a new night that lies in a run over the limit.
+- After filling, an exchange or cover, nobody has a new night that lies in a run over the limit.
 - A night warns of exactly the people for whom it lies in such a run, with each run's true length. The month counts exactly those nights, among the ones that are left.
 
 **Exchanges**
@@ -94,6 +95,15 @@ The claims are in site/src/rules, and hold for every roster. They end at the ans
 - An exchange is allowed exactly when two people on the team hold its places, neither night is over, and no system would be newly flagged, lose its expert, or get later when it's already late. Across two nights, both must also be in one month, and each person must be neither away nor already on call on their new night, which mustn't then lie in a run over the limit.
 - It's checked when it's offered, and again when it's made. One that passes puts each person in the other's place, and leaves everyone's number of nights the same in every month. Every other place, the marks, the people, the systems and the hours stay as they were. One that's refused changes nothing.
 - The offers are all the allowed exchanges that clear a flag on that night. Each names exactly the systems that it clears, and the run of each person whose new night is next to another of theirs, even in another month. Their order is only tested.
+
+**Cover**
+
+- A month's absences are exactly its places, from tonight on, that are held by a team member who's away.
+- Choosing a stand-in, making one of cover's exchanges or accepting a plan harms no system, and changes no night that's over. Whoever gains a night is on the team, and is neither away on it nor in a run over the limit. Only call orders change, and a sound roster stays sound.
+- A stand-in is accepted exactly when a team member still holds the place, the night isn't over, its call order is as the lead saw it, the stand-in isn't ruled out, and the new order rearranges the held places and harms no system. That night then has the order that was offered, and no other night changes. A refusal changes nothing.
+- Everyone who'd be accepted as a stand-in, in any order, is listed. In a sound roster, everyone who's listed would be accepted. Each has exactly the flags that they'd clear and leave, their run, and their new total of nights.
+- Cover's exchanges are exactly the allowed ones between that place and another night that bring no trainee here. Each is as truthful as the other offers. One is made exactly when it's still such an exchange, and this night's call order is as the lead saw it.
+- A plan lists each of the month's absences. It's accepted exactly when the roster and tonight are as they were, and otherwise nothing changes. Each night that it lists then has the call order and flags that it gave, and no other night changes. Just those whom it called covered lose a night, and just their stand-ins gain one.
 
 **Filling a month**
 
@@ -117,10 +127,12 @@ That nobody has two places on a night, that time away doesn't end before it star
 
 - Whom filling picks: avoiding a third night in a row, then flags, then an uneven share of nights, and then of first calls. It's a good guess, and may not be the best roster.
 - That filling leaves a place empty only when nobody can take it within the limit, and when its message mentions the limit.
-- The order of the offers, and that none is listed twice.
+- The order of the offers, the stand-ins and the absences, and that none is listed twice.
+- Which of the harmless call orders a stand-in gets, and the reasons given for the rest of the team. These and the stand-ins' order are compared with a plain model, on drawn teams.
+- That a plan can always be made, and gives each absence its first stand-in if it has one. It's compared with choosing them one at a time.
 - That a roster reads back as it was saved, and that the example is sound. Marking a night, and changing the hours or the most nights in a row, have no claims, and none says that dragging a call order keeps the roster sound.
 - The forms, reading the clock, saving, keeping an unreadable roster's text, undo and two tabs at once.
-- All that's drawn or printed. The page tests read back the calendar, the grid, the timelines, the tally and the call sheets. The example's sheets each fit a page of A4, and very long names may need two.
+- All that's drawn or printed. The page tests read back the calendar, the grid, the timelines, the lists of cover, the plan, the tally and the call sheets. The example's sheets each fit a page of A4, and very long names may need two.
 
 No test sees the browser's print dialog open, or kills the browser. That Print asks for the dialog, and that changes outlast a crash, were tried by hand in Chromium.
 
