@@ -41,6 +41,7 @@ Where the brief is silent, the page decides:
 - Past nights are judged by today's limits and skills. They're left out of the month's count of flags.
 - If another tab changes a person or a system while you're editing or removing it, your change is refused, and the page says so.
 - If the saved roster can't be read, a warning offers its text as a file. Both stay, through edits and reloads, until you dismiss them or open a backup. If it happens again meanwhile, the newer text is offered.
+- A wait is from 1 to 1440 minutes, and a limit from 0 to 1440. A whole number outside that is refused, with the range.
 - The form says when a spell of time away is already over, and still saves it.
 - While the page calls the team made up, so does each printed sheet.
 
@@ -67,6 +68,13 @@ Cover:
 - The lists follow the roster while they're open, and a choice is checked again when it's made. It's refused if it's no longer allowed, or if the covered night's call order has changed. Otherwise it gets the order that was shown, even if another has become better.
 - A plan takes the month's absences by date, and then by their call order before the plan. Each gets its first stand-in, counting the earlier steps, or else stays and is listed as uncovered. It makes no exchanges, and one that covers nobody can only be cancelled.
 - **Accepting a plan makes exactly the changes that it showed, or none.** It's refused if the roster has changed or a night has ended since it was shown. One Undo takes it all back.
+
+Someone else to try:
+
+- Every "No expert" row of a call sheet names one off-duty expert to ring after the others, or says "Nobody else to try". That includes empty nights, nights that are over, and the previous month's last night. Other rows name nobody.
+- They're a team member who knows the system, and isn't in that night's call order. **They're never away that night, or someone who has left.** By rule 2, they're never a trainee who's shadowing either.
+- Of several, it's the one with the fewest nights in that night's own month, as Tally counts them, and then whoever was added first. A night that's over goes by today's team.
+- **Being named puts nobody on call, and changes no flag or tally.** So one person may be named on many nights, and the limit on nights in a row doesn't rule anyone out.
 
 ## What's proved
 
