@@ -21,7 +21,9 @@ fn LeaveEntry.leave(self) -> Leave? {
 pub view PersonForm(person: Person?, on.close) {
   var name: Text = person?.name else ""
   var phone: Text = person?.phone else ""
-  var wait: Wait? = person?.wait else 10
+
+  // A field that's tied to a Wait would refuse -1 without giving the range.
+  var wait: Int? = person?.wait else 10
   var is_shadowing = person?.is_shadowing else false
   var knows: List<SystemId> = person?.knows else []
   var entries = (person?.leaves else []).map(it => LeaveEntry { first: it.first, last: it.last })
@@ -32,7 +34,8 @@ pub view PersonForm(person: Person?, on.close) {
   fn first_problem() -> Text? {
     others = store.current.people.filter(other => other.id != @id)
     if name_problem(@name, others.map(other => other.name)) is some(message) { return message }
-    if @wait is none { return "Enter how long to wait for them." }
+    minutes = @wait else return "Enter how long to wait for them."
+    if Wait.of(minutes) is none { return "The wait must be from 1 to 1440 minutes." }
     if @entries.all(entry => entry.leave() is not none) { return none }
     "Time away needs a first night, and a last night that isn't before it."
   }
@@ -44,7 +47,7 @@ pub view PersonForm(person: Person?, on.close) {
       id: @id,
       name: unicode.trim(@name),
       phone: unicode.trim(@phone),
-      wait: @wait else panic("the wait has been checked"),
+      wait: Wait(@wait else panic("the wait has been checked")),
       knows: @knows,
       is_shadowing: @is_shadowing,
       leaves: @entries.filter_map(entry => entry.leave()),

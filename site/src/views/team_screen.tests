@@ -53,6 +53,21 @@ test "a new person needs a name and a wait, and one who shares a first name is n
   expect names_on(tab, 1) == ["João", "Ana Ribeiro", "Bruno"]
 }
 
+test "a wait that's out of range is refused with its range, and both ends are saved" {
+  (outside, inside) = each(("-1", "1"), ("0", "1"), ("1441", "1440"))
+  tab = open_screen("Team")
+  tab.click("Edit Ana Ribeiro")
+  tab.type(css("#wait"), outside)
+  tab.click("Save")
+  expect tab.texts(css("dialog .alert")) == ["The wait must be from 1 to 1440 minutes."]
+  expect tab.stored(:unsent, "roster") is none
+  tab.type(css("#wait"), inside)
+  tab.click("Save")
+  tab.reload()
+  go_to(tab, "Team")
+  expect cells(tab, 1)[1] == "{inside} min"
+}
+
 test "time away needs both of its dates, in order" {
   tab = open_screen("Team")
   tab.click("Edit Fábio Menezes")
