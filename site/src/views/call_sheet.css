@@ -4,6 +4,11 @@ h3 { font-size: 1.6rem; }
 small { display: block; color: inherit; font-size: 0.92em; }
 .flagged { color: var(--destructive); font-weight: 700; }
 
+/* The limit moves up beside the flag, so that a row with someone to try still takes two lines. */
+.limit:has(+ .fallback) { display: inline-block; margin-inline-start: 0.5em; }
+.fallback { font-size: 0.92em; white-space: normal; }
+.fallback span { display: inline-block; }
+
 .call-sheet :global(th), .call-sheet :global(td) { height: auto; padding: 0.3rem 0.4rem; font-size: 0.82rem; line-height: 1.25; }
 .call-sheet :global(tr:has(.flagged)) { --row-background: var(--destructive-soft); }
 
@@ -17,4 +22,7 @@ small { display: block; color: inherit; font-size: 0.92em; }
   .call-sheet :global(th), .call-sheet :global(td) { padding: 1pt 3pt; font-size: 8pt; line-height: 1.15; white-space: normal; }
   h3 { font-size: 15pt; }
   .directions { font-size: 8pt; }
+
+  /* If a name to try is too long, it wraps, and not the phones on all the other rows. */
+  .call-sheet:has(.fallback) .contact { width: max-content; max-width: 11rem; }
 }

@@ -3,6 +3,7 @@ import fields
 import time { Date, YearMonth }
 import extra/data_table { Column }
 import ../rules/cover
+import ../rules/fallback { someone_to_try }
 import ../rules/night { Place }
 import ../rules/roster { Roster }
 import ../rules/tally { dates_of }
@@ -40,6 +41,7 @@ pub view CallSheet(system: System, month: YearMonth) {
     </header>
     <p class="directions">
       "Call from left to right, and give each person their full wait. ★ marks someone who can fix it. "
+      "Anyone named after “Try” is off duty, so ring them after the others. "
       "A night runs from {words.hours(store.current.hours)}, so "
       <b>"after midnight, use yesterday's row."</b>
     </p>
@@ -80,7 +82,7 @@ view Contact(system: System, date: Date, place: Place) {
     } else {
       <span>{person.name}</span>
     }
-    <small>
+    <small class="contact">
       if not person.phone.is_empty() { "{person.phone} · " }
       "wait {person.wait} min"
     </small>
@@ -99,5 +101,17 @@ view FirstExpert(system: System, date: Date) {
       if reach.unanswered == 0 { "At once" } else { "After {reach.minutes} min" }
     }
   </span>
-  <small>"limit {outcome.limit} min"</small>
+  <small class="limit">"limit {outcome.limit} min"</small>
+  if outcome.verdict() == :no_expert { <Fallback system={system} date={date}/> }
+}
+
+view Fallback(system: System, date: Date) {
+  <div class="fallback">
+    if someone_to_try(store.current, system.id, date) is some(person) {
+      <b>"Try {person.name}"</b>
+      if not person.phone.is_empty() { " " <span>{person.phone}</span> }
+    } else {
+      <span>"Nobody else to try"</span>
+    }
+  </div>
 }

@@ -1,5 +1,8 @@
 import test_tabs { BrowserTab, css }
-import ./pages { go_to, open_night, open_screen }
+import ../rules/example { example_roster }
+import ../rules/fixtures { march }
+import ../rules/team { Person, PersonId }
+import ./pages { go_to, open_night, open_screen, open_with }
 
 with test_tabs
 
@@ -31,7 +34,8 @@ test "a row has the numbers to call, and stars only those who can fix the system
       + " | Bruno Tanaka | (11) 90000-0102 · wait 10 min"
       + " | ⚑ 5 min late | limit 5 min"
   expect line(tab, 11).starts_with("Thu 11 Mar | Diego Almeida (away) |")
-  expect line(tab, 11).ends_with("| ⚑ No expert | limit 5 min")
+  expect line(tab, 11)
+    .ends_with("| ⚑ No expert | limit 5 min | Try Gabriela Lima | (11) 90000-0107")
 }
 
 test "a row has its own night's limit" {
@@ -61,7 +65,8 @@ test "April's sheet says whom to call in the small hours of 1 April" {
   tab.type("Sheets to print", "Pix")
   tab.click("Next month")
   expect line(tab, 1).starts_with("Wed 31 Mar | Month-end | ★ Ana Ribeiro |")
-  expect line(tab, 2) == "Thu 1 Apr | – | – | – | ⚑ No expert | limit 5 min"
+  expect line(tab, 2)
+    == "Thu 1 Apr | – | – | – | ⚑ No expert | limit 5 min | Try Ana Ribeiro | (11) 90000-0101"
 }
 
 test "a printout has only the sheets, and one fits a page of A4" {
@@ -72,6 +77,43 @@ test "a printout has only the sheets, and one fits a page of A4" {
   tab.resize(paper_width, paper_height)
   sheet = tab.bounding_box(css(".call-sheet"))
   expect sheet.y == 0.0 and sheet.height <= F64(paper_height)
+}
+
+fn sheet_heights(tab: BrowserTab) -> List<F64> {
+  tab.set_printing(true)
+  tab.resize(paper_width, paper_height)
+  expect tab.bounding_boxes(css("table")).all(table => table.x + table.width <= F64(paper_width))
+  tab.bounding_boxes(css(".call-sheet")).map(sheet => sheet.height)
+}
+
+// The example that's made on the 14th has its holiday at month-end, which widens the first column.
+test "the example's sheets each fit a page, even for a month with someone to try on every night" {
+  set_time_limit(120s)
+  tab = open_with(example_roster(march(each(1, 14))))
+  go_to(tab, "Call sheets")
+  (is_april, tried) = each((false, 4), (true, 6 * 30))
+  if is_april { tab.click("Next month") }
+  heights = sheet_heights(tab)
+  expect heights.size == 6 and heights.all(height => height <= F64(paper_height))
+  expect tab.count(css(".fallback b")) == tried
+}
+
+test "a long name to try doesn't push a sheet on to a second page" {
+  set_time_limit(120s)
+  var roster = example_roster(march(1))
+  roster.people.push(Person {
+    id: PersonId(roster.next_id),
+    name: "Maria Aparecida dos Santos Albuquerque de Oliveira",
+    phone: "+55 (11) 90000-0111",
+    wait: 10,
+    knows: roster.systems.map(system => system.id),
+  })
+
+  roster.next_id += 1
+  tab = open_with(roster)
+  go_to(tab, "Call sheets")
+  expect sheet_heights(tab).all(height => height <= F64(paper_height))
+  expect tab.is_visible("Try Maria Aparecida dos Santos Albuquerque de Oliveira")
 }
 
 test "each sheet says that the team is made up, until it's kept" {
