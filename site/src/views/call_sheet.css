@@ -23,6 +23,7 @@ small { display: block; color: inherit; font-size: 0.92em; }
   h3 { font-size: 15pt; }
   .directions { font-size: 8pt; }
 
-  /* If a name to try is too long, it wraps, and not the phones on all the other rows. */
-  .call-sheet:has(.fallback) .contact { width: max-content; max-width: 11rem; }
+  /* If a name to try is too long, it wraps, and not the dates and phones on all the other rows. */
+  .date { white-space: nowrap; }
+  .call-sheet:has(.fallback) .contact { width: max-content; max-width: 10rem; }
 }

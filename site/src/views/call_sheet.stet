@@ -60,7 +60,7 @@ pub view CallSheet(system: System, month: YearMonth) {
 }
 
 view When(date: Date) {
-  <b>{words.day(date)}</b>
+  <b class="date">{words.day(date)}</b>
   <small>
     match (store.current.night(date).has_month_end, store.current.night(date).is_holiday) {
       (true, true) => "Month-end, holiday"

@@ -98,7 +98,7 @@ test "the example's sheets each fit a page, even for a month with someone to try
   expect tab.count(css(".fallback b")) == tried
 }
 
-test "a long name to try doesn't push a sheet on to a second page" {
+test "a long name to try wraps no date, and doesn't push a sheet on to a second page" {
   set_time_limit(120s)
   var roster = example_roster(march(1))
   roster.people.push(Person {
@@ -114,6 +114,7 @@ test "a long name to try doesn't push a sheet on to a second page" {
   go_to(tab, "Call sheets")
   expect sheet_heights(tab).all(height => height <= F64(paper_height))
   expect tab.is_visible("Try Maria Aparecida dos Santos Albuquerque de Oliveira")
+  expect tab.bounding_boxes(css(".date")).all(date => date.height < 20.0)
 }
 
 test "each sheet says that the team is made up, until it's kept" {
