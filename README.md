@@ -17,7 +17,7 @@ The first visit shows a made-up team. **Start my own** clears it.
 - **Team** has who knows which systems, how long to wait for each person, who's shadowing and who's away. The most nights in a row is set here too.
 - **Roster** is the month. Open a night to choose its first, second and third call, to mark it for month-end jobs or a holiday, and to see the exchanges that would clear its flags. Its flagged systems come first. **Fill empty places** drafts the rest of the month, so mark its nights first.
 - **Find cover**, beside a name in the open night, lists who could stand in for them, and then the nights that they could exchange. **Cover all absences** appears above the calendar when someone's on call while away, and shows a plan for the month.
-- **Tally** counts each person's nights, and **Call sheets** prints a sheet for each system.
+- **Tally** counts each person's nights, and **Call sheets** prints a sheet for each system. Where a night has no expert, the sheet names an off-duty one to try.
 
 Ctrl+Z undoes a change, and the arrow keys move through the calendar. The roster is kept only in your browser, so use **Backups**, at the top right, to keep a copy.
 
@@ -113,6 +113,11 @@ The claims are in site/src/rules, and hold for every roster. They end at the ans
 - Cover's exchanges are exactly the allowed ones between that place and another night that bring no trainee here. Each is as truthful as the other offers. One is made exactly when it's still such an exchange, and this night's call order is as the lead saw it.
 - A plan lists each of the month's absences. It's accepted exactly when the roster and tonight are as they were, and otherwise nothing changes. Each night that it lists then has the call order and flags that it gave, and no other night changes. Just those whom it called covered lose a night, and just their stand-ins gain one.
 
+**Someone else to try**
+
+- Whoever is named is on the team, knows the system, and is neither shadowing, away nor on call that night. In a sound roster, they're never someone who has left.
+- Of all such people, they have the fewest nights in that night's month, and were added first among those with as few. Nobody is named only when there's no such person.
+
 **Filling a month**
 
 - It changes only the empty places of that month's nights to come, and never uses a trainee or someone who's away.
@@ -138,9 +143,10 @@ That nobody has two places on a night, that time away doesn't end before it star
 - The order of the offers, the stand-ins and the absences, and that none is listed twice.
 - Which of the harmless call orders a stand-in gets, and the reasons given for the rest of the team. These and the stand-ins' order are compared with a plain model, on drawn teams.
 - That a plan can always be made, and gives each absence its first stand-in if it has one. It's compared with choosing them one at a time.
+- That just the "No expert" rows name someone to try, and that showing a sheet leaves the roster as it was. The function that finds them can only read it.
 - That a roster reads back as it was saved, and that the example is sound. Marking a night, and changing the hours or the most nights in a row, have no claims, and none says that dragging a call order keeps the roster sound.
 - The forms, reading the clock, saving, keeping an unreadable roster's text, undo and two tabs at once.
-- All that's drawn or printed. The page tests read back the calendar, the grid, the timelines, the lists of cover, the plan, the tally and the call sheets. The example's sheets each fit a page of A4, and very long names may need two.
+- All that's drawn or printed. The page tests read back the calendar, the grid, the timelines, the lists of cover, the plan, the tally and the call sheets. The example's sheets each fit a page of A4, even for an empty month. With longer names or phones, a sheet may need two, especially if it has many people to try.
 
 No test sees the browser's print dialog open, or kills the browser. That Print asks for the dialog, and that changes outlast a crash, were tried by hand in Chromium.
 
