@@ -78,14 +78,18 @@ Someone else to try:
 
 ## What's proved
 
-The claims are in site/src/rules, and hold for every roster. They end at the answers that those functions give. Passing them the right night, and showing what they say, is only tested.
+The proofs cover the rules in site/src/rules. That the page gives those rules the right night, and shows and prints their answers, is only tested.
+
+**Which night is "tonight", and so which are over, comes from the clock, and isn't proved.** Filling and "Exchanges that would help" can be up to a minute late in noticing that a night has ended, and can then still change it (see REVIEWS.md). Cover and removing someone check the clock first.
+
+A roster is *sound* if each person and system has an id of its own, and everyone on call is on the team or has left it. The page opens no other kind.
 
 **Reaching an expert**
 
 - A night's limit is the one that was entered for its kind, or else the usual one. A holiday with month-end jobs has the tighter of the two.
 - A system is flagged exactly when nobody who knows it, and is neither shadowing nor away, is rung within that limit, counting the full wait of each earlier place.
 - The expert who's named is the first of the night's three places who can fix it, and the calls and minutes are those of everyone before them.
-- A month's flagged nights, and its counts of flags and empty places, are exactly those of the nights that are left.
+- A month's summary finds every flagged night from tonight on, and counts those nights' flags and empty places exactly.
 
 **Dates and tallies**
 
@@ -96,11 +100,11 @@ The claims are in site/src/rules, and hold for every roster. They end at the ans
 **Nights in a row**
 
 - After filling, an exchange or cover, nobody has a new night that lies in a run over the limit.
-- A night warns of exactly the people for whom it lies in such a run, with each run's true length. The month counts exactly those nights, among the ones that are left.
+- A night warns of exactly the people who are in such a run that night, with each run's true length. The month's summary counts exactly those nights, from tonight on.
 
 **Exchanges**
 
-- An exchange is allowed exactly when two people on the team hold its places, neither night is over, and no system would be newly flagged, lose its expert, or get later when it's already late. Across two nights, both must also be in one month, and each person must be neither away nor already on call on their new night, which mustn't then lie in a run over the limit.
+- An exchange is allowed exactly when two team members hold its places, neither night is over, and it harms no system: none is newly flagged, loses its expert, or gets later when it's already late. Across two nights, both must also be in one month. Neither person may be away or already on call on their new night, and it mustn't put them in a run over the limit.
 - It's checked when it's offered, and again when it's made. One that passes puts each person in the other's place, and leaves everyone's number of nights the same in every month. Every other place, the marks, the people, the systems and the hours stay as they were. One that's refused changes nothing.
 - The offers are all the allowed exchanges that clear a flag on that night. Each names exactly the systems that it clears, and the run of each person whose new night is next to another of theirs, even in another month. Their order is only tested.
 
@@ -109,28 +113,28 @@ The claims are in site/src/rules, and hold for every roster. They end at the ans
 - A month's absences are exactly its places, from tonight on, that are held by a team member who's away.
 - Choosing a stand-in, making one of cover's exchanges or accepting a plan harms no system, and changes no night that's over. Whoever gains a night is on the team, and is neither away on it nor in a run over the limit. Only call orders change, and a sound roster stays sound.
 - A stand-in is accepted exactly when a team member still holds the place, the night isn't over, its call order is as the lead saw it, the stand-in isn't ruled out, and the new order rearranges the held places and harms no system. That night then has the order that was offered, and no other night changes. A refusal changes nothing.
-- Everyone who'd be accepted as a stand-in, in any order, is listed. In a sound roster, everyone who's listed would be accepted. Each has exactly the flags that they'd clear and leave, their run, and their new total of nights.
-- Cover's exchanges are exactly the allowed ones between that place and another night that bring no trainee here. Each is as truthful as the other offers. One is made exactly when it's still such an exchange, and this night's call order is as the lead saw it.
-- A plan lists each of the month's absences. It's accepted exactly when the roster and tonight are as they were, and otherwise nothing changes. Each night that it lists then has the call order and flags that it gave, and no other night changes. Just those whom it called covered lose a night, and just their stand-ins gain one.
+- Everyone who'd be accepted as a stand-in, in any order, is listed. In a sound roster, everyone who's listed would be accepted. The flags that each would clear and leave, their run and their new total of nights are exact.
+- Cover's exchanges are exactly the allowed ones between that place and another night that bring no trainee here. Like the other offers, each names exactly the flags that it clears and the runs that it makes. One is made exactly when it's still allowed, still brings no trainee, and this night's call order is as the lead saw it.
+- A plan lists each of the month's absences. It's accepted exactly when the roster and tonight are as they were, and otherwise nothing changes. Each night that it lists then has the call order and flags that it gave, and no other night changes. Only the people that it covers lose a night, and only their stand-ins gain one.
 
 **Someone else to try**
 
 - Whoever is named is on the team, knows the system, and is neither shadowing, away nor on call that night. In a sound roster, they're never someone who has left.
-- Of all such people, they have the fewest nights in that night's month, and were added first among those with as few. Nobody is named only when there's no such person.
+- Of all such people, they have the fewest nights in that night's month, and were added first among those with as few. If there's any such person, one is named.
 
 **Filling a month**
 
-- It changes only the empty places of that month's nights to come, and never uses a trainee or someone who's away.
-- It knows exactly who would get a third night in a row, looking both ways and into other months. That it then passes them over while anyone else is free is only tested, and so is that it fills a place at all.
+- It changes only the empty places of that month, from tonight on, and never uses a trainee or someone who's away.
+- It gives someone a third night in a row only when nobody else is free. Only spotting such a night is proved, even across months. Whom it then picks, and that it fills a place at all, are only tested.
 
 **Editing**
 
 - Choosing someone gives them that place. If they had another that night, the two places are swapped. Nothing else changes, and choosing someone who has been removed does nothing.
 - Someone who's removed is off the team and on no night from tonight on, and everyone else keeps their places. Each night that's over keeps its call order, and in a sound roster its people's details and its flags too.
 - Saving or removing a person or a system is refused, and changes nothing, exactly when it's no longer as the lead saw it.
-- Saving a person or a system keeps what it's given, and changes no night. Nobody knows a system that's just been added.
-- A backup or a saved roster is read only if it's sound: its ids have each been given out once, and everyone on call is on the team or has left it. Choosing, filling, exchanging, and saving or removing a person or a system keep it so, and a newcomer to it inherits no nights. This is proved of each of those edits, so a new kind of edit needs the claim too.
-- No screen calls the functions that remove a person or a system, or replace the roster, until the lead has confirmed. These three claims are in site/src/app.stet, and rely on Stet's experimental model of a page.
+- Saving a person or a system keeps what it's given, and changes no night's call order or marks. It can change flags, even on nights that are over. Nobody knows a system that's just been added.
+- A backup or a saved roster is read only if it's sound. Choosing, filling, exchanging, and saving or removing a person or a system each keep it sound, and a newcomer inherits no nights. A new kind of edit would need its own proof of that.
+- Removing a person or a system, opening a backup and starting afresh happen only after the lead has said yes. Undo and Redo can also remove or replace things, and don't ask. This proof is in site/src/app.stet, and relies on Stet's experimental model of a page.
 
 ## What's checked at run time
 
