@@ -41,3 +41,39 @@ Three bugs, none of them in the flags, the minutes or who is named to try. All w
 - Backups that were cut short, doubled, nested or unsound, a damaged save, a fresh start and its Undo, two tabs with an open plan or form, and a browser crash just after an edit.
 - The example's sheets took one page each as PDFs, for three months from each of four dates.
 - With 120 people, 60 systems and five years of nights, the slowest step was filling, at 2.2 s.
+
+## 8 January 2027, a second look, of cd9422c
+
+Two more bugs, both seen in the built page in Chromium. The code is as it was above, so those three still stand. Tonight is 1 March 2027, unless a line says otherwise.
+
+### Bugs, worst first
+
+**1. Filling flags Pix on 22 of 31 nights, for a team of nine that needs no flag at all.**
+
+- Input: **Start my own**. Add Pix with a limit of 10 minutes, and Cards, ATMs, Ledger and Boletos with 30. Add Ana, Bruno and Carla, who know Cards and ATMs, then Davi, Elisa and Fabio, who know Ledger and Boletos, and then Gabi, Heitor and Iara, who know Pix. Leave every wait at 10. Press **Fill 93 empty places**.
+- Right answer: no flags. Any night with one of each group, and Pix's expert first or second, has none. Three such crews taking turns also share the nights evenly, with no two in a row, and the page finds that month clear. README.md says that filling avoids flags before it evens out the nights. It does call filling "a good guess", but this is no near miss.
+- What it did: 1 March is Ana, Davi, Bruno, and the 2nd is Carla, Elisa, Fabio. Pix has no expert on either, though all three of its experts are free and have had no night yet. On 20 more nights its expert is third, and late, where swapping the last two calls would do.
+- With Carla removed first, the same button leaves no flags, so having one more person makes the month worse.
+- Groups of four got 22 flagged nights, and groups of five 21. With a limit of 5 for Pix, four people who know only it, and 16 who know the two other systems, 27 nights were flagged. With 15 in place of 16, none was.
+
+**2. A long system name with no space hides the Exchange buttons.**
+
+- Input: in the example, rename ATM network to `PRD_BATCH_CONCILIACAO_CONTABIL_FECHAMENTO_MENSAL`, as a batch job might be called, and open 1 March in a window that's 1280 pixels wide.
+- Right answer: the name wraps, as it does in the grid and the timeline, and each offer can be taken.
+- What it did: all three **Exchange** buttons are beyond the night's right edge, and there's no scroll bar. On a phone of 360 pixels, a name of 37 characters leaves 2 pixels of the button.
+
+### For the owner to decide
+
+- **Should filling say when it flags a system that was in time?** In the example, remove Gabriela. Heitor is then rung first on 15 March, and Pix is in time. Fill puts someone ahead of him, and Pix is 5 minutes late. The calendar flags it, but the message is just "Every place is filled." Exchanges and cover never harm a system, and no claim says that of filling.
+- **Should the calendar tell namesakes apart?** It gives their whole names, and cuts them short. Maria Aparecida Souza and Maria Aparecida dos Santos are both "Maria Apareci…" on a laptop, and on a phone Maria Eduarda is the same "Maria …" as they are. The open night has the names in full.
+- **Should marking month-end cost a night its whole crew?** With six people, a limit of 1 night in a row, and the 30th and 31st marked, filling leaves the 29th with nobody. Two crews taking turns would fill the month. This is akin to the team of three above.
+
+### What else was tried, and held
+
+- Filling for 30 drawn teams of 10 to 30 people, who each knew two to four of six systems, left no flags. Bug 1 showed only in teams with specialists.
+- Typing in the forms a key at a time: 31 April, years of two and five digits, removing a spell of time away that has a bad date, "1,5" and "2 min", searching in Knows, and Ctrl+Z with a form open.
+- Sorting Team by accented names and then editing a row, sorting Tally, holding Enter on Exchange and Remove, and moving a call by the keyboard, also while another tab changed that night.
+- Coming back by the Back button, or to a frozen tab, after another tab's change. Undo of a fresh start after a second tab had opened, and a save after the clock was put back a year.
+- A backup with a byte-order mark and Windows line ends, the same file twice, and one in Latin-1, which is refused.
+- Printing to PDF in dark mode, from a phone's window, and with long system names.
+- Cover and dragging by touch, and the tally and sheets across midnight on New Year's Eve.
