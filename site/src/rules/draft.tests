@@ -1,6 +1,8 @@
 import random
-import ./fixtures { ana, bruno, carla, davi, january, march, pix_team, roster_with, trainee }
-import ./team { Leave, Person }
+import ./fixtures {
+  ana, bruno, carla, davi, id_of, january, march, pix_team, roster_with, send_away, trainee,
+}
+import ./team { Leave, Person, System, SystemId }
 
 const month = YearMonth { year: 2027, month: 1 }
 
@@ -273,4 +275,65 @@ test "no call order that's as good begins with someone who has had fewer first c
       }
     }
   }
+}
+
+// Each group is a number of people, and the systems that they know. They're named A1, A2, B1 and so
+// on, and every system but Pix has a limit of 30 minutes.
+fn specialists(pix_limit: Int, groups: [(Int, Str)]) -> Roster {
+  var roster = Roster {}
+  for at, (size, names) in groups {
+    var knows = List<SystemId>()
+    for name in names.words() {
+      knows.push(SystemId(roster.next_id))
+      usual_limit = if name == "Pix" { pix_limit } else { 30 }
+      roster.save_system(System { id: SystemId(0), name, usual_limit })
+    }
+
+    for number in 1..=size {
+      name = "{["A", "B", "C"][at]}{number}"
+      roster.save_person(Person { id: PersonId(0), name, wait: 10, knows })
+    }
+  }
+
+  roster
+}
+
+fn three_groups_of(size: Int) -> Roster {
+  specialists(10, [(size, "Cards ATMs"), (size, "Ledger Boletos"), (size, "Pix")])
+}
+
+fn flags_in_march(roster: Roster) -> List<Text> {
+  dates_of(march(1).year_month()).flat_map(date => {
+    flagged(roster, date, roster.night(date)).map(system => "{system.name} on {date.day}")
+  })
+}
+
+fn groups_called(roster: Roster, day: Int) -> Text {
+  roster.called(roster.night(march(day))).map(person => person.name.first_bytes(1)).join("")
+}
+
+test "three groups of specialists get a month with no flags, and share it evenly" {
+  (size, fewest_nights) = each((3, 10), (4, 7), (5, 6))
+  var roster = three_groups_of(size)
+  fill_month(edit roster, march(1).year_month(), march(1))
+  expect flags_in_march(roster) == []
+  nights = roster.people.map(person => days_in_march(roster, person).size)
+  expect nights.sum() == 93 and nights.all(it => fewest_nights <= it <= fewest_nights + 1)
+}
+
+test "specialists are fitted around a chosen place, and only a night with no expert is flagged" {
+  var roster = three_groups_of(3)
+  roster.assign(march(10), :second, id_of(roster, "B1"))
+  for name in ["C1", "C2", "C3"] { send_away(edit roster, name, 12, 12) }
+  fill_month(edit roster, march(1).year_month(), march(1))
+  expect flags_in_march(roster) == ["Pix on 12"]
+  expect groups_called(roster, 10) == "CBA"
+  expect roster.night(march(10)).order.second == id_of(roster, "B1")
+}
+
+test "the four who know an urgent system take every first call, in a team of twenty" {
+  var roster = specialists(5, [(16, "Cards ATMs"), (4, "Pix")])
+  fill_month(edit roster, march(1).year_month(), march(1))
+  expect flags_in_march(roster) == []
+  for day in 1..=31 { expect groups_called(roster, day).starts_with("B") }
 }
