@@ -337,3 +337,87 @@ test "the four who know an urgent system take every first call, in a team of twe
   expect flags_in_march(roster) == []
   for day in 1..=31 { expect groups_called(roster, day).starts_with("B") }
 }
+
+// The team is in groups that know the same few systems, so a night often needs one of each group,
+// in one order. It has trainees, time away, marks and chosen places from 27 January on.
+fn drawn_specialists(seed: u32, team_size: Int) -> Roster {
+  var rng = random.new(seed)
+  var roster = Roster { run_limit: 1 + rng.below(4) }
+  groups = 2 + rng.below(3)
+  for group in 0..groups {
+    var knows = List<SystemId>()
+    for _ in 0..1 + rng.below(3) {
+      knows.push(SystemId(roster.next_id))
+      (usual_limit, holiday_limit) = ([0, 10, 10, 20, 30, 30][rng.below(6)], 10 * rng.below(4))
+      roster.save_system(System { id: SystemId(0), name: "Pix", usual_limit, holiday_limit })
+    }
+
+    while roster.people.size < team_size * (group + 1) / groups {
+      away = january(29 + rng.below(20))
+      roster.save_person(Person {
+        id: PersonId(0),
+        name: "Ana",
+        wait: [5, 10, 10, 10, 10, 15][rng.below(6)],
+        knows: roster.systems.map(it => it.id).filter(id => knows.has(id) != (rng.below(20) == 0)),
+        is_shadowing: rng.below(20) == 0,
+        leaves: [Leave { first: away, last: away }],
+      })
+    }
+  }
+
+  for day in 27..=33 {
+    roster.nights[january(day)] = Night { is_holiday: rng.below(5) == 0 }
+    for place in Place.all {
+      person = roster.people[rng.below(team_size)].id
+      if rng.below(if 29 <= day <= 31 { 8 } else { 2 }) == 0 {
+        roster.assign(january(day), place, person)
+      }
+    }
+  }
+
+  roster
+}
+
+// Every way to give these places to different ones of these people.
+fn every_filling(night: Night, places: [Place], people: [PersonId]) -> List<Night> {
+  place = places.first() else return [night]
+  people.flat_map(person => {
+    every_filling(night.placing(person, place), places[1..], people.filter(it => it != person))
+  })
+}
+
+fn expect_fewest_flags(before: Roster) {
+  var after = copy before
+  fill_month(edit after, month, january(29))
+  for day in 29..=31 {
+    (date, night) = (january(day), after.night(january(day)))
+    flags = flagged(after, date, night).size
+    if flags == 0 { continue }
+    choices = after.people.filter(person => {
+      if is_on_call(after, person, day) { return not is_on_call(before, person, day) }
+      not person.is_shadowing
+        and not person.is_away(date)
+        and not would_have_in_a_row(after, person, day, min(3, after.run_limit + 1))
+    })
+
+    places = Place.all.filter(place => night.order.at(place) != before.night(date).order.at(place))
+    for other in every_filling(before.night(date), places, choices.map(person => person.id)) {
+      expect flagged(after, date, other).size >= flags
+    }
+  }
+}
+
+type SmallTeam = Int where 1 <= it <= 12
+
+test "no other choice or order for a night's filled places has fewer flags" (
+  seed: u32,
+  team_size: SmallTeam,
+) {
+  set_time_limit(120s)
+  expect_fewest_flags(drawn_specialists(seed, team_size))
+}
+
+test "in a team of thirty too, no other choice or order has fewer flags" {
+  set_time_limit(120s)
+  expect_fewest_flags(drawn_specialists(u32(each(0..40)), 30))
+}
