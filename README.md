@@ -37,6 +37,7 @@ Where the brief is silent, the page decides:
 - Nobody has two places on one night. Choosing them again swaps the two.
 - An exchange is between two people, on one night or on two nights of the same month. Tonight can be exchanged until it ends, by the device's clock.
 - Filling keeps what's been chosen, and never uses a trainee or someone who's away. It leaves a flag sooner than give someone a third night in a row, which it does only when nobody else is free and the limit allows it.
+- Filling goes night by night, marked nights first, and needn't find the best month. **But no night is left with more flags than another choice or order for its newly filled places would give it,** whatever the team's size. The choices are the people who were put there, and anyone else who's free, within the limit on nights in a row, and wouldn't have a third in a row.
 - Of call orders that are otherwise as good, filling takes one whose first call has had the fewest first calls that month.
 - Past nights are judged by today's limits and skills. They're left out of the month's count of flags.
 - If another tab changes a person or a system while you're editing or removing it, your change is refused, and the page says so.
@@ -125,7 +126,8 @@ A roster is *sound* if each person and system has an id of its own, and everyone
 **Filling a month**
 
 - It changes only the empty places of that month, from tonight on, and never uses a trainee or someone who's away.
-- It gives someone a third night in a row only when nobody else is free. Only spotting such a night is proved, even across months. Whom it then picks, and that it fills a place at all, are only tested.
+- No night ends up with more flags than it would have with another choice or order for the places that were filled, among the choices in the rule above. That holds for a team of any size. That it fills a place at all is only tested.
+- It spots exactly who would have a third night in a row, even across months. That they get it only when nobody else is free is only tested.
 
 **Editing**
 
@@ -142,7 +144,7 @@ That nobody has two places on a night, that time away doesn't end before it star
 
 ## What's only tested
 
-- Whom filling picks: avoiding a third night in a row, then flags, then an uneven share of nights, and then of first calls. It's a good guess, and may not be the best roster.
+- Filling's preferences other than flags. It avoids a third night in a row, then flags, then an uneven share of nights, and then of first calls.
 - That filling leaves a place empty only when nobody can take it within the limit, and when its message mentions the limit.
 - The order of the offers, the stand-ins and the absences, and that none is listed twice.
 - Which of the harmless call orders a stand-in gets, and the reasons given for the rest of the team. These and the stand-ins' order are compared with a plain model, on drawn teams.

@@ -1,15 +1,13 @@
-// Fills a month's empty places. The search is only a good guess, and may leave flags that a better
-// roster wouldn't have.
+// Fills a month's empty places, a night at a time. Each night gets the best people that are left
+// for it, which needn't add up to the best month.
 import time { Date, YearMonth }
-import ./cover { flagged }
-import ./night { Night, Place }
+import ./cover { flagged, outcome }
+import ./lineup { Caller, Lineup, Need, best_lineup, flags_with, is_no_better, is_taken_from }
+import ./night { CallOrder, Night, Place }
 import ./roster { Roster, is_sound }
 import ./runs { adds_to_no_long_run, adds_within_limit, one_more_night, run_through }
 import ./tally { dates_of, tally, works }
 import ./team { Person, PersonId }
-
-// How many call orders are carried from one place to the next.
-const beam_width = 16
 
 // A night that's next to another of the same person's weighs this many nights more.
 const back_to_back_weight = 3
@@ -45,16 +43,62 @@ spec fn is_draft_of(after: Roster, before: Roster, month: YearMonth, tonight: Da
   }
 }
 
+// Giving them the night would keep them within the limit, and wouldn't make a third in a row.
+spec fn is_rested(roster: Roster, id: PersonId, date: Date) -> Bool {
+  is_next_to_another = works_after(roster, id, date, -1) or works_after(roster, id, date, 1)
+  not makes_three_in_a_row(roster, id, date) and (roster.run_limit > 1 or not is_next_to_another)
+}
+
+// `other` differs from `chosen` only in the places that were filled. It gives those to people who
+// were put there, or who are free and rested.
+spec fn is_other_choice(
+  other: CallOrder,
+  chosen: CallOrder,
+  before: CallOrder,
+  roster: Roster,
+  date: Date,
+) -> Bool {
+  every place: Place {
+    if chosen.at(place) == before.at(place) {
+      other.at(place) == chosen.at(place)
+    } else {
+      other.at(place) is some(id)
+        and (chosen.has(id)
+          or (is_available(roster.people, id, date) and is_rested(roster, id, date)))
+    }
+  }
+}
+
+spec fn has_fewest_flags(night: Night, before: CallOrder, roster: Roster, date: Date) -> Bool {
+  every order: CallOrder {
+    if is_other_choice(order, night.order, before, roster, date) {
+      flagged(roster, date, night).size <= flagged(roster, date, Night { ..night, order }).size
+    }
+  }
+}
+
 pub fn fill_month(edit roster: Roster, month: YearMonth, tonight: Date) {
   claim is_draft_of(roster, old roster, month, tonight)
   claim if is_sound(old roster) { is_sound(roster) }
   claim adds_to_no_long_run(roster, old roster)
+  claim every date: Date {
+    has_fewest_flags(roster.night(date), (old roster).night(date).order, roster, date)
+  }
 
   var dates = dates_of(month).filter(date => date >= tonight)
 
   // Marked nights tend to have the tightest limits, so they get the first pick of people.
   dates.sort_by(date => not (roster.night(date).has_month_end or roster.night(date).is_holiday))
-  for date in dates {
+  prove every i, a in dates {
+    every j, b in dates { i == j or a != b }
+  }
+
+  for at, date in dates {
+    invariant every later in dates[at..] { roster.night(later) == (old roster).night(later) }
+    invariant every other: Date {
+      has_fewest_flags(roster.night(other), (old roster).night(other).order, roster, other)
+    }
+
     invariant is_draft_of(roster, old roster, month, tonight)
     invariant adds_to_no_long_run(roster, old roster)
 
@@ -62,105 +106,211 @@ pub fn fill_month(edit roster: Roster, month: YearMonth, tonight: Date) {
     night = filled(roster, date)
     if night != roster.night(date) { roster.nights[date] = night }
     proof one_more_night(old roster, before, roster, date)
+    prove every other: Date {
+      has_fewest_flags(roster.night(other), (old roster).night(other).order, roster, other)
+    } by {
+      stays_fewest(roster.night(other), (old roster).night(other).order, before, roster, other)
+    }
   }
 }
 
-type Candidate { id: PersonId, is_overworked: Bool, load: Int, first_calls: Int }
-type Attempt { night: Night, overworked: Int = 0, flags: Int = 0, load: Int = 0 }
+// Filling other nights changes no flag on this one, and makes nobody more rested.
+proof fn stays_fewest(night: Night, kept: CallOrder, before: Roster, after: Roster, date: Date) {
+  require has_fewest_flags(night, kept, before, date)
+  require identical(after, Roster { ..before, nights: after.nights })
+  require every id: PersonId {
+    every other: Date {
+      if works(before, id, other) { works(after, id, other) }
+    }
+  }
+
+  claim has_fewest_flags(night, kept, after, date)
+}
 
 spec fn is_fill(night: Night, roster: Roster, date: Date) -> Bool {
   only_fills(night, roster.night(date), roster.people, date)
     and adds_within_limit(night, roster, date)
 }
 
-spec fn all_only_fill(attempts: [Attempt], roster: Roster, date: Date) -> Bool {
-  every attempt in attempts { is_fill(attempt.night, roster, date) }
+// The caller has the wait and the skills of whoever they stand for.
+spec fn is_true_to(caller: Caller, roster: Roster, date: Date) -> Bool {
+  real = caller_for(roster, caller.id, date)
+  caller.wait == real.wait and caller.fixes == real.fixes
 }
 
-spec fn all_can_fill(available: [Candidate], roster: Roster, date: Date) -> Bool {
-  every candidate in available {
-    is_available(roster.people, candidate.id, date)
-      and run_through(roster, candidate.id, date).nights() <= roster.run_limit
+// They could all be added to the night, and include everyone who's free and rested.
+spec fn are_candidates(free: [Caller], roster: Roster, date: Date) -> Bool {
+  every caller in free {
+    caller.id is some(id)
+      and is_available(roster.people, id, date)
+      and not works(roster, id, date)
+      and run_through(roster, id, date).nights() <= roster.run_limit
+      and caller.is_overworked == makes_three_in_a_row(roster, id, date)
+      and is_true_to(caller, roster, date)
   }
+    and every id: PersonId {
+      if is_available(roster.people, id, date)
+          and is_rested(roster, id, date)
+          and not works(roster, id, date) {
+        any caller in free { caller.id == id }
+      }
+    }
 }
 
 fn filled(roster: Roster, date: Date) -> Night {
   claim is_fill(result, roster, date)
+  claim has_fewest_flags(result, roster.night(date).order, roster, date)
 
-  available = candidates(roster, date)
-  var best: List<Attempt> = [Attempt { night: roster.night(date) }]
-  for place in roster.night(date).order.empty_places() {
-    invariant all_only_fill(best, roster, date)
+  night = roster.night(date)
+  free = candidates(roster, date).sorted_by(it => (it.is_overworked, it.load))
+  prove are_candidates(free, roster, date)
 
-    var next = List<Attempt>()
-    for attempt in best {
-      invariant all_only_fill(next, roster, date)
+  // If there aren't enough people, it's the last places that stay empty.
+  var places = night.order.empty_places()
+  places.truncate(free.size)
+  firsts = choices(:first, places, free, roster, date)
+  seconds = choices(:second, places, free, roster, date)
+  thirds = choices(:third, places, free, roster, date)
+  best = best_lineup(firsts, seconds, thirds, needs_on(roster, night))
+    else panic("there's someone for each place")
+  chosen = Night {
+    ..night,
+    order: CallOrder { first: best.first.id, second: best.second.id, third: best.third.id },
+  }
 
-      for candidate in available.filter(it => not attempt.night.order.has(it.id)) {
-        next.push(attempt.adding(candidate, place, roster, date))
+  prove every order: CallOrder {
+    if is_other_choice(order, chosen.order, night.order, roster, date) {
+      flagged(roster, date, chosen).size <= flagged(roster, date, Night { ..night, order }).size
+    }
+  } by {
+    none_is_better(order, chosen.order, best, firsts, seconds, thirds, free, roster, date)
+  }
+
+  chosen
+}
+
+spec fn are_choices(
+  callers: [Caller],
+  place: Place,
+  free: [Caller],
+  roster: Roster,
+  date: Date,
+) -> Bool {
+  held = roster.night(date).order.at(place)
+  callers == [caller_for(roster, held, date)] or (held is none and callers == free)
+}
+
+fn choices(
+  place: Place,
+  to_fill: [Place],
+  free: [Caller],
+  roster: Roster,
+  date: Date,
+) -> List<Caller> {
+  if to_fill.has(place) {
+    free
+  } else {
+    [caller_for(roster, roster.night(date).order.at(place), date)]
+  }
+}
+
+proof fn none_is_better(
+  other: CallOrder,
+  chosen: CallOrder,
+  best: Lineup,
+  firsts: [Caller],
+  seconds: [Caller],
+  thirds: [Caller],
+  free: [Caller],
+  roster: Roster,
+  date: Date,
+) {
+  spec night = roster.night(date)
+  spec needs = needs_on(roster, night)
+
+  require are_candidates(free, roster, date)
+  require are_choices(firsts, :first, free, roster, date)
+  require are_choices(seconds, :second, free, roster, date)
+  require are_choices(thirds, :third, free, roster, date)
+  require is_taken_from(best, firsts, seconds, thirds, needs)
+  require every a in firsts {
+    every b in seconds {
+      every c in thirds { is_no_better(a, b, c, needs, best) }
+    }
+  }
+
+  require (chosen.first, chosen.second, chosen.third)
+    == (best.first.id, best.second.id, best.third.id)
+  require is_other_choice(other, chosen, night.order, roster, date)
+
+  claim flagged(roster, date, Night { ..night, order: chosen }).size
+    <= flagged(roster, date, Night { ..night, order: other }).size
+
+  prove other.at(:first) == other.first
+    and other.at(:second) == other.second
+    and other.at(:third) == other.third
+  prove any it in firsts { it.id == other.first }
+  prove any it in seconds { it.id == other.second }
+  prove any it in thirds { it.id == other.third }
+  if firsts.first_where(it => it.id == other.first) is some(a)
+      and seconds.first_where(it => it.id == other.second) is some(b)
+      and thirds.first_where(it => it.id == other.third) is some(c) {
+    same_flags(a, b, c, Night { ..night, order: other }, roster, date)
+    same_flags(best.first, best.second, best.third, Night { ..night, order: chosen }, roster, date)
+    prove is_no_better(a, b, c, needs, best)
+    prove every it in [a, b, c] {
+      if it.is_overworked {
+        [best.first, best.second, best.third].any(put => put.id == it.id and put.is_overworked)
       }
     }
 
-    if next.is_empty() { break }
-    next.sort_by(attempt => attempt.rank())
-    next.truncate(beam_width)
-    best = next
+    prove Int(a.is_overworked) + Int(b.is_overworked) + Int(c.is_overworked) <= best.rank.overworked
   }
-
-  with_fairest_first(best[0], available, roster, date)
 }
 
-// Of the call orders that are as good as `best`, takes one whose first call has had the fewest. The
-// beam may have dropped it for how it looked half filled, so breaking ties there wouldn't do.
-fn with_fairest_first(best: Attempt, available: [Candidate], roster: Roster, date: Date) -> Night {
-  proved require is_fill(best.night, roster, date) and all_can_fill(available, roster, date)
-  claim is_fill(result, roster, date)
+// The search counts the same flags as the rest of the page does.
+proof fn same_flags(
+  first: Caller,
+  second: Caller,
+  third: Caller,
+  night: Night,
+  roster: Roster,
+  date: Date,
+) {
+  require night.order.first == first.id
+    and night.order.second == second.id
+    and night.order.third == third.id
+  require is_true_to(first, roster, date)
+    and is_true_to(second, roster, date)
+    and is_true_to(third, roster, date)
+  claim flags_with(first, second, third, needs_on(roster, night))
+    == flagged(roster, date, night).size
 
-  start = Attempt { night: roster.night(date) }
-  if start.night.order.first is not none { return best.night }
-  free = available.filter(it => not start.night.order.has(it.id))
-  for first in free.sorted_by(it => (it.first_calls, best.night.order.first != it.id)) {
-    if best.night.order.first == first.id { break }
-    if start.adding(first, :first, roster, date).matching(best, free, roster, date) is some(night) {
-      return night
-    }
+  needs = needs_on(roster, night)
+  prove every at, system in roster.systems {
+    outcome(roster, system, date, night).is_flagged()
+      == (first.misses(needs[at], 0)
+        and second.misses(needs[at], first.wait)
+        and third.misses(needs[at], first.wait + second.wait))
   }
 
-  best.night
+  prove needs.map(
+    need => first.misses(need, 0)
+      and second.misses(need, first.wait)
+      and third.misses(need, first.wait + second.wait)
+  ) == roster.systems.map(system => outcome(roster, system, date, night).is_flagged())
 }
 
-// Fills the rest of the places that `best` does, if that can be done as well as it does.
-fn Attempt.matching(self, best: Attempt, free: [Candidate], roster: Roster, date: Date) -> Night? {
-  proved require is_fill(@night, roster, date) and all_can_fill(free, roster, date)
-  claim if result is some(found) { is_fill(found, roster, date) }
-
-  places = @night.order.empty_places().filter(place => best.night.order.at(place) is not none)
-  if places.is_empty() {
-    return if @rank() <= best.rank() { @night } else { none }
-  }
-
-  for candidate in free {
-    // Counting flags is slow, so it's skipped where the load can't come out the same.
-    spare_load = best.load - @load - candidate.load
-    if spare_load < 0 or (places.size == 1 and spare_load > 0) { continue }
-    if @night.order.has(candidate.id) { continue }
-    next = @adding(candidate, places[0], roster, date)
-    if next.matching(best, free, roster, date) is some(night) { return night }
-  }
-
-  none
+fn needs_on(roster: Roster, night: Night) -> List<Need> {
+  List.filled_by(roster.systems.size, system => {
+    Need { system, limit: roster.systems[system].limit(night.has_month_end, night.is_holiday) }
+  })
 }
 
-fn Attempt.rank(self) -> (Int, Int, Int) { (@overworked, @flags, @load) }
-
-fn Attempt.adding(self, candidate: Candidate, place: Place, roster: Roster, date: Date) -> Attempt {
-  night = @night.placing(candidate.id, place)
-  Attempt {
-    night,
-    overworked: @overworked + Int(candidate.is_overworked),
-    flags: flagged(roster, date, night).size,
-    load: @load + candidate.load,
-  }
+fn caller_for(roster: Roster, holder: PersonId?, date: Date) -> Caller {
+  id = holder else return Caller { id: none }
+  person = roster.person_or_leaver(id) else return Caller { id }
+  Caller { id, wait: person.wait, fixes: roster.systems.map(it => person.can_fix(it.id, date)) }
 }
 
 spec fn works_after(roster: Roster, person: PersonId, date: Date, days: Int) -> Bool {
@@ -176,6 +326,8 @@ spec fn makes_three_in_a_row(roster: Roster, person: PersonId, date: Date) -> Bo
 
 fn nights_in_a_row(roster: Roster, person: PersonId, date: Date) -> Int {
   claim result == run_through(roster, person, date).nights()
+  claim (result >= 2)
+    == (works_after(roster, person, date, -1) or works_after(roster, person, date, 1))
   claim (result >= 3) == makes_three_in_a_row(roster, person, date)
 
   run = run_through(roster, person, date)
@@ -193,18 +345,17 @@ fn can_be_drafted(person: Person, date: Date) -> Bool {
   not person.is_shadowing and not person.is_away(date)
 }
 
-fn candidates(roster: Roster, date: Date) -> List<Candidate> {
-  claim all_can_fill(result, roster, date)
-  claim every candidate in result {
-    candidate.is_overworked == makes_three_in_a_row(roster, candidate.id, date)
-  }
+fn candidates(roster: Roster, date: Date) -> List<Caller> {
+  claim are_candidates(result, roster, date)
 
-  roster.people.filter(person => can_be_drafted(person, date)).filter_map(person => {
+  order = roster.night(date).order
+  roster.people.filter_map(person => {
+    if not can_be_drafted(person, date) or order.has(person.id) { return none }
     in_a_row = nights_in_a_row(roster, person.id, date)
     if in_a_row > roster.run_limit { return none }
     so_far = tally(roster, person.id, date.year_month())
-    Candidate {
-      id: person.id,
+    Caller {
+      ..caller_for(roster, person.id, date),
       is_overworked: in_a_row >= 3,
       load: so_far.nights + (in_a_row - 1) * back_to_back_weight,
       first_calls: so_far.first,

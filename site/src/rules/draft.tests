@@ -1,4 +1,5 @@
 import random
+import ./cover { flagged }
 import ./fixtures {
   ana, bruno, carla, davi, id_of, january, march, pix_team, roster_with, send_away, trainee,
 }
