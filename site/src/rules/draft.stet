@@ -2,7 +2,9 @@
 // for it, which needn't add up to the best month.
 import time { Date, YearMonth }
 import ./cover { flagged, outcome }
-import ./lineup { Caller, Lineup, Need, best_lineup, flags_with, is_no_better, is_taken_from }
+import ./lineup {
+  Caller, Lineup, Need, best_lineup, flags_with, is_no_better, is_taken_from, is_unbeaten,
+}
 import ./night { CallOrder, Night, Place }
 import ./roster { Roster, is_sound }
 import ./runs { adds_to_no_long_run, adds_within_limit, one_more_night, run_through }
@@ -81,6 +83,8 @@ pub fn fill_month(edit roster: Roster, month: YearMonth, tonight: Date) {
   claim is_draft_of(roster, old roster, month, tonight)
   claim if is_sound(old roster) { is_sound(roster) }
   claim adds_to_no_long_run(roster, old roster)
+
+  // No night has more flags than another choice for its newly filled places would give it.
   claim every date: Date {
     has_fewest_flags(roster.night(date), (old roster).night(date).order, roster, date)
   }
@@ -112,19 +116,6 @@ pub fn fill_month(edit roster: Roster, month: YearMonth, tonight: Date) {
       stays_fewest(roster.night(other), (old roster).night(other).order, before, roster, other)
     }
   }
-}
-
-// Filling other nights changes no flag on this one, and makes nobody more rested.
-proof fn stays_fewest(night: Night, kept: CallOrder, before: Roster, after: Roster, date: Date) {
-  require has_fewest_flags(night, kept, before, date)
-  require identical(after, Roster { ..before, nights: after.nights })
-  require every id: PersonId {
-    every other: Date {
-      if works(before, id, other) { works(after, id, other) }
-    }
-  }
-
-  claim has_fewest_flags(night, kept, after, date)
 }
 
 spec fn is_fill(night: Night, roster: Roster, date: Date) -> Bool {
@@ -189,17 +180,7 @@ fn filled(roster: Roster, date: Date) -> Night {
   chosen
 }
 
-spec fn are_choices(
-  callers: [Caller],
-  place: Place,
-  free: [Caller],
-  roster: Roster,
-  date: Date,
-) -> Bool {
-  held = roster.night(date).order.at(place)
-  callers == [caller_for(roster, held, date)] or (held is none and callers == free)
-}
-
+// Who could hold the place: anyone who's free if it's to be filled, or else whoever has it.
 fn choices(
   place: Place,
   to_fill: [Place],
@@ -212,93 +193,6 @@ fn choices(
   } else {
     [caller_for(roster, roster.night(date).order.at(place), date)]
   }
-}
-
-proof fn none_is_better(
-  other: CallOrder,
-  chosen: CallOrder,
-  best: Lineup,
-  firsts: [Caller],
-  seconds: [Caller],
-  thirds: [Caller],
-  free: [Caller],
-  roster: Roster,
-  date: Date,
-) {
-  spec night = roster.night(date)
-  spec needs = needs_on(roster, night)
-
-  require are_candidates(free, roster, date)
-  require are_choices(firsts, :first, free, roster, date)
-  require are_choices(seconds, :second, free, roster, date)
-  require are_choices(thirds, :third, free, roster, date)
-  require is_taken_from(best, firsts, seconds, thirds, needs)
-  require every a in firsts {
-    every b in seconds {
-      every c in thirds { is_no_better(a, b, c, needs, best) }
-    }
-  }
-
-  require (chosen.first, chosen.second, chosen.third)
-    == (best.first.id, best.second.id, best.third.id)
-  require is_other_choice(other, chosen, night.order, roster, date)
-
-  claim flagged(roster, date, Night { ..night, order: chosen }).size
-    <= flagged(roster, date, Night { ..night, order: other }).size
-
-  prove other.at(:first) == other.first
-    and other.at(:second) == other.second
-    and other.at(:third) == other.third
-  prove any it in firsts { it.id == other.first }
-  prove any it in seconds { it.id == other.second }
-  prove any it in thirds { it.id == other.third }
-  if firsts.first_where(it => it.id == other.first) is some(a)
-      and seconds.first_where(it => it.id == other.second) is some(b)
-      and thirds.first_where(it => it.id == other.third) is some(c) {
-    same_flags(a, b, c, Night { ..night, order: other }, roster, date)
-    same_flags(best.first, best.second, best.third, Night { ..night, order: chosen }, roster, date)
-    prove is_no_better(a, b, c, needs, best)
-    prove every it in [a, b, c] {
-      if it.is_overworked {
-        [best.first, best.second, best.third].any(put => put.id == it.id and put.is_overworked)
-      }
-    }
-
-    prove Int(a.is_overworked) + Int(b.is_overworked) + Int(c.is_overworked) <= best.rank.overworked
-  }
-}
-
-// The search counts the same flags as the rest of the page does.
-proof fn same_flags(
-  first: Caller,
-  second: Caller,
-  third: Caller,
-  night: Night,
-  roster: Roster,
-  date: Date,
-) {
-  require night.order.first == first.id
-    and night.order.second == second.id
-    and night.order.third == third.id
-  require is_true_to(first, roster, date)
-    and is_true_to(second, roster, date)
-    and is_true_to(third, roster, date)
-  claim flags_with(first, second, third, needs_on(roster, night))
-    == flagged(roster, date, night).size
-
-  needs = needs_on(roster, night)
-  prove every at, system in roster.systems {
-    outcome(roster, system, date, night).is_flagged()
-      == (first.misses(needs[at], 0)
-        and second.misses(needs[at], first.wait)
-        and third.misses(needs[at], first.wait + second.wait))
-  }
-
-  prove needs.map(
-    need => first.misses(need, 0)
-      and second.misses(need, first.wait)
-      and third.misses(need, first.wait + second.wait)
-  ) == roster.systems.map(system => outcome(roster, system, date, night).is_flagged())
 }
 
 fn needs_on(roster: Roster, night: Night) -> List<Need> {
@@ -373,4 +267,112 @@ pub fn is_held_back_by_limit(roster: Roster, month: YearMonth, tonight: Date) ->
         and nights_in_a_row(roster, person.id, date) > roster.run_limit
     })
   })
+}
+
+// Filling other nights changes no flag on this one, and makes nobody more rested.
+proof fn stays_fewest(night: Night, kept: CallOrder, before: Roster, after: Roster, date: Date) {
+  require has_fewest_flags(night, kept, before, date)
+  require identical(after, Roster { ..before, nights: after.nights })
+  require every id: PersonId {
+    every other: Date {
+      if works(before, id, other) { works(after, id, other) }
+    }
+  }
+
+  claim has_fewest_flags(night, kept, after, date)
+}
+
+spec fn are_choices(
+  callers: [Caller],
+  place: Place,
+  free: [Caller],
+  roster: Roster,
+  date: Date,
+) -> Bool {
+  held = roster.night(date).order.at(place)
+  callers == [caller_for(roster, held, date)] or (held is none and callers == free)
+}
+
+// Every other choice is one of the lineups that the search was given.
+proof fn none_is_better(
+  other: CallOrder,
+  chosen: CallOrder,
+  best: Lineup,
+  firsts: [Caller],
+  seconds: [Caller],
+  thirds: [Caller],
+  free: [Caller],
+  roster: Roster,
+  date: Date,
+) {
+  spec night = roster.night(date)
+  spec needs = needs_on(roster, night)
+
+  require are_candidates(free, roster, date)
+  require are_choices(firsts, :first, free, roster, date)
+  require are_choices(seconds, :second, free, roster, date)
+  require are_choices(thirds, :third, free, roster, date)
+  require is_taken_from(best, firsts, seconds, thirds, needs)
+  require is_unbeaten(best, firsts, seconds, thirds, needs)
+  require (chosen.first, chosen.second, chosen.third)
+    == (best.first.id, best.second.id, best.third.id)
+  require is_other_choice(other, chosen, night.order, roster, date)
+
+  claim flagged(roster, date, Night { ..night, order: chosen }).size
+    <= flagged(roster, date, Night { ..night, order: other }).size
+
+  prove other.at(:first) == other.first
+    and other.at(:second) == other.second
+    and other.at(:third) == other.third
+  prove any it in firsts { it.id == other.first }
+  prove any it in seconds { it.id == other.second }
+  prove any it in thirds { it.id == other.third }
+  if firsts.first_where(it => it.id == other.first) is some(a)
+      and seconds.first_where(it => it.id == other.second) is some(b)
+      and thirds.first_where(it => it.id == other.third) is some(c) {
+    same_flags(a, b, c, Night { ..night, order: other }, roster, date)
+    same_flags(best.first, best.second, best.third, Night { ..night, order: chosen }, roster, date)
+    prove is_no_better(a, b, c, needs, best)
+    prove every it in [a, b, c] {
+      if it.is_overworked {
+        [best.first, best.second, best.third].any(put => put.id == it.id and put.is_overworked)
+      }
+    }
+
+    // So the other choice has no more third nights, and fewer flags would have made it the best.
+    prove Int(a.is_overworked) + Int(b.is_overworked) + Int(c.is_overworked) <= best.rank.overworked
+  }
+}
+
+// The search counts the same flags as the rest of the page does.
+proof fn same_flags(
+  first: Caller,
+  second: Caller,
+  third: Caller,
+  night: Night,
+  roster: Roster,
+  date: Date,
+) {
+  require night.order.first == first.id
+    and night.order.second == second.id
+    and night.order.third == third.id
+  require is_true_to(first, roster, date)
+    and is_true_to(second, roster, date)
+    and is_true_to(third, roster, date)
+  claim flags_with(first, second, third, needs_on(roster, night))
+    == flagged(roster, date, night).size
+
+  needs = needs_on(roster, night)
+  prove every at, system in roster.systems {
+    outcome(roster, system, date, night).is_flagged()
+      == (first.misses(needs[at], 0)
+        and second.misses(needs[at], first.wait)
+        and third.misses(needs[at], first.wait + second.wait))
+  }
+
+  prove needs.map(
+    need => first.misses(need, 0)
+      and second.misses(need, first.wait)
+      and third.misses(need, first.wait + second.wait)
+  ) == roster.systems.map(system => outcome(roster, system, date, night).is_flagged())
 }

@@ -65,6 +65,20 @@ pub spec fn is_no_better(
     or not rank(first, second, third, flags_with(first, second, third, needs)).beats(best)
 }
 
+pub spec fn is_unbeaten(
+  best: Lineup?,
+  firsts: [Caller],
+  seconds: [Caller],
+  thirds: [Caller],
+  needs: [Need],
+) -> Bool {
+  every first in firsts {
+    every second in seconds {
+      every third in thirds { is_no_better(first, second, third, needs, best) }
+    }
+  }
+}
+
 pub spec fn is_taken_from(
   best: Lineup?,
   firsts: [Caller],
@@ -111,21 +125,13 @@ pub fn best_lineup(
 ) -> Lineup? {
   proved require every need in needs { need.system < needs.size }
   claim is_taken_from(result, firsts, seconds, thirds, needs)
-  claim every a in firsts {
-    every b in seconds {
-      every c in thirds { is_no_better(a, b, c, needs, result) }
-    }
-  }
+  claim is_unbeaten(result, firsts, seconds, thirds, needs)
 
   ideal_third = ideal(thirds, needs.size)
   var best: Lineup? = none
   for i, first in firsts {
     invariant is_taken_from(best, firsts, seconds, thirds, needs)
-    invariant every a in firsts[..i] {
-      every b in seconds {
-        every c in thirds { is_no_better(a, b, c, needs, best) }
-      }
-    }
+    invariant is_unbeaten(best, firsts[..i], seconds, thirds, needs)
 
     spec before_first = best
     missed_by_first = needs.filter(need => first.misses(need, 0))
@@ -136,14 +142,14 @@ pub fn best_lineup(
     for j, second in seconds {
       invariant is_taken_from(best, firsts, seconds, thirds, needs)
         and is_as_good(best, before_first)
-      invariant every b in seconds[..j] {
-        every c in thirds { is_no_better(first, b, c, needs, best) }
-      }
+      invariant is_unbeaten(best, [first], seconds[..j], thirds, needs)
 
       spec before_second = best
       if second.is_same_person(first) { continue }
       missed = missed_by_first.filter(need => second.misses(need, first.wait))
       rung_at = Int(first.wait) + second.wait
+
+      // These stay flagged, whoever comes third.
       hopeless = missed.count(need => ideal_third.misses(need, rung_at))
       prove every k, c in thirds {
         flags_with(first, second, c, needs) >= max(hopeless, missed.size - gains[k])
@@ -175,6 +181,7 @@ spec fn is_as_good(now: Lineup?, before: Lineup?) -> Bool {
   before is not some(earlier) or not earlier.rank.beats(now)
 }
 
+// The search skips a lineup by these two figures, and its real flags are never fewer.
 proof fn bounds(first: Caller, second: Caller, third: Caller, ideal: Caller, needs: [Need]) {
   require every need in needs {
     if third.can_fix(need.system) { ideal.can_fix(need.system) }
