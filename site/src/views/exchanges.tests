@@ -1,7 +1,10 @@
-import test_tabs { BrowserTab, css, open_tab, wait }
-import ../rules/fixtures { march, pix_team }
+import json
+import test_tabs { BrowserTab, css, in_row, open_tab, wait }
+import ../rules/fixtures { march, pix_team, put_on_call, starred_team }
+import ../rules/roster { Roster }
 import ./pages {
   choose, flagged_days, go_to, names_on, open_before_dawn, open_night, open_with, set_run_limit,
+  until_nearly_seven,
 }
 
 with test_tabs
@@ -81,6 +84,45 @@ test "an exchange that goes stale as it's clicked is refused, with a warning" {
   tab.click(css(best_button))
   expect tab.is_visible("The roster has changed, so that exchange no longer works.")
   expect tab.stored(:unsent, "roster") == without_ana
+}
+
+// Only an expert on first call is in time.
+fn with_first_night(names: [Str]) -> Roster {
+  var roster = starred_team("Ana★, Bruno, Carla★")
+  roster.systems[0].usual_limit = 0
+  put_on_call(edit roster, 1, names)
+  roster
+}
+
+const first_has_ended = "The night of Mon 1 Mar has ended, so that exchange wasn't made."
+
+test "an exchange with tonight is made just before it ends, and refused just after" {
+  var roster = with_first_night(["Ana", "Carla"])
+  put_on_call(edit roster, 5, ["Bruno"])
+  tab = open_with(roster, delay: until_nearly_seven)
+  open_night(tab, 5)
+  is_in_time = each(true, false)
+  wait(if is_in_time { 15s } else { 40s })
+  tab.click(in_row("Carla", "Exchange"))
+  if is_in_time {
+    expect names_on(tab, 1) == ["Ana", "Bruno", "–"] and names_on(tab, 5) == ["Carla", "–", "–"]
+  } else {
+    expect tab.stored(:unsent, "roster") == json.encode(roster)
+    expect tab.is_visible(first_has_ended) and tab.is_disabled("Undo")
+  }
+}
+
+test "tonight's order is swapped just before it ends, and not just after" {
+  tab = open_with(with_first_night(["Bruno", "Ana"]), delay: until_nearly_seven)
+  (delay, order, message) = each(
+    (15s, "Ana, Bruno, –", "Bruno and Ana have traded places."),
+    (40s, "Bruno, Ana, –", first_has_ended),
+  )
+
+  wait(delay)
+  tab.click("Swap order")
+  expect names_on(tab, 1).join(", ") == order
+  expect tab.is_visible(message)
 }
 
 // The night that each offer gives up, and its warning.

@@ -4,6 +4,9 @@ import json
 import test_tabs { BrowserTab, css, open_blank_tab, open_tab, role, wait }
 import ../rules/roster { Roster }
 
+// A page that's opened after this delay, at 06:59:40 on the 2nd, next reads the clock at 07:00:40.
+pub const until_nearly_seven = 22h - 20s
+
 pub fn names_on(tab: BrowserTab, day: Int) -> List<Text> { tab.texts(css("#day-{day} .name")) }
 
 pub fn flagged_days(tab: BrowserTab) -> List<Text> { tab.texts(css(".day.flagged b")) }

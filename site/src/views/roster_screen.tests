@@ -1,8 +1,10 @@
+import clock { FakeClock }
 import test_tabs { BrowserTab, css, open_tab, wait }
 import ../rules/fixtures { march, pix_team, put_on_call, send_away, starred_team }
 import ../rules/team { Leave }
 import ./pages {
   choose, flagged_days, go_to, names_on, open_before_dawn, open_night, open_with, set_run_limit,
+  until_nearly_seven,
 }
 
 with test_tabs
@@ -53,6 +55,32 @@ test "after midnight, filling reaches the night that's under way, and none that'
   expect names_on(tab, 27) == ["–", "Gabriela", "Iara"]
   expect names_on(tab, 28) == ["Heitor", "Ana", "Bruno"]
   expect tab.is_visible("Every place is filled.")
+}
+
+const six_experts = pix_team(["Ana", "Bruno", "Carla", "Davi", "Elisa", "Fabio"], [])
+
+test "filling leaves alone the nights that have ended since the page last read the clock"
+    with Clock = FakeClock.new() {
+  tab = open_with(six_experts, delay: until_nearly_seven)
+
+  // A laptop's sleep moves the clock on, here to noon on the 5th, while no timer runs.
+  (asleep, tonight) = each((0s, 2), (24h * 3 + 5h, 5))
+  Clock.jump_after(10s, asleep)
+  wait(40s)
+  tab.click("Fill 93 empty places")
+  for day in 1..=31 {
+    expect names_on(tab, day).count(name => name != "–") == if day < tonight { 0 } else { 3 }
+  }
+
+  expect tab.is_visible("Every place is filled.")
+}
+
+test "filling says so if its only empty places were on a night that has just ended" {
+  tab = open_with(six_experts, delay: 24h * 30 + until_nearly_seven)
+  wait(40s)
+  tab.click("Fill 3 empty places")
+  expect tab.is_disabled("Undo")
+  expect tab.is_visible("Those places are on nights that have ended, so nothing was filled.")
 }
 
 test "filling mentions the limit just when that kept someone off a night" {
