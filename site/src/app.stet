@@ -1,11 +1,17 @@
 // An on-call roster that checks how long each system would wait for an expert.
 import icons { Icon }
+import time { Date }
 import widgets/dialog
 import widgets/shortcuts { Command }
 import widgets/tabs
 import widgets/toasts
 import widgets/tooltips
+import ./rules/draft
+import ./rules/exchange { Exchange }
+import ./rules/plan { Plan }
+import ./rules/replacement { Replacement }
 import ./rules/roster { Roster }
+import ./state/clock
 import ./state/selection { Screen }
 import ./state/store
 import ./views/backups { BackupButton, BackupDialog, Notices }
@@ -20,6 +26,18 @@ import ./views/roster_screen { RosterScreen }
 claim before Roster.remove_person(_, _, _) { dialog.confirm returned true }
 claim before Roster.remove_system(_, _) { dialog.confirm returned true }
 claim before store.replace_roster(_) { dialog.confirm returned true }
+
+// The night comes from a reading of the clock that was made during this press.
+spec fn is_tonight(night: Date, roster: Roster) -> Bool {
+  any clock.read_clock() returned now { night == roster.hours.night_at(now.0, now.1) }
+}
+
+// These rules leave alone the nights before the one that they're given, so it mustn't be stale.
+claim before draft.fill_month(roster, _, night) { is_tonight(night, roster) }
+claim before Exchange.make(_, roster, night) { is_tonight(night, roster) }
+claim before Replacement.make(_, roster, night) { is_tonight(night, roster) }
+claim before Plan.accept(_, roster, night) { is_tonight(night, roster) }
+claim before Roster.remove_person(roster, _, night) { is_tonight(night, roster) }
 
 type Shortcut = undo | redo
 
