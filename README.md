@@ -6,7 +6,7 @@ It's a web page with no server, written in Stet. Stet's pages are experimental, 
 
     stet run --watch    # serves it at http://127.0.0.1:8080 (needs Node 22.15 or later)
     stet prove          # proves the claims
-    stet test           # runs the tests, some of them in Chromium
+    stet test           # runs the tests, some of them in Chromium (--scripts adds those in test/)
     stet release        # writes the site to site/dist
 
 ## Using it
@@ -35,7 +35,8 @@ Where the brief is silent, the page decides:
 - A trainee, or someone who's away, is still called and waited for. An empty place takes no time.
 - A holiday with month-end jobs has the tighter of those two limits.
 - Nobody has two places on one night. Choosing them again swaps the two.
-- An exchange is between two people, on one night or on two nights of the same month. Tonight can be exchanged until it ends, by the device's clock.
+- An exchange is between two people, on one night or on two nights of the same month. Tonight can be exchanged until it ends.
+- **No exchange, cover or fill changes a night that's over, by the device's clock when its button is pressed.** Such an exchange is refused, and the page says so. Filling leaves those nights alone, and fills the rest. You may still choose by hand on a past night.
 - Filling keeps what's been chosen, and never uses a trainee or someone who's away. It leaves a flag sooner than give someone a third night in a row, which it does only when nobody else is free and the limit allows it.
 - Filling goes night by night, marked nights first, and needn't find the best month. **But no night is left with more flags than another choice or order for its newly filled places would give it,** whatever the team's size. The choices are the people who were put there, and anyone else who's free, within the limit on nights in a row, and wouldn't have a third in a row.
 - Of call orders that are otherwise as good, filling takes one whose first call has had the fewest first calls that month.
@@ -79,9 +80,9 @@ Someone else to try:
 
 ## What's proved
 
-The proofs cover the rules in site/src/rules. That the page gives those rules the right night, and shows and prints their answers, is only tested.
+The proofs cover the rules in site/src/rules. That the page gives those rules the night that you chose, and shows and prints their answers, is only tested.
 
-**Which night is "tonight", and so which are over, comes from the clock, and isn't proved.** Filling and "Exchanges that would help" can be up to a minute late in noticing that a night has ended, and can then still change it (see REVIEWS.md). Cover and removing someone check the clock first.
+**Which night is "tonight", and so which are over, comes from the device's clock.** Filling, exchanging, covering and removing someone are proved to take it from a reading that's made during the same press. That proof is in site/src/app.stet, and relies on Stet's experimental model of a page. That the reading is the right local date and hour is only tested, and what's shown can be up to a minute behind.
 
 A roster is *sound* if each person and system has an id of its own, and everyone on call is on the team or has left it. The page opens no other kind.
 

@@ -64,6 +64,11 @@ pub fn Plan.new(roster: Roster, month: YearMonth, tonight: Date) -> Plan {
 
     spec earlier = after
     stand_in = give_first_stand_in(edit after, absence, tonight)
+    prove are_steps_between([Step { absence, stand_in }], earlier, after)
+    prove every step in steps {
+      step.absence.date != absence.date or step.stand_in != absence.person
+    }
+
     steps.push(Step { absence, stand_in })
     proof one_more_cover(roster, earlier, after, tonight)
   }

@@ -82,23 +82,22 @@ pub fn assign(date: Date, place: Place, person: PersonId?) {
   change(roster => roster.assign(date, place, person))
 }
 
-pub fn make_exchange(exchange: Exchange) -> Bool {
-  earliest = copy @tonight
-  change(roster => { _ = exchange.make(edit roster, earliest) })
-}
-
-pub fn fill_month(month: YearMonth) {
-  earliest = copy @tonight
-  change(roster => draft.fill_month(edit roster, month, earliest))
-}
-
-// `tonight` can be a minute behind, which would cost someone a night that has just ended. So this
-// gives the change the night that's under way now.
+// `tonight` can be a minute behind, or days after a laptop's sleep. So this gives the change the
+// night that's under way now.
 fn change_from_tonight<E>(make_change: pure fn(edit Roster, Date) fails E) -> ignorable Bool
     fails E {
   clock.read_again()
   (today, hour) = copy clock.now
   change(roster => make_change(edit roster, roster.hours.night_at(today, hour)))
+}
+
+pub fn make_exchange(exchange: Exchange) -> Bool {
+  change_from_tonight((roster, earliest) => { _ = exchange.make(edit roster, earliest) })
+}
+
+// Returns whether any place was filled.
+pub fn fill_month(month: YearMonth) -> Bool {
+  change_from_tonight((roster, earliest) => draft.fill_month(edit roster, month, earliest))
 }
 
 pub fn remove_person(seen: Person) {
@@ -117,9 +116,10 @@ pub fn exchange_as_cover(exchange: Exchange, seen: CallOrder) -> Bool {
 
 // A plan that began from a stale clock or roster could never be accepted.
 pub fn plan_cover(month: YearMonth) -> Plan {
-  clock.read_again()
   @slot.read_again()
-  Plan(@current, month, @tonight)
+  roster = copy @current
+  clock.read_again()
+  Plan(roster, month, roster.hours.night_at(clock.now.0, clock.now.1))
 }
 
 pub fn accept_plan(plan: Plan) -> Bool {

@@ -35,8 +35,14 @@ pub view Exchanges(date: Date) {
 fn name(person: PersonId) -> Text { words.name_of(person, store.current) }
 
 fn accept(exchange: Exchange) {
+  earlier = min(exchange.here.date, exchange.there.date)
   if store.make_exchange(exchange) {
     toasts.show(words.traded(exchange, store.current), kind: :success)
+  } else if earlier < store.tonight {
+    toasts.show(
+      "The night of {words.day(earlier)} has ended, so that exchange wasn't made.",
+      kind: :warning,
+    )
   } else {
     toasts.show("The roster has changed, so that exchange no longer works.", kind: :warning)
   }

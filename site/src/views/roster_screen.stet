@@ -41,7 +41,15 @@ pub view RosterScreen() {
 }
 
 fn fill() {
-  store.fill_month(selection.month)
+  seen_tonight = copy store.tonight
+  has_filled = store.fill_month(selection.month)
+  if not has_filled and @ahead.empty_places == 0 and store.tonight > seen_tonight {
+    return toasts.show(
+      "Those places are on nights that have ended, so nothing was filled.",
+      kind: :warning,
+    )
+  }
+
   if @ahead.empty_places == 0 { return toasts.show("Every place is filled.", kind: :success) }
   var message = "Nobody is free for {@ahead.empty_places.with_noun("place", "places")}"
   if is_held_back_by_limit(store.current, selection.month, store.tonight) {

@@ -1,4 +1,3 @@
-import clock { FakeClock }
 import test_tabs { BrowserTab, css, open_tab, wait }
 import ../rules/fixtures { march, pix_team, put_on_call, send_away, starred_team }
 import ../rules/team { Leave }
@@ -59,19 +58,13 @@ test "after midnight, filling reaches the night that's under way, and none that'
 
 const six_experts = pix_team(["Ana", "Bruno", "Carla", "Davi", "Elisa", "Fabio"], [])
 
-test "filling leaves alone the nights that have ended since the page last read the clock"
-    with Clock = FakeClock.new() {
+// test/asleep.mjs has the same after a jump of days, which a page test's clock can't make.
+test "filling leaves alone a night that has ended since the page last read the clock" {
   tab = open_with(six_experts, delay: until_nearly_seven)
-
-  // A laptop's sleep moves the clock on, here to noon on the 5th, while no timer runs.
-  (asleep, tonight) = each((0s, 2), (24h * 3 + 5h, 5))
-  Clock.jump_after(10s, asleep)
   wait(40s)
   tab.click("Fill 93 empty places")
-  for day in 1..=31 {
-    expect names_on(tab, day).count(name => name != "–") == if day < tonight { 0 } else { 3 }
-  }
-
+  expect names_on(tab, 1) == ["–", "–", "–"]
+  for day in 2..=31 { expect not names_on(tab, day).has("–") }
   expect tab.is_visible("Every place is filled.")
 }
 
