@@ -15,6 +15,7 @@ export async function withPage(time, use) {
   const server = await serve(process.env.SITE);
   const browser = startBrowser();
   try {
+    await browser.send("Browser.setDownloadBehavior", { behavior: "deny" });
     const { targetId } = await browser.send("Target.createTarget", { url: "about:blank" });
     const { sessionId } = await browser.send("Target.attachToTarget", { targetId, flatten: true });
     const page = new Page((method, params) => browser.send(method, params, sessionId));
@@ -70,6 +71,19 @@ class Page {
   // No timer runs, as when a laptop has been asleep.
   setClock(time) {
     return this.run(ms => void (Date.now = () => ms), Date.parse(time));
+  }
+
+  // The roster that a backup would hold. Nothing is written to disk.
+  async backup() {
+    await this.click("Backups");
+    await this.run(() => {
+      const create = URL.createObjectURL;
+      URL.createObjectURL = file => create((window.offeredFile = file));
+    });
+    await this.click("Download a backup");
+    const text = await this.until(() => window.offeredFile?.text());
+    await this.click("Close");
+    return JSON.parse(text);
   }
 
   async openBackup(roster) {
