@@ -47,4 +47,16 @@ await withPage("2027-03-01T12:00:00Z", async page => {
   assert.equal(await printWholeRows(page, example, "the example"), 6);
   const longNames = withPeople(person => ({ name: `${person.name} dos Santos Oliveira` }));
   assert.equal(await printWholeRows(page, longNames, "long names"), 12);
+
+  // Rows of many heights put the end of a page at many points in a row.
+  let seed = 1;
+  const below = limit => (seed = (seed * 48271) % 2147483647) % limit;
+  for (let round = 1; round <= 8; round++) {
+    const drawn = withPeople(person => ({
+      name: person.name + " de Souza".repeat(below(2 * round)),
+      phone: person.phone + " / 3333-4444".repeat(below(round + 1)),
+      knows: person.knows.filter(() => below(4) > 0),
+    }));
+    await printWholeRows(page, drawn, `drawn roster ${round}`);
+  }
 });

@@ -147,8 +147,9 @@ function startBrowser() {
     return result;
   }
 
+  // If it were killed, its helpers could still be writing to the profile. It may not reply.
   async function close() {
-    browser.kill();
+    await Promise.allSettled([send("Browser.close")]);
     await exited;
     rmSync(profile, { recursive: true, force: true, maxRetries: 10 });
   }
