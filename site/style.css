@@ -61,4 +61,5 @@ main { max-width: 96rem; margin: 0 auto; padding: 1rem 1.5rem 4rem; }
 @media print {
   .top-bar, .notice, .sheets .screen-heading, .screen-heading button { display: none; }
   main { padding: 0; }
+  tr { break-inside: avoid; }
 }
