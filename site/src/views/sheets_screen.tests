@@ -79,10 +79,14 @@ test "a printout has only the sheets, and one fits a page of A4" {
   expect sheet.y == 0.0 and sheet.height <= F64(paper_height)
 }
 
-fn sheet_heights(tab: BrowserTab) -> List<F64> {
+fn put_on_paper(tab: BrowserTab) {
   tab.set_printing(true)
   tab.resize(paper_width, paper_height)
   expect tab.bounding_boxes(css("table")).all(table => table.x + table.width <= F64(paper_width))
+}
+
+fn sheet_heights(tab: BrowserTab) -> List<F64> {
+  put_on_paper(tab)
   tab.bounding_boxes(css(".call-sheet")).map(sheet => sheet.height)
 }
 
@@ -115,6 +119,20 @@ test "a long name to try wraps no date, and doesn't push a sheet on to a second 
   expect sheet_heights(tab).all(height => height <= F64(paper_height))
   expect tab.is_visible("Try Maria Aparecida dos Santos Albuquerque de Oliveira")
   expect tab.bounding_boxes(css(".date")).all(date => date.height < 20.0)
+}
+
+test "a long phone stays in its column" {
+  set_time_limit(120s)
+  var roster = example_roster(march(1))
+  roster.people[3].phone = "11900000104/11900000204/1133334444"
+  tab = open_with(roster)
+  go_to(tab, "Call sheets")
+  tab.type("Sheets to print", "Pix")
+  put_on_paper(tab)
+  for day in [2, 5] {
+    expect line(tab, day).contains("| 11900000104/11900000204/1133334444 · wait 10 min |")
+    expect not tab.overflows_horizontally(css("tbody tr:nth-child({day}) :is(td, .contact)"))
+  }
 }
 
 test "each sheet says that the team is made up, until it's kept" {
