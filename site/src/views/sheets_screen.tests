@@ -135,6 +135,47 @@ test "a long phone stays in its column" {
   }
 }
 
+type Lengthened = one_phone | one_name | system_name | everything
+
+// March has people on call, and April has someone to try on every night.
+test "on paper, all text stays in its column and on the sheet, however long it is" {
+  set_time_limit(240s)
+  var roster = example_roster(march(1))
+  roster.systems.truncate(1)
+  lengthened = each(Lengthened.all)
+  (digits, letters) = each(("/1133334444", "_WM"), (" 11 3333-4444", " de Sá"))
+  repeats = each(2, 12)
+  for at, edit person in roster.people {
+    if lengthened == :everything or (lengthened == :one_phone and at == 0) {
+      person.phone = "11900000104{digits.repeat(repeats)}"
+    }
+
+    if lengthened == :everything or (lengthened == :one_name and at == 0) {
+      person.name += letters.repeat(4 * repeats)
+    }
+  }
+
+  if lengthened is :everything | :system_name {
+    roster.systems[0].name += letters.repeat(4 * repeats)
+  }
+
+  tab = open_with(roster)
+  go_to(tab, "Call sheets")
+  for _ in ["March", "April"] {
+    put_on_paper(tab)
+    expect tab.count(css(".fallback b")) > 0
+    expect not tab.overflows_horizontally(
+      css(".call-sheet :is(header, h3, th, td, small, .fallback)")
+    )
+    expect tab.bounding_boxes(css(".date")).all(date => date.height < 20.0)
+
+    // No column is squeezed so far that an ordinary phone would be broken up.
+    expect tab.bounding_boxes(css("th:not(:first-child)")).all(column => column.width >= 100.0)
+    tab.set_printing(false)
+    tab.click("Next month")
+  }
+}
+
 test "each sheet says that the team is made up, until it's kept" {
   tab = open_screen("Call sheets")
   expect tab.count(css(".call-sheet", showing: "This team is made up.")) == 6
