@@ -23,6 +23,11 @@ small { display: block; color: inherit; font-size: 0.92em; }
   h3 { font-size: 15pt; }
   .directions { font-size: 8pt; }
 
+  /* Paper can't scroll, so a long word breaks. Each column keeps room for an ordinary phone. */
+  .call-sheet { overflow-wrap: anywhere; }
+  .call-sheet :global(tr > :first-child) { overflow-wrap: normal; }
+  .call-sheet :global(th:not(:first-child)) { min-width: 7rem; }
+
   /* If a name to try is too long, it wraps, and not the dates and phones on all the other rows. */
   .date { white-space: nowrap; }
   .call-sheet:has(.fallback) .contact { width: max-content; max-width: 10rem; }
