@@ -1,5 +1,6 @@
 import json
 import test_tabs { BrowserTab, css, in_row, open_tab, wait }
+import ../rules/example { example_roster }
 import ../rules/fixtures { march, pix_team, put_on_call, starred_team }
 import ../rules/roster { Roster }
 import ./pages {
@@ -155,4 +156,23 @@ test "an offer gives the length of the run, and none goes over the limit" {
     "20: Carla would have 4 nights in a row",
   ]
   expect all_warnings(tab) == (within_three + more).sorted()
+}
+
+test "a long system name can be read in each offer, and leaves its button in view" {
+  set_time_limit(120s)
+  name = "PRD_BATCH_CONCILIACAO_CONTABIL_FECHAMENTO_MENSAL"
+  var roster = example_roster(march(1))
+  roster.systems[4].name = name
+  tab = open_with(roster)
+  tab.resize(each(1280, 360), 800)
+  tab.click("Find cover for João")
+  expect tab.count(css(".offers li", showing: name)) == 3 and tab.has_text(css("#cover"), name)
+  night = tab.bounding_box(css("#night"))
+  for part in tab.bounding_boxes(css(".choices :is(p, button)")) {
+    expect night.x <= part.x and part.x + part.width <= night.x + night.width
+  }
+
+  expect not tab.overflows_horizontally(css("html, #night, .choices p"))
+  tab.click(css(best_button))
+  expect names_on(tab, 1) == ["João", "Heitor", "Bruno"]
 }
