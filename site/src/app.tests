@@ -1,6 +1,8 @@
 import json
 import test_tabs { BrowserTab, css, open_tab }
-import ./views/pages { go_to, open_screen }
+import ./rules/example { example_roster }
+import ./rules/fixtures { march }
+import ./views/pages { go_to, open_screen, open_with }
 
 with test_tabs
 
@@ -11,6 +13,56 @@ test "every screen fits a phone" {
   for screen in Screen.all {
     go_to(tab, screen.label)
     expect not tab.overflows_horizontally(css("html"))
+  }
+}
+
+// A table's buttons are left out, since a table may scroll sideways.
+fn expect_buttons_in_view(tab: BrowserTab, width: Int) {
+  expect not tab.overflows_horizontally(
+    css("html, #night, dialog, .toast, [role=listbox], .profile")
+  )
+  for button in tab.bounding_boxes(css(":is(button, [role=button]):not(table *, [role=tab])")) {
+    expect 0.0 <= button.x and button.x + button.width <= F64(width)
+  }
+}
+
+// A click fails if something else covers its target.
+test "no name is so long that it puts a button out of reach, on any screen or in any dialog" {
+  set_time_limit(240s)
+  screen = each(Screen.all)
+  width = each(360, 800, 1280)
+  ending = each("_CONCILIACAO_CONTABIL", " dos Santos Oliveira").repeat(8)
+  var roster = example_roster(march(1))
+  for edit person in roster.people { person.name = "Ana {Int(person.id)}{ending}" }
+  for edit system in roster.systems { system.name += ending }
+  (person, system) = (roster.people[0].name, roster.systems[0].name)
+  steps: List<Text> = match screen {
+    :roster => [
+      "Find cover for {person}",
+      css("#cover .exchanges li:first-child button"),
+      "Dismiss",
+      "Cover all absences",
+      "Cancel",
+      "First call",
+    ]
+    :team => [
+      "{person} knows {system}",
+      "Remove {person}",
+      "Cancel",
+      "Edit {person}",
+      css("#knows"),
+    ]
+    :systems => ["Remove {system}", "Cancel", "Edit {system}", "Save"]
+    :tally | :sheets => ["Next month"]
+  }
+
+  tab = open_with(roster)
+  tab.resize(width, 800)
+  go_to(tab, screen.label)
+  expect_buttons_in_view(tab, width)
+  for step in steps {
+    tab.click(step)
+    expect_buttons_in_view(tab, width)
   }
 }
 
