@@ -12,6 +12,12 @@
   :root, body { background: var(--sidebar); }
 }
 
+/* A name can be any length, with or without spaces, and mustn't push a button out of reach. */
+body { overflow-wrap: anywhere; }
+[role="option"] { white-space: normal; }
+.listing-name { width: max-content; max-width: min(18rem, 45vw); white-space: normal; }
+.listing th > span { display: block; width: max-content; max-width: 8rem; white-space: normal; }
+
 h1, h2, h3, p { margin: 0; }
 main { max-width: 96rem; margin: 0 auto; padding: 1rem 1.5rem 4rem; }
 

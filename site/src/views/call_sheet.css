@@ -23,8 +23,7 @@ small { display: block; color: inherit; font-size: 0.92em; }
   h3 { font-size: 15pt; }
   .directions { font-size: 8pt; }
 
-  /* Paper can't scroll, so a long word breaks. Each column keeps room for an ordinary phone. */
-  .call-sheet { overflow-wrap: anywhere; }
+  /* A long word breaks within its column, and each column keeps room for an ordinary phone. */
   .call-sheet :global(tr > :first-child) { overflow-wrap: normal; }
   .call-sheet :global(th:not(:first-child)) { min-width: 7rem; }
 

@@ -8,7 +8,7 @@ li { margin: 0; }
 .callers i { position: absolute; bottom: 2px; height: 5px; min-width: 1px; background: var(--primary); }
 
 .ladder { display: grid; gap: 0.5rem; }
-.ladder li { --tone: var(--success); display: grid; grid-template-columns: auto 1fr auto; gap: 0.15rem 0.5rem; }
+.ladder li { --tone: var(--success); display: grid; grid-template-columns: auto minmax(5.5rem, 1fr) max-content; gap: 0.15rem 0.5rem; }
 .ladder .flagged { --tone: var(--destructive); }
 .system { display: flex; align-items: center; align-self: start; gap: 0.25rem; max-width: 10rem; overflow-wrap: anywhere; }
 .system :global(svg), .verdict { color: var(--tone); }

@@ -50,7 +50,7 @@ pub view SystemsScreen() {
   >
     view cell(system, field) {
       match field {
-        "name" => <b>{system.name}</b>
+        "name" => <div class="listing-name"><b>{system.name}</b></div>
         "usual_limit" => <Minutes limit={system.usual_limit}/>
         "month_end_limit" => <Minutes limit={system.month_end_limit}/>
         "holiday_limit" => <Minutes limit={system.holiday_limit}/>

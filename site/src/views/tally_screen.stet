@@ -60,8 +60,10 @@ pub view TallyScreen() {
 }
 
 view Name(row: Row) {
-  <b>{row.name}</b>
-  if store.current.has_left(row.id) { " " <span class="badge">"Has left"</span> }
+  <div class="listing-name">
+    <b>{row.name}</b>
+    if store.current.has_left(row.id) { " " <span class="badge">"Has left"</span> }
+  </div>
 }
 
 view Strip(person: PersonId) {

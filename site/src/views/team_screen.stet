@@ -107,7 +107,7 @@ view RunLimitField() {
 view Profile(person: Person) {
   <div class="profile">
     <Avatar name={person.name}/>
-    <div><b>{person.name}</b><small class="muted">{person.phone}</small></div>
+    <div class="listing-name"><b>{person.name}</b><small class="muted">{person.phone}</small></div>
     if person.is_shadowing { <span class="badge">"Shadowing"</span> }
   </div>
 }
