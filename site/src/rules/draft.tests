@@ -278,6 +278,20 @@ test "no call order that's as good begins with someone who has had fewer first c
   }
 }
 
+test "no call order is better in third nights, then flags, and then load" (
+  seed: u32,
+  team_size: TeamSize,
+) {
+  set_time_limit(120s)
+  before = drawn_roster(seed, team_size)
+  var after = copy before
+  fill_month(edit after, month, january(31))
+  chosen = standing(before, after.called(after.night(january(31))))
+  for other in every_filling(Night {}, Place.all, before.people.map(person => person.id)) {
+    expect standing(before, before.called(other)) >= chosen
+  }
+}
+
 // Each group is a number of people, and the systems that they know. They're named A1, A2, B1 and so
 // on, and every system but Pix has a limit of 30 minutes.
 fn specialists(pix_limit: Int, groups: [(Int, Str)]) -> Roster {
