@@ -40,11 +40,20 @@ Where the brief is silent, the page decides:
 - Filling keeps what's been chosen, and never uses a trainee or someone who's away. It leaves a flag sooner than give someone a third night in a row, which it does only when nobody else is free and the limit allows it.
 - Filling goes night by night, marked nights first, and needn't find the best month. **But no night is left with more flags than another choice or order for its newly filled places would give it,** whatever the team's size. The choices are the people who were put there, and anyone else who's free, within the limit on nights in a row, and wouldn't have a third in a row.
 - Of call orders that are otherwise as good, filling takes one whose first call has had the fewest first calls that month.
+- Filling can leave a night with nobody, in a small team or beside marked nights, since it doesn't stagger people's nights off.
+- Filling a place ahead of an expert can flag a system that was in time. The calendar shows the flag, but filling's message doesn't mention it.
 - Past nights are judged by today's limits and skills. They're left out of the month's count of flags.
 - If another tab changes a person or a system while you're editing or removing it, your change is refused, and the page says so.
-- If the saved roster can't be read, a warning offers its text as a file. Both stay, through edits and reloads, until you dismiss them or open a backup. If it happens again meanwhile, the newer text is offered.
+- If the saved roster can't be read, a warning offers its text as a file. Both stay, through edits and reloads, until you dismiss them or open a backup. If it happens again meanwhile, only the newest text is offered.
 - A wait is from 1 to 1440 minutes, and a limit from 0 to 1440. A whole number outside that is refused, with the range.
 - The form says when a spell of time away is already over, and still saves it.
+- A long name wraps, and never puts a button out of reach, down to a width of 360 pixels. A wide table scrolls sideways.
+- The calendar may cut namesakes short, so that they look the same. The open night has their whole names.
+
+On paper:
+
+- **Each night's date, names and phones are together and readable.** A row is never split between pages, and a long name or phone wraps within its column, in the middle of a word or a number if it must.
+- A sheet has the previous month's last night only if someone is on it.
 - While the page calls the team made up, so does each printed sheet.
 
 Nights in a row:
@@ -56,8 +65,9 @@ Nights in a row:
 Someone who leaves:
 
 - Removing someone empties their places from tonight on. It changes no call order, flag or tally of a night that's over, which goes by their details as at removal.
+- Someone who's removed before a night ends isn't tallied for it, even if they've worked most of it.
 - Tally lists them, as having left, in the months where they have a night. They can't be chosen, filled in or offered. A newcomer may have their name, and inherits nothing.
-- You can still give their past place to someone else by hand, and only Undo puts them back. If a later closing hour reopens their last night, they stay on it.
+- You can still give their past place to someone else by hand, and only Undo puts them back. If a later closing hour reopens their last night, they stay on it, and still count as an expert.
 
 Cover:
 
@@ -73,7 +83,7 @@ Cover:
 
 Someone else to try:
 
-- Every "No expert" row of a call sheet names one off-duty expert to ring after the others, or says "Nobody else to try". That includes empty nights, nights that are over, and the previous month's last night. Other rows name nobody.
+- Every "No expert" row of a call sheet names one off-duty expert to ring after the others, or says "Nobody else to try". That includes empty nights, nights that are over, and the previous month's last night if the sheet has it. Other rows name nobody.
 - They're a team member who knows the system, and isn't in that night's call order. **They're never away that night, or someone who has left.** By rule 2, they're never a trainee who's shadowing either.
 - Of several, it's the one with the fewest nights in that night's own month, as Tally counts them, and then whoever was added first. A night that's over goes by today's team.
 - **Being named puts nobody on call, and changes no flag or tally.** So one person may be named on many nights, and the limit on nights in a row doesn't rule anyone out.
@@ -145,7 +155,7 @@ That nobody has two places on a night, that time away doesn't end before it star
 
 ## What's only tested
 
-- Filling's preferences other than flags. It avoids a third night in a row, then flags, then an uneven share of nights, and then of first calls.
+- Filling's preferences other than flags. It avoids a third night in a row, then flags, then an uneven share of nights, and then of first calls. One night's choice is compared with all the others, on drawn teams.
 - That filling leaves a place empty only when nobody can take it within the limit, and when its message mentions the limit.
 - The order of the offers, the stand-ins and the absences, and that none is listed twice.
 - Which of the harmless call orders a stand-in gets, and the reasons given for the rest of the team. These and the stand-ins' order are compared with a plain model, on drawn teams.
@@ -154,11 +164,12 @@ That nobody has two places on a night, that time away doesn't end before it star
 - That a roster reads back as it was saved, and that the example is sound. Marking a night, and changing the hours or the most nights in a row, have no claims, and none says that dragging a call order keeps the roster sound.
 - The forms, reading the clock, saving, keeping an unreadable roster's text, undo and two tabs at once.
 - All that's drawn or printed. The page tests read back the calendar, the grid, the timelines, the lists of cover, the plan, the tally and the call sheets. The example's sheets each fit a page of A4, even for an empty month. With longer names or phones, a sheet may need two, especially if it has many people to try.
+- That rows stay whole is read from real PDFs, by test/paper.mjs. That text stays in its column, and that buttons stay in reach on every screen, are measured in Chromium, with long names and phones.
 
 No test sees the browser's print dialog open, or kills the browser. That Print asks for the dialog, and that changes outlast a crash, were tried by hand in Chromium.
 
 ## The code
 
-site/src/rules has the rules, state has what's saved and selected, and views has the screens.
+site/src/rules has the rules, state has what's saved and selected, and views has the screens. The scripts in test/ drive the built page in Chromium, for real pages of paper and a clock that jumps.
 
 The page uses Stet's look, data tables, sortable list, undo history, tabs, dialogs, toasts, menus, tooltips, shortcuts, MultiSelect, file button, avatars and icons. It leaves out two parts that might have fit. The calendar isn't a data table, since it's a grid of buttons and has no rows of records. The night beside it isn't in extra/panes, since the two scroll as one page and stack on a phone.

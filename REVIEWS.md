@@ -1,5 +1,7 @@
 # Reviews
 
+The five bugs below have been fixed. On the eight questions, the owner chose to leave the page as it is, and README.md gives those limits.
+
 ## 8 January 2027, of 597fd41
 
 Three bugs, none of them in the flags, the minutes or who is named to try. All were seen in the built page in Chromium, in São Paulo's time zone. "The example" is the one that's made on 1 March 2027, after **Keep this one**.
