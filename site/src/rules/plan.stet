@@ -50,6 +50,7 @@ pub fn Plan.new(roster: Roster, month: YearMonth, tonight: Date) -> Plan {
 
   var after = copy roster, steps = List<Step>()
   for at, absence in absences(roster, month, tonight) {
+    // The steps so far add up to cover that's safe.
     invariant is_safe_cover(after, roster, tonight)
     invariant if is_sound(roster) { is_sound(after) }
     invariant are_steps_between(steps, roster, after)
@@ -64,6 +65,8 @@ pub fn Plan.new(roster: Roster, month: YearMonth, tonight: Date) -> Plan {
 
     spec earlier = after
     stand_in = give_first_stand_in(edit after, absence, tonight)
+
+    // This step moves just its own two people, and the absent one is no earlier step's stand-in.
     prove are_steps_between([Step { absence, stand_in }], earlier, after)
     prove every step in steps {
       step.absence.date != absence.date or step.stand_in != absence.person
