@@ -1,7 +1,8 @@
 import random
 import ./cover { flagged }
 import ./fixtures {
-  ana, bruno, carla, davi, id_of, january, march, pix_team, roster_with, send_away, trainee,
+  ana, bruno, carla, davi, id_of, january, march, put_on_call, roster_with, send_away, starred_team,
+  trainee,
 }
 import ./team { Leave, Person, System, SystemId }
 
@@ -28,7 +29,7 @@ test "a team of equals shares the month evenly, with no two nights in a row" {
 }
 
 test "nine people who all know the only system share its first calls" {
-  var roster = pix_team(["A", "B", "C", "D", "E", "F", "G", "H", "I"], [])
+  var roster = starred_team("A★, B★, C★, D★, E★, F★, G★, H★, I★")
   fill_month(edit roster, march(1).year_month(), march(1))
   tallies = roster.people.map(person => tally(roster, person.id, march(1).year_month()))
   expect tallies.map(it => it.nights).sorted() == [10, 10, 10, 10, 10, 10, 11, 11, 11]
@@ -88,7 +89,7 @@ fn days_in_march(roster: Roster, person: Person) -> List<Int> {
 }
 
 test "the only expert of four gets nights off, though that leaves flags" {
-  var roster = pix_team(["Ana"], ["Bruno", "Carla", "Davi"])
+  var roster = starred_team("Ana★, Bruno, Carla, Davi")
   fill_month(edit roster, march(1).year_month(), march(1))
   for person in roster.people {
     days = days_in_march(roster, person)
@@ -101,8 +102,8 @@ test "the only expert of four gets nights off, though that leaves flags" {
 }
 
 test "a place is left empty sooner than go over the limit, counting February's nights" {
-  var roster = pix_team(["Ana"], [])
-  for day in [-1, 0] { roster.assign(march(day), :first, roster.people[0].id) }
+  var roster = starred_team("Ana★")
+  for day in [-1, 0] { put_on_call(edit roster, day, ["Ana"]) }
   var strict = Roster { ..roster, run_limit: 1 }
   fill_month(edit roster, march(1).year_month(), march(1))
   expect days_in_march(roster, roster.people[0]) == List
@@ -338,7 +339,7 @@ test "three groups of specialists get a month with no flags, and share it evenly
 
 test "specialists are fitted around a chosen place, and only a night with no expert is flagged" {
   var roster = three_groups_of(3)
-  roster.assign(march(10), :second, id_of(roster, "B1"))
+  put_on_call(edit roster, 10, ["–", "B1"])
   for name in ["C1", "C2", "C3"] { send_away(edit roster, name, 12, 12) }
   fill_month(edit roster, march(1).year_month(), march(1))
   expect flags_in_march(roster) == ["Pix on 12"]

@@ -51,23 +51,10 @@ pub fn roster_with(nights: [(Int, List<Person>)]) -> Roster {
   roster
 }
 
-// Every wait is 10 minutes, and so is the limit of the only system, which just the experts know.
-pub fn pix_team(experts: [Str], others: [Str]) -> Roster {
-  var roster = Roster { systems: [System { id: pix.id, name: "Pix", usual_limit: 10 }], next_id: 2 }
-  for name in experts {
-    roster.save_person(Person { id: PersonId(0), name, wait: 10, knows: [pix.id] })
-  }
-
-  for name in others {
-    roster.save_person(Person { id: PersonId(0), name, wait: 10 })
-  }
-
-  roster
-}
-
-// A Pix team such as "Ana★, Bruno", in the order added, where a star marks an expert.
+// A team such as "Ana★, Bruno", in the order added. A star marks an expert on Pix, which is the
+// only system. Its limit is 10 minutes, and so is every wait.
 pub fn starred_team(names: Str) -> Roster {
-  var roster = pix_team([], [])
+  var roster = Roster { systems: [System { id: pix.id, name: "Pix", usual_limit: 10 }], next_id: 2 }
   for entry in names.split_text(", ") {
     knows: List<SystemId> = if entry.ends_with("★") { [pix.id] } else { [] }
     roster.save_person(Person { id: PersonId(0), name: entry.replace("★", ""), wait: 10, knows })
@@ -82,10 +69,12 @@ fn position(roster: Roster, name: Str) -> Int {
 
 pub fn id_of(roster: Roster, name: Str) -> PersonId { roster.people[position(roster, name)].id }
 
-// The days of this and `send_away` are in March.
+// The days of this and `send_away` are in March. A dash skips a place.
 pub fn put_on_call(edit roster: Roster, day: Int, names: [Str]) {
   for at, name in names {
-    roster.assign(march(day), Place.all[at], id_of(roster, name))
+    if name != "–" {
+      roster.assign(march(day), Place.all[at], id_of(roster, name))
+    }
   }
 }
 

@@ -46,8 +46,8 @@ test "a replacement that has gone stale is refused, and changes nothing" {
       roster.people[0].knows = []
       roster.people[1].knows = [roster.systems[0].id]
     }
-    :reordered => roster.assign(march(10), :third, id_of(roster, "Ana"))
-    :joined => roster.assign(march(10), :third, id_of(roster, "Davi"))
+    :reordered => put_on_call(edit roster, 10, ["–", "–", "Ana"])
+    :joined => put_on_call(edit roster, 10, ["–", "–", "Davi"])
     :stand_in_left => roster.remove_person(copy roster.people[2], march(11))
     :holder_left => roster.remove_person(copy roster.people[1], march(11))
   }

@@ -45,9 +45,8 @@ test "learning a system twice and forgetting it once leaves it forgotten" {
 }
 
 test "nobody knows a new system, though a backup said that they knew its id" {
-  var roster = roster_with([])
+  var roster = roster_with([(7, [ana])])
   roster.people[0].knows.push(SystemId(roster.next_id))
-  roster.assign(january(7), :first, ana.id)
   if each(false, true) { roster.remove_person(copy roster.people[0], january(8)) }
   roster.save_system(System { ..ledger, id: SystemId(0) })
   expect roster.holder(january(7), :first) == ana

@@ -1,5 +1,5 @@
 import test_tabs { BrowserTab, css, open_tab }
-import ../rules/fixtures { pix, pix_team }
+import ../rules/fixtures { pix, starred_team }
 import ../rules/team { System, SystemId }
 import ./pages { open_with }
 
@@ -33,7 +33,7 @@ test "the grid's columns are the nights of the month that's open" {
 
 test "no system's name is cut short, on a desktop or a phone" {
   set_time_limit(120s)
-  var roster = pix_team(["Ana"], [])
+  var roster = starred_team("Ana★")
   for name in ["Internet banking retail", "Internet banking business", "CONCILIACAO_NOTURNA_PJ"] {
     roster.save_system(System { ..pix, id: SystemId(0), name })
   }

@@ -1,7 +1,7 @@
 import json
 import test_tabs { BrowserTab, css, in_row, open_tab, wait }
 import ../rules/example { example_roster }
-import ../rules/fixtures { march, pix_team, put_on_call, starred_team }
+import ../rules/fixtures { march, put_on_call, starred_team }
 import ../rules/roster { Roster }
 import ./pages {
   choose, flagged_days, go_to, names_on, open_before_dawn, open_night, open_with, set_run_limit,
@@ -134,13 +134,9 @@ fn all_warnings(tab: BrowserTab) -> List<Text> {
 }
 
 test "an offer gives the length of the run, and none goes over the limit" {
-  var roster = pix_team(["Ana", "Carla"], ["Bruno"])
-  for day in [8, 9, 11, 20] {
-    roster.assign(march(day), :first, roster.people[0].id)
-    roster.assign(march(day), :second, roster.people[1].id)
-  }
-
-  roster.assign(march(10), :first, roster.people[2].id)
+  var roster = starred_team("Ana★, Carla★, Bruno")
+  for day in [8, 9, 11, 20] { put_on_call(edit roster, day, ["Ana", "Carla"]) }
+  put_on_call(edit roster, 10, ["Bruno"])
   tab = open_with(roster)
   open_night(tab, 10)
   within_three = all_warnings(tab)

@@ -1,6 +1,5 @@
 import test_tabs { BrowserTab, css, open_tab }
-import ../rules/fixtures { march, pix_team }
-import ../rules/night { Place }
+import ../rules/fixtures { put_on_call, starred_team }
 import ../rules/team { System, SystemId }
 import ./pages { choose, open_night, open_with }
 
@@ -60,12 +59,9 @@ test "an empty night says so" {
 test "each name and time on the timeline can be read, however short the wait" {
   set_time_limit(120s)
   waits = each([2, 30, 30], [30, 2, 2], [1440, 1, 1])
-  var roster = pix_team(["Ana"], ["Bruno", "Maximiliano"])
-  for at, place in Place.all {
-    roster.people[at].wait = waits[at]
-    roster.assign(march(1), place, roster.people[at].id)
-  }
-
+  var roster = starred_team("Ana★, Bruno, Maximiliano")
+  for at, edit person in roster.people { person.wait = waits[at] }
+  put_on_call(edit roster, 1, ["Ana", "Bruno", "Maximiliano"])
   tab = open_with(roster)
   tab.resize(390, 800)
   expect tab.texts(css(".callers p"))
@@ -81,15 +77,14 @@ test "each name and time on the timeline can be read, however short the wait" {
 
 test "of 25 systems, the only flag comes first, and its exchanges are on the screen" {
   set_time_limit(120s)
-  var roster = pix_team(["Ana"], ["Bruno"])
+  var roster = starred_team("Ana★, Bruno")
   for number in 2..=25 {
     usual_limit = if number == 19 { 0 } else { 10 }
     roster.save_system(System { id: SystemId(0), name: "System {number}", usual_limit })
   }
 
   roster.people[0].knows = roster.systems.map(system => system.id)
-  roster.assign(march(1), :first, roster.people[1].id)
-  roster.assign(march(1), :second, roster.people[0].id)
+  put_on_call(edit roster, 1, ["Bruno", "Ana"])
   tab = open_with(roster)
   tab.resize(1280, 800)
   names = tab.texts(css(".ladder .system"))

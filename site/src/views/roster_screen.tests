@@ -1,6 +1,5 @@
 import test_tabs { BrowserTab, css, open_tab, wait }
-import ../rules/fixtures { march, pix_team, put_on_call, send_away, starred_team }
-import ../rules/team { Leave }
+import ../rules/fixtures { put_on_call, send_away, starred_team }
 import ./pages {
   choose, flagged_days, go_to, names_on, open_before_dawn, open_night, open_with, set_run_limit,
   until_nearly_seven,
@@ -56,7 +55,7 @@ test "after midnight, filling reaches the night that's under way, and none that'
   expect tab.is_visible("Every place is filled.")
 }
 
-const six_experts = pix_team(["Ana", "Bruno", "Carla", "Davi", "Elisa", "Fabio"], [])
+const six_experts = starred_team("Ana★, Bruno★, Carla★, Davi★, Elisa★, Fabio★")
 
 // test/asleep.mjs has the same after a jump of days, which a page test's clock can't make.
 test "filling leaves alone a night that has ended since the page last read the clock" {
@@ -82,8 +81,8 @@ test "filling mentions the limit just when that kept someone off a night" {
     (5, "Nobody is free for 90 places, within the limit of 3 nights in a row."),
   )
 
-  var roster = pix_team(["Ana"], [])
-  roster.people[0].leaves = [Leave { first: march(first_night_away), last: march(31) }]
+  var roster = starred_team("Ana★")
+  send_away(edit roster, "Ana", first_night_away, 31)
   tab = open_with(roster)
   tab.click("Fill 93 empty places")
   expect tab.is_visible(message)
@@ -92,7 +91,7 @@ test "filling mentions the limit just when that kept someone off a night" {
 fn warned_days(tab: BrowserTab) -> List<Text> { tab.texts(css(".day:has(.long-run) b")) }
 
 test "a run over the limit can be chosen by hand, and each of its nights warns in both months" {
-  tab = open_with(pix_team(["Ana"], []))
+  tab = open_with(starred_team("Ana★"))
   months = [([30, 31], 31, "Next month"), ([1, 2], 30, "Previous month")]
   for (days, _, to_other_month) in months {
     for day in days {
@@ -120,9 +119,9 @@ test "a run over the limit can be chosen by hand, and each of its nights warns i
 
 test "lowering the limit moves nobody, and the summary counts each night that's left once" {
   set_time_limit(120s)
-  var roster = pix_team(["Ana"], ["Bruno"])
-  for day in 1..=3 { roster.assign(march(day), :first, roster.people[0].id) }
-  for day in 2..=3 { roster.assign(march(day), :third, roster.people[1].id) }
+  var roster = starred_team("Ana★, Bruno")
+  put_on_call(edit roster, 1, ["Ana"])
+  for day in 2..=3 { put_on_call(edit roster, day, ["Ana", "–", "Bruno"]) }
   tab = open_with(roster)
   wait(24h)
   set_run_limit(tab, "1")

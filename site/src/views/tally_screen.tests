@@ -1,5 +1,5 @@
 import test_tabs { css, open_tab }
-import ../rules/fixtures { march, pix_team }
+import ../rules/fixtures { put_on_call, starred_team }
 import ./pages { cells, go_to, names_on, open_file, open_screen, open_with }
 
 with test_tabs
@@ -28,12 +28,8 @@ test "an exchange moves a night, and keeps the total" {
 }
 
 test "a leaver keeps her past nights and their tally, in a backup too, and a new Ana has none" {
-  var roster = pix_team(["Ana"], ["Bruno"])
-  for day in [3, 9, 10, 20] {
-    roster.assign(march(day), :first, roster.people[0].id)
-    roster.assign(march(day), :second, roster.people[1].id)
-  }
-
+  var roster = starred_team("Ana★, Bruno")
+  for day in [3, 9, 10, 20] { put_on_call(edit roster, day, ["Ana", "Bruno"]) }
   home = open_with(roster, delay: 24h * 9)
   go_to(home, "Team")
   home.click("Remove Ana")

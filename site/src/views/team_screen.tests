@@ -1,5 +1,5 @@
 import test_tabs { BrowserTab, css, role, wait }
-import ../rules/fixtures { march, pix_team }
+import ../rules/fixtures { put_on_call, starred_team }
 import ./pages {
   cells, flagged_days, go_to, names_on, open_before_dawn, open_night, open_screen, open_with,
   set_run_limit,
@@ -263,9 +263,9 @@ test "any other limit on nights in a row is refused, with the range" {
 }
 
 test "a night that ended seconds ago keeps the team's last member, and is still shown" {
-  var roster = pix_team(["Ana"], [])
+  var roster = starred_team("Ana★")
   roster.hours.ends = 10
-  for day in [0, 1] { roster.assign(march(day), :first, roster.people[0].id) }
+  for day in [0, 1] { put_on_call(edit roster, day, ["Ana"]) }
 
   // The page reads the clock each minute, so this night ends between two readings.
   (other, tab) = (open_with(roster, delay: 30s), open_screen("Team"))
@@ -280,8 +280,8 @@ test "a night that ended seconds ago keeps the team's last member, and is still 
 }
 
 test "a leaver is told apart from a namesake, and isn't among those to choose" {
-  var roster = pix_team(["Ana Ribeiro", "Ana Prado"], [])
-  roster.assign(march(0), :first, roster.people[0].id)
+  var roster = starred_team("Ana Ribeiro★, Ana Prado★")
+  put_on_call(edit roster, 0, ["Ana Ribeiro"])
   tab = open_with(roster)
   go_to(tab, "Team")
   for button in ["Remove Ana Ribeiro", "Remove"] { tab.click(button) }
