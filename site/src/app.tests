@@ -2,7 +2,7 @@ import json
 import test_tabs { BrowserTab, css, open_tab }
 import ./rules/example { example_roster }
 import ./rules/fixtures { march }
-import ./views/pages { go_to, open_screen, open_with }
+import ./views/pages { go_to, open_screen, open_with, save_elsewhere, saved_text }
 
 with test_tabs
 
@@ -87,7 +87,7 @@ test "saying no to a removal or a fresh start changes nothing" {
 type Upheaval = edited | removed | replaced
 
 fn stir_up(tab: BrowserTab, upheaval: Upheaval, is_heard: Bool) {
-  var roster = json.decode<Roster>(tab.stored(:unsent, "roster") else panic("nothing was saved"))
+  var roster = json.decode<Roster>(saved_text(tab) else panic("nothing was saved"))
   match upheaval {
     :edited => {
       roster.people[0].is_shadowing = true
@@ -100,7 +100,7 @@ fn stir_up(tab: BrowserTab, upheaval: Upheaval, is_heard: Bool) {
     }
   }
 
-  tab.store(:unsent, "roster", json.encode(roster), is_heard)
+  save_elsewhere(tab, roster, is_heard)
 }
 
 test "no dialog saves or removes what another tab has changed since it opened, and each says so" {
@@ -110,8 +110,8 @@ test "no dialog saves or removes what another tab has changed since it opened, a
   tab = open_screen(screen)
   for button in ["Keep this one", "{opener} {name}"] { tab.click(button) }
   stir_up(tab, each(Upheaval.all), each(true, false))
-  newest = tab.stored(:unsent, "roster")
+  newest = saved_text(tab)
   tab.click(finisher)
-  expect tab.stored(:unsent, "roster") == newest
+  expect saved_text(tab) == newest
   expect tab.has_text(css("body"), "Another tab has changed {name}")
 }

@@ -1,5 +1,5 @@
 import test_tabs { BrowserTab, css, open_blank_tab, open_tab }
-import ./pages { choose, flagged_days, go_to, names_on, open_file }
+import ./pages { choose, flagged_days, go_to, names_on, open_file, overwrite_save, replace_in_save }
 
 with test_tabs
 
@@ -68,15 +68,14 @@ test "the example's notice can be put away" {
 
 test "a damaged roster isn't silently passed over" {
   tab = open_tab("/")
-  tab.store(:unsent, "roster", `{"people": 3`)
+  overwrite_save(tab, `{"people": 3`)
   expect tab.has_text(css(".notice[role=alert]"), "couldn't be read")
 }
 
 test "a saved roster that calls someone who isn't on its team counts as damaged" {
   tab = open_tab("/")
   tab.click("Keep this one")
-  saved = tab.stored(:unsent, "roster") else panic("nothing was saved")
-  tab.store(:unsent, "roster", saved.replace(`"first":10`, `"first":99`))
+  replace_in_save(tab, `"first":10`, `"first":99`)
   expect tab.has_text(css(".notice[role=alert]"), "couldn't be read")
 }
 
@@ -145,7 +144,7 @@ type Saver = this_version | earlier_version
 fn open_damaged(saver: Saver, text: Str = damaged) -> BrowserTab {
   if saver == :earlier_version { return open_after_upgrade(text) }
   tab = open_tab("/")
-  tab.store(:unsent, "roster", text)
+  overwrite_save(tab, text)
   tab.reload()
   tab
 }
@@ -183,7 +182,7 @@ test "a dismissed warning stays away in every tab, until the roster is damaged a
   expect tab.is_checked("Is a local holiday") == is_edited
 
   again = each(damaged, "[")
-  tab.store(:unsent, "roster", again, is_heard: false)
+  overwrite_save(tab, again, is_heard: false)
   tab.click("Has month-end jobs")
   expect is_warned(tab) and offered_text(tab) == again
 }

@@ -1,8 +1,7 @@
-import json
 import test_tabs { BrowserTab, css }
 import ../rules/fixtures { put_on_call, send_away, starred_team }
 import ../rules/team { SystemId }
-import ./pages { cells, choose, flagged_days, go_to, open_night, open_with }
+import ./pages { cells, choose, flagged_days, go_to, is_saved, open_night, open_with, row_text }
 
 with test_tabs
 
@@ -16,7 +15,7 @@ fn open_sheets(roster: Roster, delay: Duration = 0s) -> BrowserTab {
 
 // A row's last cell. Its number is its day, unless the sheet starts with the month before.
 fn expert(tab: BrowserTab, row: Int) -> Text {
-  tab.texts(css("tbody tr:nth-child({row}) > :last-child :is(b, span, small)")).join(" | ")
+  row_text(tab, "tbody tr:nth-child({row}) > :last-child", ":is(b, span, small)")
 }
 
 test "a row with no expert names one to try, and that changes no flag or tally" {
@@ -25,7 +24,7 @@ test "a row with no expert names one to try, and that changes no flag or tally" 
   put_on_call(edit roster, 10, ["Bruno", "Carla"])
   tab = open_sheets(roster)
   expect expert(tab, 10) == "{no_expert} | Try Ana Ribeiro | (11) 90000-0101"
-  expect tab.stored(:unsent, "roster") == json.encode(roster) and tab.is_disabled("Undo")
+  expect is_saved(tab, roster) and tab.is_disabled("Undo")
   go_to(tab, "Roster")
   expect flagged_days(tab).has("10")
   go_to(tab, "Tally")

@@ -1,11 +1,10 @@
-import json
 import test_tabs { BrowserTab, css, in_row, open_tab, wait }
 import ../rules/example { example_roster }
 import ../rules/fixtures { march, put_on_call, starred_team }
 import ../rules/roster { Roster }
 import ./pages {
-  choose, flagged_days, go_to, names_on, open_before_dawn, open_night, open_with, set_run_limit,
-  until_nearly_seven,
+  choose, flagged_days, go_to, is_saved, names_on, open_before_dawn, open_night, open_with,
+  replace_in_save, saved_text, set_run_limit, until_nearly_seven,
 }
 
 with test_tabs
@@ -79,12 +78,11 @@ test "after midnight, the night that's under way can still be exchanged" {
 test "an exchange that goes stale as it's clicked is refused, with a warning" {
   tab = open_tab("/")
   tab.click("Keep this one")
-  saved = tab.stored(:unsent, "roster") else panic("nothing was saved")
-  without_ana = saved.replace(`"first":10,"second":1,`, `"first":10,"second":3,`)
-  tab.store(:unsent, "roster", without_ana, is_heard: false)
+  without_ana =
+    replace_in_save(tab, `"first":10,"second":1,`, `"first":10,"second":3,`, is_heard: false)
   tab.click(css(best_button))
   expect tab.is_visible("The roster has changed, so that exchange no longer works.")
-  expect tab.stored(:unsent, "roster") == without_ana
+  expect saved_text(tab) == without_ana
 }
 
 // Only an expert on first call is in time.
@@ -108,7 +106,7 @@ test "an exchange with tonight is made just before it ends, and refused just aft
   if is_in_time {
     expect names_on(tab, 1) == ["Ana", "Bruno", "–"] and names_on(tab, 5) == ["Carla", "–", "–"]
   } else {
-    expect tab.stored(:unsent, "roster") == json.encode(roster)
+    expect is_saved(tab, roster)
     expect tab.is_visible(first_has_ended) and tab.is_disabled("Undo")
   }
 }

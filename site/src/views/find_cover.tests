@@ -1,8 +1,10 @@
-import json
 import test_tabs { BrowserTab, css, wait }
 import ../rules/fixtures { march, put_on_call, send_away, starred_team }
 import ../rules/roster { Roster }
-import ./pages { cells, flagged_days, go_to, names_on, open_night, open_with, set_run_limit }
+import ./pages {
+  cells, flagged_days, go_to, is_saved, names_on, open_night, open_with, row_texts, save_elsewhere,
+  set_run_limit,
+}
 
 with test_tabs
 
@@ -15,11 +17,7 @@ fn find_cover(roster: Roster, day: Int, person: Str) -> BrowserTab {
   tab
 }
 
-fn rows(tab: BrowserTab, list: Str) -> List<Text> {
-  List.filled_by(tab.count(css("#cover {list} li")), at => {
-    tab.texts(css("#cover {list} li:nth-child({at + 1}) p")).join(" | ")
-  })
-}
+fn listed(tab: BrowserTab, list: Str) -> List<Text> { row_texts(tab, "#cover {list} li", "p") }
 
 fn reasons(tab: BrowserTab) -> List<Text> { tab.texts(css(".ruled-out li")) }
 
@@ -35,13 +33,13 @@ fn bruno_is_away() -> Roster {
 test "an absence on an unflagged night is covered, and the tally and the sheet follow" {
   tab = find_cover(bruno_is_away(), 10, "Bruno")
   expect not flagged_days(tab).has("10") and tab.texts(css(".absences p")) == ["1 absence"]
-  expect rows(tab, ".stand-ins") == [
+  expect listed(tab, ".stand-ins") == [
     "Elisa would have 1 night this month | 1st Ana, 2nd Elisa, 3rd empty",
     "Fábio would have 1 night this month | 1st Ana, 2nd Fábio, 3rd empty",
     "Davi would have 3 nights this month | 1st Ana, 2nd Davi, 3rd empty",
     "Carla would have 2 nights this month | 1st Ana, 2nd Carla, 3rd empty | 2 nights in a row",
   ]
-  expect rows(tab, ".exchanges") == [
+  expect listed(tab, ".exchanges") == [
     "Carla takes 2nd call on Wed 10 Mar | Bruno takes 1st call on Thu 11 Mar",
     "Davi takes 2nd call on Wed 10 Mar | Bruno takes 1st call on Sat 20 Mar",
     "Davi takes 2nd call on Wed 10 Mar | Bruno takes 1st call on Mon 22 Mar",
@@ -61,7 +59,7 @@ test "a stand-in comes with the best order, and names the flags that are cleared
   send_away(edit roster, "Ana", 10, 10)
   put_on_call(edit roster, 11, ["Elisa"])
   tab = find_cover(roster, 10, "Ana")
-  expect rows(tab, ".stand-ins") == [
+  expect listed(tab, ".stand-ins") == [
     "Elisa would have 2 nights this month | 1st Elisa, 2nd Carla, 3rd Bruno | Clears Pix | 2 nights in a row",
     "Davi would have 1 night this month | 1st Bruno, 2nd Carla, 3rd Davi | Leaves Pix flagged",
   ]
@@ -78,7 +76,7 @@ test "someone who isn't away can be covered, but only in an order that harms no 
   tab = find_cover(roster, 10, "Bruno")
   expect tab.count(css(".find-cover")) == 2
   expect tab.texts(css("#night h3")) == ["Cover for Bruno on Wed 10 Mar", "Time to reach an expert"]
-  expect rows(tab, ".stand-ins")
+  expect listed(tab, ".stand-ins")
     == ["Carla would have 1 night this month | 1st Ana, 2nd Carla, 3rd empty"]
   tab.click("Find cover for Ana")
   expect tab.is_visible("Nobody can stand in.")
@@ -95,7 +93,7 @@ test "everyone else is named with a reason, and a run counts the next month's ni
   for person in ["Ana", "Davi"] { send_away(edit roster, person, 31, 31) }
   for day in 32..=34 { put_on_call(edit roster, day, ["Carla"]) }
   tab = find_cover(roster, 31, "Ana")
-  expect rows(tab, ".stand-ins") == [] and rows(tab, ".exchanges") == []
+  expect listed(tab, ".stand-ins") == [] and listed(tab, ".exchanges") == []
   expect tab.is_visible("No other night this month can be exchanged for this one.")
   expect reasons(tab) == [
     "Bruno is already on call",
@@ -105,7 +103,7 @@ test "everyone else is named with a reason, and a run counts the next month's ni
   ]
   set_run_limit(tab, "4")
   go_to(tab, "Roster")
-  expect rows(tab, ".stand-ins") == [
+  expect listed(tab, ".stand-ins") == [
     "Carla would have 1 night this month | 1st Carla, 2nd Bruno, 3rd empty | Clears Pix | 4 nights in a row",
   ]
 }
@@ -119,9 +117,9 @@ test "a stand-in is refused if another tab has sent them away or changed the cal
     put_on_call(edit roster, 10, ["Ana", "Bruno", "Davi"])
   }
 
-  tab.store(:unsent, "roster", json.encode(roster), is_heard: false)
+  save_elsewhere(tab, roster, is_heard: false)
   tab.click("Choose Elisa")
-  expect tab.is_visible(refusal) and tab.stored(:unsent, "roster") == json.encode(roster)
+  expect tab.is_visible(refusal) and is_saved(tab, roster)
 }
 
 test "a night that ended seconds ago isn't covered" {
@@ -139,11 +137,11 @@ test "the list follows its person when another tab moves them, and goes when the
   tab = find_cover(roster, 10, "Bruno")
   put_on_call(edit roster, 10, ["Bruno", "Ana"])
   roster.remove_person(copy roster.people[4], march(1))
-  tab.store(:unsent, "roster", json.encode(roster))
-  expect rows(tab, ".stand-ins")[0]
+  save_elsewhere(tab, roster)
+  expect listed(tab, ".stand-ins")[0]
     == "Fábio would have 1 night this month | 1st Fábio, 2nd Ana, 3rd empty"
   roster.remove_person(copy roster.people[1], march(1))
-  tab.store(:unsent, "roster", json.encode(roster))
+  save_elsewhere(tab, roster)
   expect tab.count(css("#cover")) == 0
 }
 
@@ -158,7 +156,7 @@ fn with_a_trainee() -> Roster {
 test "an exchange is offered though it clears nothing, and keeps everyone's tally" {
   tab = find_cover(with_a_trainee(), 10, "Ana")
   expect tab.texts(css(".stand-ins b")) == ["Carla"]
-  expect rows(tab, ".exchanges")
+  expect listed(tab, ".exchanges")
     == ["Carla takes 1st call on Wed 10 Mar | Ana takes 1st call on Sat 20 Mar"]
   tab.click("Exchange")
   expect tab.is_visible("Ana and Carla have traded places.")
@@ -169,13 +167,13 @@ test "an exchange is offered though it clears nothing, and keeps everyone's tall
 
 test "no exchange brings a trainee here, or harms the other night" {
   tab = find_cover(with_a_trainee(), 10, "Bruno")
-  expect tab.texts(css(".stand-ins b")) == ["Carla"] and rows(tab, ".exchanges") == []
+  expect tab.texts(css(".stand-ins b")) == ["Carla"] and listed(tab, ".exchanges") == []
 }
 
 test "an exchange is refused if it now brings a trainee or someone away, or the order has changed" {
   var roster = with_a_trainee()
   tab = find_cover(roster, 20, "João")
-  expect rows(tab, ".exchanges")
+  expect listed(tab, ".exchanges")
     == ["Bruno takes 2nd call on Sat 20 Mar | João takes 2nd call on Wed 10 Mar"]
   match each(1, 2, 3) {
     1 => roster.people[1].is_shadowing = true
@@ -183,9 +181,9 @@ test "an exchange is refused if it now brings a trainee or someone away, or the 
     else => put_on_call(edit roster, 20, ["Carla", "João", "Ana"])
   }
 
-  tab.store(:unsent, "roster", json.encode(roster), is_heard: false)
+  save_elsewhere(tab, roster, is_heard: false)
   tab.click("Exchange")
-  expect tab.is_visible(refusal) and tab.stored(:unsent, "roster") == json.encode(roster)
+  expect tab.is_visible(refusal) and is_saved(tab, roster)
 }
 
 test "exchanges are ranked by what they clear, who's tired and how far, and all can be shown" {
@@ -196,9 +194,9 @@ test "exchanges are ranked by what they clear, who's tired and how far, and all 
   put_on_call(edit roster, 25, ["Bruno"])
   put_on_call(edit roster, 30, ["Carla"])
   tab = find_cover(roster, 10, "Ana")
-  expect rows(tab, ".exchanges").size == 5
+  expect listed(tab, ".exchanges").size == 5
   tab.click("Show all 6 exchanges")
-  expect rows(tab, ".exchanges").map(row => row.cut_text("Ana takes ").1 else "") == [
+  expect listed(tab, ".exchanges").map(row => row.cut_text("Ana takes ").1 else "") == [
     "1st call on Tue 30 Mar | Clears Pix",
     "1st call on Thu 25 Mar | Clears Pix on Thu 25 Mar",
     "2nd call on Mon 15 Mar",

@@ -1,5 +1,5 @@
 import test_tabs { BrowserTab, css, open_tab }
-import ./pages { choose, flagged_days, names_on, open_night }
+import ./pages { choose, flagged_days, names_on, open_night, replace_in_save }
 
 with test_tabs
 
@@ -92,8 +92,7 @@ test "the list of people counts their nights in the month that's open" {
 test "neither Undo nor Redo erases a change that this tab hasn't heard of yet" {
   tab = open_tab("/")
   for button in ["Is a local holiday", "Has month-end jobs", "Undo"] { tab.click(button) }
-  saved = tab.stored(:unsent, "roster") else panic("nothing was saved")
-  tab.store(:unsent, "roster", saved.replace("Ana Ribeiro", "Rita"), is_heard: false)
+  replace_in_save(tab, "Ana Ribeiro", "Rita", is_heard: false)
   tab.click(each("Undo", "Redo"))
   expect names_on(tab, 1) == ["João", "Rita", "Bruno"] and marks_on(tab, 1) == (0, 1)
   expect tab.is_disabled("Undo") and tab.is_disabled("Redo")

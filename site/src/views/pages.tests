@@ -1,5 +1,5 @@
-// Helpers for the page tests, whose clock starts on Monday 1 March 2027, at 09:00 UTC. They work on
-// the example roster, and their answers are worked out by hand from rules/example.stet.
+// Helpers for the page tests, whose clock starts on Monday 1 March 2027, at 09:00 UTC. A page opens
+// on the example, from rules/example.stet, unless its test brings a roster to `open_with`.
 import json
 import test_tabs { BrowserTab, css, open_blank_tab, open_tab, role, wait }
 import ../rules/roster { Roster }
@@ -29,7 +29,7 @@ pub fn open_with(roster: Roster, delay: Duration = 0s) -> BrowserTab {
   tab = open_blank_tab()
   wait(delay)
   tab.visit("/")
-  tab.store(:unsent, "roster", json.encode(roster))
+  save_elsewhere(tab, roster)
   tab
 }
 
@@ -58,4 +58,40 @@ pub fn set_run_limit(tab: BrowserTab, entry: Str) {
 // A table's rows are numbered from 1.
 pub fn cells(tab: BrowserTab, row: Int) -> List<Text> {
   tab.texts(css("tbody tr:nth-child({row}) > *"))
+}
+
+// The texts of one row's parts, as in "Mon 1 Mar | Ana | At once". Both are CSS selectors.
+pub fn row_text(tab: BrowserTab, row: Str, parts: Str) -> Text {
+  tab.texts(css("{row} {parts}")).join(" | ")
+}
+
+// The same, for each row of one list or table.
+pub fn row_texts(tab: BrowserTab, rows: Str, parts: Str) -> List<Text> {
+  List.filled_by(tab.count(css(rows)), at => row_text(tab, "{rows}:nth-child({at + 1})", parts))
+}
+
+pub fn saved_text(tab: BrowserTab) -> Text? { tab.stored(:unsent, "roster") }
+
+pub fn is_saved(tab: BrowserTab, roster: Roster) -> Bool { saved_text(tab) == json.encode(roster) }
+
+// This and the next two change the save as another tab would. The page isn't told unless
+// `is_heard`.
+pub fn overwrite_save(tab: BrowserTab, text: Str, is_heard: Bool = true) {
+  tab.store(:unsent, "roster", text, is_heard)
+}
+
+pub fn save_elsewhere(tab: BrowserTab, roster: Roster, is_heard: Bool = true) {
+  overwrite_save(tab, json.encode(roster), is_heard)
+}
+
+// Returns the new text.
+pub fn replace_in_save(
+  tab: BrowserTab,
+  from: Str,
+  to: Str,
+  is_heard: Bool = true,
+) -> ignorable Text {
+  text = (saved_text(tab) else panic("nothing was saved")).replace(from, to)
+  overwrite_save(tab, text, is_heard)
+  text
 }

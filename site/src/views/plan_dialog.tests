@@ -1,17 +1,14 @@
-import json
 import test_tabs { BrowserTab, css, open_tab, wait }
 import ../rules/fixtures { put_on_call, send_away, starred_team }
-import ./pages { cells, flagged_days, go_to, names_on, open_night, open_with }
+import ./pages {
+  cells, flagged_days, go_to, is_saved, names_on, open_night, open_with, row_texts, save_elsewhere,
+}
 
 with test_tabs
 
 const refusal = "The roster has changed or a night has ended, so none of that plan was made."
 
-fn lines(tab: BrowserTab) -> List<Text> {
-  List.filled_by(tab.count(css("dialog tbody tr")), at => {
-    tab.texts(css("dialog tbody tr:nth-child({at + 1}) :is(b, p)")).join(" | ")
-  })
-}
+fn planned(tab: BrowserTab) -> List<Text> { row_texts(tab, "dialog tbody tr", ":is(b, p)") }
 
 test "a plan keeps to the limit, changes nothing until it's accepted, and is undone in one step" {
   var roster = starred_team("Ana★, Bruno★")
@@ -23,7 +20,7 @@ test "a plan keeps to the limit, changes nothing until it's accepted, and is und
   expect tab.count(css(".find-cover")) == 0
   tab.click("Cover all absences")
   expect tab.is_visible("This covers 4 of 5 absences. Nothing changes until you accept.")
-  expect lines(tab) == [
+  expect planned(tab) == [
     "Wed 10 Mar | Bruno covers Ana | 1st Bruno, 2nd empty, 3rd empty | None",
     "Thu 11 Mar | Bruno covers Ana | 1st Bruno, 2nd empty, 3rd empty | None",
     "Fri 12 Mar | Bruno covers Ana | 1st Bruno, 2nd empty, 3rd empty | None",
@@ -31,7 +28,7 @@ test "a plan keeps to the limit, changes nothing until it's accepted, and is und
     "Sun 14 Mar | Bruno covers Ana | 1st Bruno, 2nd empty, 3rd empty | None",
   ]
   tab.click("Cancel")
-  expect tab.stored(:unsent, "roster") == json.encode(roster) and tab.is_disabled("Undo")
+  expect is_saved(tab, roster) and tab.is_disabled("Undo")
   for button in ["Cover all absences", "Accept"] { tab.click(button) }
   expect tab.is_visible("Covered 4 of 5 absences.")
   go_to(tab, "Tally")
@@ -61,7 +58,7 @@ fn the_twentieth(name: Str) -> Text {
 test "each step counts the earlier ones, and the button goes with the last absence" {
   tab = open_with(two_are_away())
   tab.click("Cover all absences")
-  expect lines(tab) == [the_tenth, the_twentieth("Elisa")]
+  expect planned(tab) == [the_tenth, the_twentieth("Elisa")]
   tab.click("Accept")
   expect names_on(tab, 10) == ["Davi", "Carla", "–"] and names_on(tab, 20) == ["Elisa", "–", "–"]
   expect not flagged_days(tab).has("10") and not flagged_days(tab).has("20")
@@ -73,12 +70,12 @@ test "a plan is refused once another tab has saved a change, and a new one takes
   tab = open_with(roster)
   tab.click("Cover all absences")
   send_away(edit roster, "Elisa", 20, 20)
-  tab.store(:unsent, "roster", json.encode(roster), is_heard: each(true, false))
+  save_elsewhere(tab, roster, is_heard: each(true, false))
   tab.click("Accept")
-  expect tab.is_visible(refusal) and tab.stored(:unsent, "roster") == json.encode(roster)
+  expect tab.is_visible(refusal) and is_saved(tab, roster)
   expect names_on(tab, 10) == ["Ana", "Bruno", "–"]
   tab.click("Cover all absences")
-  expect lines(tab) == [the_tenth, the_twentieth("Davi")]
+  expect planned(tab) == [the_tenth, the_twentieth("Davi")]
 }
 
 test "of two tabs that show a plan, only the first to accept it makes it" {
@@ -94,8 +91,8 @@ test "of two tabs that show a plan, only the first to accept it makes it" {
 test "a plan stays as it was shown, though another tab empties the roster" {
   tab = open_with(two_are_away())
   tab.click("Cover all absences")
-  tab.store(:unsent, "roster", json.encode(Roster {}))
-  expect lines(tab) == [the_tenth, the_twentieth("Elisa")]
+  save_elsewhere(tab, Roster {})
+  expect planned(tab) == [the_tenth, the_twentieth("Elisa")]
   tab.click("Accept")
   expect tab.is_visible(refusal)
 }
@@ -117,7 +114,7 @@ test "a plan that covers nobody can only be canceled" {
   roster.people.truncate(2)
   tab = open_with(roster)
   tab.click("Cover all absences")
-  expect lines(tab)[0]
+  expect planned(tab)[0]
     == "Wed 10 Mar | Ana is uncovered | Bruno is uncovered | 1st Ana, 2nd Bruno, 3rd empty | Pix"
   expect tab.is_disabled("Accept")
 }

@@ -2,7 +2,7 @@ import test_tabs { BrowserTab, css }
 import ../rules/example { example_roster }
 import ../rules/fixtures { march }
 import ../rules/team { Person, PersonId }
-import ./pages { go_to, open_night, open_screen, open_with }
+import ./pages { go_to, open_night, open_screen, open_with, overwrite_save, row_text }
 
 with test_tabs
 
@@ -10,9 +10,20 @@ with test_tabs
 const paper_width = 703
 const paper_height = 1032
 
-fn line(tab: BrowserTab, day: Int) -> Text {
-  parts = tab.texts(css("tbody tr:nth-child({day}) :is(b, span, small)"))
-  parts.filter(part => not part.is_empty()).join(" | ")
+// A row's number is its day, unless the sheet starts with the month before.
+fn line(tab: BrowserTab, row: Int) -> Text {
+  row_text(tab, "tbody tr:nth-child({row})", ":is(b, span, small):not(:empty)")
+}
+
+fn put_on_paper(tab: BrowserTab) {
+  tab.set_printing(true)
+  tab.resize(paper_width, paper_height)
+  expect tab.bounding_boxes(css("table")).all(table => table.x + table.width <= F64(paper_width))
+}
+
+fn sheet_heights(tab: BrowserTab) -> List<F64> {
+  put_on_paper(tab)
+  tab.bounding_boxes(css(".call-sheet")).map(sheet => sheet.height)
 }
 
 test "there's a sheet for each system" {
@@ -73,21 +84,9 @@ test "a printout has only the sheets, and one fits a page of A4" {
   set_time_limit(120s)
   tab = open_screen("Call sheets")
   tab.type("Sheets to print", "Fraud screening")
-  tab.set_printing(true)
-  tab.resize(paper_width, paper_height)
+  put_on_paper(tab)
   sheet = tab.bounding_box(css(".call-sheet"))
   expect sheet.y == 0.0 and sheet.height <= F64(paper_height)
-}
-
-fn put_on_paper(tab: BrowserTab) {
-  tab.set_printing(true)
-  tab.resize(paper_width, paper_height)
-  expect tab.bounding_boxes(css("table")).all(table => table.x + table.width <= F64(paper_width))
-}
-
-fn sheet_heights(tab: BrowserTab) -> List<F64> {
-  put_on_paper(tab)
-  tab.bounding_boxes(css(".call-sheet")).map(sheet => sheet.height)
 }
 
 // The example that's made on the 14th has its holiday at month-end, which widens the first column.
@@ -186,15 +185,14 @@ test "each sheet says that the team is made up, until it's kept" {
 test "a made-up sheet of 32 nights says so on paper and fits its page, even under a warning" {
   set_time_limit(120s)
   tab = open_screen("Roster")
-  tab.store(:unsent, "roster", "damaged")
+  overwrite_save(tab, "damaged")
   for button in ["Next month", "Fill 90 empty places", "Next month", "Fill 93 empty places"] {
     tab.click(button)
   }
 
   go_to(tab, "Call sheets")
   expect tab.is_visible("Download its text")
-  tab.set_printing(true)
-  tab.resize(paper_width, paper_height)
+  put_on_paper(tab)
   expect tab.count(css("tbody tr")) == 6 * 32
   expect tab.texts(css(".call-sheet strong")) == List.filled(6, "This team is made up.")
   sheets = tab.bounding_boxes(css(".call-sheet"))

@@ -2,7 +2,7 @@ import test_tabs { BrowserTab, css, role, wait }
 import ../rules/fixtures { put_on_call, starred_team }
 import ./pages {
   cells, flagged_days, go_to, names_on, open_before_dawn, open_night, open_screen, open_with,
-  set_run_limit,
+  replace_in_save, saved_text, set_run_limit,
 }
 
 with test_tabs
@@ -60,7 +60,7 @@ test "a wait that's out of range is refused with its range, and both ends are sa
   tab.type(css("#wait"), outside)
   tab.click("Save")
   expect tab.texts(css("dialog .alert")) == ["The wait must be from 1 to 1440 minutes."]
-  expect tab.stored(:unsent, "roster") is none
+  expect saved_text(tab) is none
   tab.type(css("#wait"), inside)
   tab.click("Save")
   tab.reload()
@@ -188,8 +188,7 @@ test "saying yes to removing Ana doesn't remove whoever has her id in a new rost
 test "an edit that was refused works the second time, even in a tab that had missed the change" {
   tab = open_screen("Team")
   for button in ["Keep this one", "Edit Ana Ribeiro"] { tab.click(button) }
-  saved = tab.stored(:unsent, "roster") else panic("nothing was saved")
-  tab.store(:unsent, "roster", saved.replace("(11) 90000-0101", "555"), is_heard: false)
+  replace_in_save(tab, "(11) 90000-0101", "555", is_heard: false)
   for button in ["Save", "Cancel", "Edit Ana Ribeiro"] { tab.click(button) }
   tab.type("Name", "Ana Prado")
   tab.click("Save")
