@@ -171,6 +171,17 @@ test "a damaged roster's text is offered unchanged, through edits, fresh starts 
   expect is_warned(tab) and offered_text(tab) == text
 }
 
+test "if the save is damaged again before the warning is dismissed, the newest text is offered" {
+  tab = open_damaged(:this_version, "first")
+  tab.click("Is a local holiday")
+  expect offered_text(tab) == "first"
+  overwrite_save(tab, "second")
+  tab.reload()
+  tab.click("Has month-end jobs")
+  tab.reload()
+  expect offered_text(tab) == "second"
+}
+
 test "a dismissed warning stays away in every tab, until the roster is damaged again" {
   set_time_limit(120s)
   (tab, other) = (open_damaged(each(Saver.all)), open_tab("/"))

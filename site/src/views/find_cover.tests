@@ -3,7 +3,7 @@ import ../rules/fixtures { march, put_on_call, send_away, starred_team }
 import ../rules/roster { Roster }
 import ./pages {
   cells, flagged_days, go_to, is_saved, names_on, open_night, open_with, row_texts, save_elsewhere,
-  set_run_limit,
+  set_run_limit, until_nearly_seven,
 }
 
 with test_tabs
@@ -130,6 +130,22 @@ test "a night that ended seconds ago isn't covered" {
   tab.click(css("#cover {each(".stand-ins", ".exchanges")} li:first-child button"))
   expect tab.is_visible(refusal) and names_on(tab, 10) == ["Ana", "Bruno", "–"]
   expect tab.count(css(".find-cover")) == 0 and tab.count(css("#cover")) == 0
+}
+
+test "an exchange is refused if its other night ended seconds ago, and the cover stays open" {
+  var roster = starred_team("Ana★, Bruno, Carla★")
+  roster.systems[0].usual_limit = 0
+  put_on_call(edit roster, 1, ["Ana", "Carla"])
+  put_on_call(edit roster, 5, ["Bruno"])
+  tab = open_with(roster, delay: until_nearly_seven)
+  open_night(tab, 5)
+  tab.click("Find cover for Bruno")
+  expect listed(tab, ".exchanges")
+    == ["Carla takes 1st call on Fri 5 Mar | Bruno takes 2nd call on Mon 1 Mar | Clears Pix"]
+  wait(40s)
+  tab.click(css("#cover .exchanges button"))
+  expect tab.is_visible(refusal) and is_saved(tab, roster)
+  expect tab.has_text(css("#cover"), "No other night this month can be exchanged for this one.")
 }
 
 test "the list follows its person when another tab moves them, and goes when they're removed" {

@@ -55,6 +55,12 @@ pub fn set_run_limit(tab: BrowserTab, entry: Str) {
   tab.press("enter")
 }
 
+// Presses a form's Save, and returns what it's refused for.
+pub fn problems_on_saving(tab: BrowserTab) -> List<Text> {
+  tab.click("Save")
+  tab.texts(css("dialog .alert"))
+}
+
 // A table's rows are numbered from 1.
 pub fn cells(tab: BrowserTab, row: Int) -> List<Text> {
   tab.texts(css("tbody tr:nth-child({row}) > *"))

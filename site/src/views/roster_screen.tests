@@ -1,8 +1,8 @@
 import test_tabs { BrowserTab, css, open_tab, wait }
 import ../rules/fixtures { put_on_call, send_away, starred_team }
 import ./pages {
-  choose, flagged_days, go_to, names_on, open_before_dawn, open_night, open_with, set_run_limit,
-  until_nearly_seven,
+  choose, flagged_days, go_to, names_on, open_before_dawn, open_night, open_screen, open_with,
+  row_texts, set_run_limit, until_nearly_seven,
 }
 
 with test_tabs
@@ -56,6 +56,53 @@ test "after midnight, filling reaches the night that's under way, and none that'
 }
 
 const six_experts = starred_team("Ana★, Bruno★, Carla★, Davi★, Elisa★, Fabio★")
+
+fn call_orders(tab: BrowserTab, days: [Int]) -> List<Text> {
+  days.map(day => names_on(tab, day).join(", "))
+}
+
+test "filling chooses the same way each time between orders that are equally good" {
+  tab = open_with(six_experts)
+  tab.click("Fill 93 empty places")
+  expect call_orders(tab, [1, 2, 3, 4, 5, 6]) == [
+    "Ana, Bruno, Carla", "Davi, Elisa, Fabio", "Bruno, Ana, Carla", "Elisa, Davi, Fabio",
+    "Carla, Ana, Bruno", "Fabio, Davi, Elisa",
+  ]
+}
+
+test "filling doesn't stagger the nights off of a team of three" {
+  tab = open_with(starred_team("Ana★, Bruno★, Carla★"))
+  tab.click("Fill 93 empty places")
+  nights_off = [4, 8, 12, 16, 20, 24, 28]
+  expect call_orders(tab, nights_off).all(order => order == "–, –, –")
+  expect flagged_days(tab) == nights_off.map(day => "{day}")
+  expect tab.is_visible("Nobody is free for 21 places, within the limit of 3 nights in a row.")
+}
+
+test "the example's April is filled with no flags" {
+  tab = open_tab("/")
+  for button in ["Next month", "Fill 90 empty places"] { tab.click(button) }
+  expect flagged_days(tab) == []
+  expect call_orders(tab, [1, 2, 3, 30]) == [
+    "Diego, Elisa, Fábio",
+    "Ana, Bruno, Camila",
+    "Gabriela, Heitor, Iara",
+    "Gabriela, Elisa, Iara",
+  ]
+}
+
+test "filling a place ahead of an expert can flag a system, which its message doesn't mention" {
+  tab = open_screen("Team")
+  for button in ["Remove Gabriela Lima", "Remove"] { tab.click(button) }
+  go_to(tab, "Roster")
+  open_night(tab, 15)
+  expect names_on(tab, 15) == ["–", "Heitor", "João"]
+  expect tab.texts(css(".ladder .flagged .system")) == ["Core ledger", "Boletos"]
+  tab.click("Fill 10 empty places")
+  expect names_on(tab, 15) == ["Bruno", "Heitor", "João"]
+  expect row_texts(tab, ".ladder .flagged", ":is(.system, .verdict)") == ["Pix | 5 min late"]
+  expect tab.count(css(".toast")) == 1 and tab.is_visible("Every place is filled.")
+}
 
 // test/asleep.mjs has the same after a jump of days, which a page test's clock can't make.
 test "filling leaves alone a night that has ended since the page last read the clock" {

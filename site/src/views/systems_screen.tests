@@ -1,5 +1,5 @@
 import test_tabs { css }
-import ./pages { cells, flagged_days, go_to, open_screen }
+import ./pages { cells, flagged_days, go_to, open_screen, problems_on_saving }
 
 with test_tabs
 
@@ -90,4 +90,16 @@ test "a limit that's out of range is refused with its range, and both ends are a
   tab.type(field, inside)
   tab.click("Save")
   expect cells(tab, 2)[column] == "{inside} min"
+}
+
+test "a system's mistakes are named one at a time" {
+  tab = open_screen("Systems")
+  tab.click("Add a system")
+  tab.type("Name", "pix")
+  tab.type("Holiday night", "2000")
+  expect problems_on_saving(tab) == ["Pix is already on the list."]
+  tab.type("Name", "Payroll")
+  expect problems_on_saving(tab) == ["Enter the limit for a usual night."]
+  tab.type("Usual night", "60")
+  expect problems_on_saving(tab) == ["Each limit must be from 0 to 1440 minutes."]
 }

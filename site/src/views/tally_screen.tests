@@ -1,6 +1,8 @@
-import test_tabs { css, open_tab }
+import test_tabs { BrowserTab, css, open_tab }
 import ../rules/fixtures { put_on_call, starred_team }
-import ./pages { cells, go_to, names_on, open_file, open_screen, open_with }
+import ./pages {
+  cells, flagged_days, go_to, names_on, open_file, open_night, open_screen, open_with, row_texts,
+}
 
 with test_tabs
 
@@ -59,4 +61,36 @@ test "a leaver keeps her past nights and their tally, in a backup too, and a new
     tab.click("Next month")
     expect tab.texts(css("tbody tr > :nth-child(1)")) == ["Bruno", "Ana"]
   }
+}
+
+// Ana and Bruno have the 1st, and she's removed this long after midnight on the 2nd.
+fn with_ana_removed_at(time_of_day: Duration) -> BrowserTab {
+  var roster = starred_team("Ana★, Bruno")
+  put_on_call(edit roster, 1, ["Ana", "Bruno"])
+  tab = open_with(roster, delay: 15h + time_of_day)
+  go_to(tab, "Team")
+  for button in ["Remove Ana", "Remove"] { tab.click(button) }
+  tab
+}
+
+fn nights_by_name(tab: BrowserTab) -> List<Text> {
+  go_to(tab, "Tally")
+  row_texts(tab, "tbody tr", "> :is(:nth-child(1), :nth-child(3))")
+}
+
+test "someone who's removed just before a night ends isn't tallied for it" {
+  expect nights_by_name(with_ana_removed_at(6h + 50m)) == ["Bruno | 1"]
+}
+
+test "a leaver stays on a night that reopens, and still counts as its expert" {
+  tab = with_ana_removed_at(8h)
+  expect nights_by_name(tab) == ["Bruno | 1", "Ana Has left | 1"]
+  go_to(tab, "Systems")
+  tab.type("Ends at", "09:00")
+  go_to(tab, "Roster")
+  open_night(tab, 1)
+  expect tab.texts(css(".day[aria-current] b")) == ["1"] and not flagged_days(tab).has("1")
+  expect tab.count(css(".find-cover")) == 1 and tab.is_visible("Find cover for Bruno")
+  go_to(tab, "Call sheets")
+  expect cells(tab, 1)[1].starts_with("★ Ana") and cells(tab, 1)[4].starts_with("At once")
 }

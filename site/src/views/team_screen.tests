@@ -2,7 +2,7 @@ import test_tabs { BrowserTab, css, role, wait }
 import ../rules/fixtures { put_on_call, starred_team }
 import ./pages {
   cells, flagged_days, go_to, names_on, open_before_dawn, open_night, open_screen, open_with,
-  replace_in_save, saved_text, set_run_limit,
+  problems_on_saving, replace_in_save, saved_text, set_run_limit,
 }
 
 with test_tabs
@@ -84,6 +84,18 @@ test "time away needs both of its dates, in order" {
   expect cells(tab, 6)[8] == "Tue 2 Mar to Thu 4 Mar"
   go_to(tab, "Roster")
   expect flagged_days(tab) == ["1", "2", "4", "5", "11", "30"]
+}
+
+test "a person's mistakes are named one at a time" {
+  tab = open_screen("Team")
+  for button in ["Add a person", "Add time away"] { tab.click(button) }
+  tab.type(css("#wait"), "0")
+  expect problems_on_saving(tab) == ["Enter a name."]
+  tab.type("Name", "Rita")
+  expect problems_on_saving(tab) == ["The wait must be from 1 to 1440 minutes."]
+  tab.type(css("#wait"), "10")
+  expect problems_on_saving(tab)
+    == ["Time away needs a first night, and a last night that isn't before it."]
 }
 
 test "removing someone empties their places, and Undo brings those back" {
