@@ -1,7 +1,6 @@
 // An absence is a place, from tonight on, that's held by a team member who's away that night.
 import time { Date, YearMonth }
-import ./exchange { Duty, is_held }
-import ./offers { duties_in }
+import ./duty { Duty, duties_in, is_held }
 import ./roster { Roster }
 
 // They come by date, and then in call order.

@@ -5,10 +5,11 @@ import ./cover { flagged, outcome }
 import ./lineup {
   Caller, Lineup, Need, best_lineup, flags_with, is_no_better, is_taken_from, is_unbeaten,
 }
+import ./months { dates_of }
 import ./night { CallOrder, Night, Place }
-import ./roster { Roster, is_sound }
+import ./roster { Roster, is_sound, works }
 import ./runs { adds_to_no_long_run, adds_within_limit, one_more_night, run_through }
-import ./tally { dates_of, tally, works }
+import ./tally { tally }
 import ./team { Person, PersonId }
 
 // A night that's next to another of the same person's weighs this many nights more.

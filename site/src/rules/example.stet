@@ -1,8 +1,8 @@
 // A made-up team for the first visit, with a few troubled nights close at hand.
 import time { Date }
+import ./months { dates_of }
 import ./night { Place }
 import ./roster { Roster }
-import ./tally { dates_of }
 import ./team { Leave, Person, PersonId, System, SystemId, Wait }
 
 const pix = SystemId(11)

@@ -1,23 +1,18 @@
 // Two people trade places, either across two nights or within one.
 import time { Date, YearMonth }
 import ./cover { harms_nothing, is_harmless, outcome }
+import ./duty { Duty, is_held }
 import ./night { CallOrder, Night, Place }
-import ./replacement { is_safe_cover }
-import ./roster { Roster, differs_only_in_calls, is_sound }
+import ./roster { Roster, differs_only_in_calls, is_sound, works }
 import ./runs { Run, adds_to_no_long_run, is_run_through, length_decides, run_through, would_work }
-import ./tally { move_keeps_tally, tally, works }
+import ./safety { is_safe_change }
+import ./tally { move_keeps_tally, tally }
 import ./team { PersonId, System }
-
-pub data Duty { person: PersonId, date: Date, place: Place }
 
 // `here` is on the night that's being mended.
 pub data Exchange { here: Duty, there: Duty }
 
 pub fn Exchange.is_within_night(self) -> Bool { @here.date == @there.date }
-
-pub spec fn is_held(duty: Duty, roster: Roster) -> Bool {
-  roster.night(duty.date).order.at(duty.place) == duty.person
-}
 
 spec fn can_move(duty: Duty, to: Date, roster: Roster) -> Bool {
   duty.date.year == to.year
@@ -75,15 +70,6 @@ pub fn Exchange.new_runs(self, roster: Roster) -> List<Run> {
     run_through(roster, @there.person, @here.date, given_up: @there.date),
     run_through(roster, @here.person, @there.date, given_up: @here.date),
   ]
-}
-
-pub fn Duty.can_be_given_up(self, roster: Roster, tonight: Date) -> Bool {
-  claim result
-    == (roster.person(@person) is not none and @date >= tonight and is_held(self, roster))
-
-  // A leaver's last night is under way again if the closing hour is made later that morning.
-  if roster.person(@person) is none { return false }
-  @date >= tonight and roster.night(@date).order.at(@place) == @person
 }
 
 fn is_free(roster: Roster, id: PersonId, date: Date) -> Bool {
@@ -222,7 +208,7 @@ pub fn Exchange.make_as_cover(self, edit roster: Roster, seen: CallOrder, tonigh
   }
 
   claim if result { not works(roster, @here.person, @here.date) }
-  claim is_safe_cover(roster, old roster, tonight)
+  claim is_safe_change(roster, old roster, tonight)
   claim if is_sound(old roster) { is_sound(roster) }
 
   if roster.night(@here.date).order != seen or not @gives_cover(roster) { return false }

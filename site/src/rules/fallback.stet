@@ -1,7 +1,7 @@
 // Finds an off-duty expert for the operator to try, once everyone on call has been rung.
 import time { Date }
-import ./roster { Roster, is_sound }
-import ./tally { tally, works }
+import ./roster { Roster, is_sound, works }
+import ./tally { tally }
 import ./team { Person, SystemId }
 
 spec fn could_be_tried(person: Person, roster: Roster, system: SystemId, date: Date) -> Bool {

@@ -1,11 +1,10 @@
 // Finds the exchanges that would clear a night's flags or cover one place, and puts the best first.
 import time { Date, YearMonth }
 import ./cover { flagged, outcome }
-import ./exchange { Duty, Exchange, can_trade, is_held }
-import ./night { Place }
+import ./duty { Duty, duties, duties_in, is_held }
+import ./exchange { Exchange, can_trade }
 import ./roster { Roster }
 import ./runs { Run }
-import ./tally { dates_of }
 import ./team { System }
 
 pub data Offer {
@@ -100,30 +99,6 @@ pub fn cover_offers(roster: Roster, duty: Duty, tonight: Date) -> List<Offer> {
 
   found.sort_by(offer => offer.rank())
   found
-}
-
-pub fn duties(roster: Roster, date: Date) -> List<Duty> {
-  claim every duty: Duty {
-    result.has(duty) == (duty.date == date and is_held(duty, roster))
-  }
-
-  order = roster.night(date).order
-  Place.all.filter_map(place => order.at(place).map(person => Duty { person, date, place }))
-}
-
-pub fn duties_in(roster: Roster, month: YearMonth) -> List<Duty> {
-  claim every duty: Duty {
-    result.has(duty) == (duty.date.year_month() == month and is_held(duty, roster))
-  }
-
-  in_month = dates_of(month).flat_map(date => duties(roster, date))
-  prove every duty: Duty {
-    if duty.date.year_month() == month and is_held(duty, roster) { in_month.has(duty) }
-  } by {
-    prove dates_of(month)[duty.date.day - 1] == duty.date
-  }
-
-  in_month
 }
 
 spec fn has_pairs(found: [Exchange], heres: [Duty], theres: [Duty], date: Date) -> Bool {

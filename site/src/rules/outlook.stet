@@ -2,10 +2,10 @@
 import time { Date, YearMonth }
 import ./absences { absences }
 import ./cover { flagged, outcome }
-import ./exchange { Duty }
+import ./duty { Duty }
+import ./months { dates_of }
 import ./roster { Roster }
 import ./runs { long_runs }
-import ./tally { dates_of }
 
 pub data Outlook {
   nights_left: Int,

@@ -2,13 +2,12 @@
 import time { Date, YearMonth }
 import ./absences { absences }
 import ./cover { flagged }
-import ./exchange { Duty }
+import ./duty { Duty, duties }
+import ./months { dates_of }
 import ./night { CallOrder, Night }
-import ./offers { duties }
-import ./replacement { is_safe_cover, one_more_cover }
-import ./roster { Roster, differs_only_in_calls, is_sound }
+import ./roster { Roster, differs_only_in_calls, is_sound, works }
+import ./safety { is_safe_change, one_more_change }
 import ./stand_ins { stand_ins }
-import ./tally { dates_of, works }
 import ./team { PersonId, System }
 
 // An absence with no stand-in is uncovered.
@@ -39,7 +38,7 @@ pub type Plan {
   after: Roster,
   tonight: Date,
 }
-  claim is_safe_cover(@after, @before, @tonight)
+  claim is_safe_change(@after, @before, @tonight)
   claim if is_sound(@before) { is_sound(@after) }
   claim are_steps_between(@steps, @before, @after)
   claim every step in @steps { step.absence.date.year_month() == @month }
@@ -51,7 +50,7 @@ pub fn Plan.new(roster: Roster, month: YearMonth, tonight: Date) -> Plan {
   var after = copy roster, steps = List<Step>()
   for at, absence in absences(roster, month, tonight) {
     // The steps so far add up to cover that's safe.
-    invariant is_safe_cover(after, roster, tonight)
+    invariant is_safe_change(after, roster, tonight)
     invariant if is_sound(roster) { is_sound(after) }
     invariant are_steps_between(steps, roster, after)
     invariant steps.map(step => step.absence) == absences(roster, month, tonight)[..at]
@@ -73,14 +72,14 @@ pub fn Plan.new(roster: Roster, month: YearMonth, tonight: Date) -> Plan {
     }
 
     steps.push(Step { absence, stand_in })
-    proof one_more_cover(roster, earlier, after, tonight)
+    proof one_more_change(roster, earlier, after, tonight)
   }
 
   Plan { month, steps, before: roster, after, tonight }
 }
 
 fn give_first_stand_in(edit roster: Roster, absence: Duty, tonight: Date) -> PersonId? {
-  claim is_safe_cover(roster, old roster, tonight)
+  claim is_safe_change(roster, old roster, tonight)
   claim if is_sound(old roster) { is_sound(roster) }
   claim are_steps_between([Step { absence, stand_in: result }], old roster, roster)
   claim if result is some(id) { not works(old roster, id, absence.date) }
@@ -147,11 +146,11 @@ pub fn Plan.accept(self, edit roster: Roster, tonight: Date) -> Bool {
   }
 
   claim if result { are_steps_between(@steps, old roster, roster) }
-  claim is_safe_cover(roster, old roster, tonight)
+  claim is_safe_change(roster, old roster, tonight)
   claim if is_sound(old roster) { is_sound(roster) }
 
   if roster != @before or tonight != @tonight { return false }
-  proof one_more_cover(roster, @before, @after, tonight)
+  proof one_more_change(roster, @before, @after, tonight)
   roster = @after
   true
 }

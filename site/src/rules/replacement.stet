@@ -1,11 +1,11 @@
 // A stand-in takes someone's night, and gives up none.
 import time { Date }
 import ./cover { harms_nothing, is_harmless }
-import ./exchange { Duty }
+import ./duty { Duty }
 import ./night { CallOrder, Night, is_reordering }
-import ./roster { Roster, differs_only_in_calls, is_sound }
+import ./roster { Roster, differs_only_in_calls, is_sound, works }
 import ./runs { adds_to_no_long_run, run_through }
-import ./tally { works }
+import ./safety { is_safe_change }
 import ./team { Person, PersonId }
 
 // `seen` is the night's call order as the lead saw it, and `order` is the one that it will have.
@@ -54,22 +54,6 @@ pub fn Replacement.is_allowed(self, roster: Roster, tonight: Date) -> Bool {
     and is_harmless(roster, @duty.date, @night_after(roster))
 }
 
-// No system is harmed, and no night that's over has changed. Whoever has a new night is on the
-// team, and is neither away on it nor in a run over the limit.
-pub spec fn is_safe_cover(after: Roster, before: Roster, tonight: Date) -> Bool {
-  differs_only_in_calls(after, before)
-    and every date: Date { harms_nothing(before, date, after.night(date)) }
-    and every date: Date { date >= tonight or after.night(date) == before.night(date) }
-    and every date: Date {
-      every id: PersonId {
-        if works(after, id, date) and not works(before, id, date) {
-          before.person(id) is some(person) and not person.is_away(date)
-        }
-      }
-    }
-    and adds_to_no_long_run(after, before)
-}
-
 // The replacement is checked again, since the roster may have changed after it was offered.
 pub fn Replacement.make(self, edit roster: Roster, tonight: Date) -> Bool {
   claim result == @is_allowed(old roster, tonight)
@@ -83,7 +67,7 @@ pub fn Replacement.make(self, edit roster: Roster, tonight: Date) -> Bool {
     date == @duty.date or roster.night(date) == (old roster).night(date)
   }
 
-  claim is_safe_cover(roster, old roster, tonight)
+  claim is_safe_change(roster, old roster, tonight)
   claim if is_sound(old roster) { is_sound(roster) }
 
   // The person is off the night, the stand-in is on it, and nobody else comes or goes.
@@ -97,10 +81,4 @@ pub fn Replacement.make(self, edit roster: Roster, tonight: Date) -> Bool {
   if not @is_allowed(roster, tonight) { return false }
   roster.nights[@duty.date] = @night_after(roster)
   true
-}
-
-// Cover that's safe at each step is safe as a whole.
-pub proof fn one_more_cover(start: Roster, before: Roster, after: Roster, tonight: Date) {
-  require is_safe_cover(before, start, tonight) and is_safe_cover(after, before, tonight)
-  claim is_safe_cover(after, start, tonight)
 }

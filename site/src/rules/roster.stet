@@ -62,6 +62,10 @@ pub fn Roster.night(self, date: Date) -> Night {
   @nights.get(date) else Night {}
 }
 
+pub spec fn works(roster: Roster, person: PersonId, date: Date) -> Bool {
+  roster.night(date).order.has(person)
+}
+
 pub fn Roster.person(self, id: PersonId) -> read Person? {
   claim if result is some(found) { found.id == id and @people.has(found) }
   claim (result is none) == every person in @people { person.id != id }

@@ -1,8 +1,7 @@
 // A run is a person's consecutive nights, in any place and in any month.
 import time { Date }
 import ./night { Night }
-import ./roster { Roster }
-import ./tally { works }
+import ./roster { Roster, works }
 import ./team { PersonId }
 
 pub data Run { key person: PersonId, first: Date, last: Date }

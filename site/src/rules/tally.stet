@@ -1,21 +1,8 @@
 // Counts each person's nights in a month.
 import time { Date, YearMonth }
-import ./roster { Roster, is_sound }
+import ./months { dates_of }
+import ./roster { Roster, is_sound, works }
 import ./team { Person, PersonId }
-
-pub fn dates_of(month: YearMonth) -> List<Date> {
-  claim result.size == time.days_in_month(month.year, month.month)
-  claim every at, date in result {
-    date.year == month.year and date.month == month.month and date.day == at + 1
-  }
-
-  var dates = List<Date>()
-  for day in 1..=time.days_in_month(month.year, month.month) {
-    dates.push(Date { year: month.year, month: month.month, day })
-  }
-
-  dates
-}
 
 pub data Tally {
   nights: Int = 0,
@@ -74,10 +61,6 @@ pub fn people_to_tally(roster: Roster, month: YearMonth) -> List<Person> {
   }
 
   roster.people + roster.leavers.filter(leaver => tally(roster, leaver.id, month).nights > 0)
-}
-
-pub spec fn works(roster: Roster, person: PersonId, date: Date) -> Bool {
-  roster.night(date).order.has(person)
 }
 
 spec fn is_tally_of(total: Tally, roster: Roster, person: PersonId, dates: [Date]) -> Bool {

@@ -13,5 +13,3 @@ test "a holiday with month-end jobs is still one night" {
   expect tally(roster, ana.id, january(31).year_month())
     == Tally { nights: 1, first: 1, month_end: 1, holidays: 1 }
 }
-
-expect dates_of(YearMonth { year: 2028, month: 2 }).size == 29

@@ -1,7 +1,6 @@
 // The screen and the night that are open. Every screen shows that night's month.
 import time { Date }
-import ../rules/exchange { Duty }
-import ../rules/offers { duties }
+import ../rules/duty { Duty, duties }
 import ../rules/team { PersonId }
 import ./store
 

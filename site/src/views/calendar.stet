@@ -2,9 +2,9 @@
 import icons { Icon }
 import time { Date }
 import ../rules/cover
+import ../rules/months { dates_of }
 import ../rules/night { Night, Place }
 import ../rules/runs { long_runs }
-import ../rules/tally { dates_of }
 import ../state/selection
 import ../state/store
 import ./marks { LongRunMark, Marks }

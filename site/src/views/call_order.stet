@@ -3,7 +3,7 @@ import time { Date }
 import extra/sortable { Sortable }
 import widgets/menus
 import ../rules/cover
-import ../rules/exchange { Duty }
+import ../rules/duty { Duty }
 import ../rules/night { Place }
 import ../rules/tally { tally }
 import ../rules/team { Person, PersonId }

@@ -4,9 +4,9 @@ import time { Date, YearMonth }
 import extra/data_table { Column }
 import ../rules/cover
 import ../rules/fallback { someone_to_try }
+import ../rules/months { dates_of }
 import ../rules/night { Place }
 import ../rules/roster { Roster }
-import ../rules/tally { dates_of }
 import ../rules/team { System }
 import ../state/clock
 import ../state/store

@@ -3,7 +3,7 @@ import fields
 import time { Date, YearMonth }
 import extra/data_table { Column }
 import ../rules/cover
-import ../rules/tally { dates_of }
+import ../rules/months { dates_of }
 import ../rules/team { System, SystemId }
 import ../state/selection
 import ../state/store

@@ -1,7 +1,8 @@
 // The exchanges that would clear a night's flags.
 import time { Date }
 import widgets/toasts
-import ../rules/exchange { Duty, Exchange }
+import ../rules/duty { Duty }
+import ../rules/exchange { Exchange }
 import ../rules/offers { Offer, offers }
 import ../rules/team { PersonId }
 import ../state/store

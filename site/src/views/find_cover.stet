@@ -1,7 +1,8 @@
 // Who could take one person's place on a night.
 import icons { Icon }
 import widgets/toasts
-import ../rules/exchange { Duty, Exchange }
+import ../rules/duty { Duty }
+import ../rules/exchange { Exchange }
 import ../rules/night { CallOrder }
 import ../rules/offers { cover_offers }
 import ../rules/replacement { Obstacle, Replacement }

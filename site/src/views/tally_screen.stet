@@ -1,8 +1,9 @@
 // How the month's nights are shared among the team.
 import fields
 import extra/data_table
+import ../rules/months { dates_of }
 import ../rules/night { Place }
-import ../rules/tally { Tally, dates_of, people_to_tally, tally }
+import ../rules/tally { Tally, people_to_tally, tally }
 import ../rules/team { PersonId }
 import ../state/selection
 import ../state/store
