@@ -6,21 +6,21 @@ import widgets/shortcuts { Command }
 import widgets/tabs
 import widgets/toasts
 import widgets/tooltips
+import ./rules/cover/plan { Plan }
+import ./rules/cover/replacement { Replacement }
 import ./rules/draft
 import ./rules/exchange { Exchange }
-import ./rules/plan { Plan }
-import ./rules/replacement { Replacement }
 import ./rules/roster { Roster }
 import ./state/clock
 import ./state/selection { Screen }
 import ./state/store
 import ./views/backups { BackupButton, BackupDialog, Notices }
 import ./views/plan_dialog { PlanDialog }
+import ./views/roster_screen { RosterScreen }
 import ./views/sheets_screen { SheetsScreen }
+import ./views/systems_screen { SystemsScreen }
 import ./views/tally_screen { TallyScreen }
 import ./views/team_screen { TeamScreen }
-import ./views/systems_screen { SystemsScreen }
-import ./views/roster_screen { RosterScreen }
 
 // No screen removes a person or a system, or replaces the roster, without asking.
 claim before Roster.remove_person(_, _, _) { dialog.confirm returned true }

@@ -1,7 +1,7 @@
 // Fills a month's empty places, a night at a time. Each night gets the best people that are left
 // for it, which needn't add up to the best month.
 import time { Date, YearMonth }
-import ./cover { flagged, outcome }
+import ./flags { flagged, outcome }
 import ./lineup {
   Caller, Lineup, Need, best_lineup, flags_with, is_no_better, is_taken_from, is_unbeaten,
 }

@@ -1,9 +1,9 @@
 import random
-import ./cover { flagged }
 import ./fixtures {
   ana, bruno, carla, davi, id_of, january, march, put_on_call, roster_with, send_away, starred_team,
   trainee,
 }
+import ./flags { flagged }
 import ./team { Leave, Person, System, SystemId }
 
 const month = YearMonth { year: 2027, month: 1 }

@@ -1,7 +1,7 @@
 // Two people trade places, either across two nights or within one.
 import time { Date, YearMonth }
-import ./cover { harms_nothing, is_harmless, outcome }
 import ./duty { Duty, is_held }
+import ./flags { harms_nothing, is_harmless, outcome }
 import ./night { CallOrder, Night, Place }
 import ./roster { Roster, differs_only_in_calls, is_sound, works }
 import ./runs { Run, adds_to_no_long_run, is_run_through, length_decides, run_through, would_work }

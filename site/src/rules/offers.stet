@@ -1,8 +1,8 @@
 // Finds the exchanges that would clear a night's flags or cover one place, and puts the best first.
 import time { Date, YearMonth }
-import ./cover { flagged, outcome }
 import ./duty { Duty, duties, duties_in, is_held }
 import ./exchange { Exchange, can_trade }
+import ./flags { flagged, outcome }
 import ./roster { Roster }
 import ./runs { Run }
 import ./team { System }

@@ -1,8 +1,8 @@
 // What still needs attention in a month. Nights that are over are left out.
 import time { Date, YearMonth }
-import ./absences { absences }
-import ./cover { flagged, outcome }
+import ./cover/absences { absences }
 import ./duty { Duty }
+import ./flags { flagged, outcome }
 import ./months { dates_of }
 import ./roster { Roster }
 import ./runs { long_runs }

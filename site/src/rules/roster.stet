@@ -1,7 +1,7 @@
 // All that the support lead has entered.
 import json { Json }
 import time { Date }
-import ./cover { flagged }
+import ./flags { flagged }
 import ./hours { Hours }
 import ./night { Night, Place }
 import ./team { Person, PersonId, RunLimit, System, SystemId, unsaved_id }

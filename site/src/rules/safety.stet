@@ -1,6 +1,6 @@
 // What an exchange, a stand-in and a plan all promise.
 import time { Date }
-import ./cover { harms_nothing }
+import ./flags { harms_nothing }
 import ./roster { Roster, differs_only_in_calls, works }
 import ./runs { adds_to_no_long_run }
 import ./team { PersonId }

@@ -4,13 +4,13 @@ import storage
 import time { Date, YearMonth }
 import extra/undo
 import ../rules/backup { read_roster }
+import ../rules/cover/plan { Plan }
+import ../rules/cover/replacement { Replacement }
 import ../rules/draft
 import ../rules/example { example_roster }
 import ../rules/exchange { Exchange }
 import ../rules/hours { Hours }
 import ../rules/night { CallOrder, Night, Place }
-import ../rules/plan { Plan }
-import ../rules/replacement { Replacement }
 import ../rules/roster { Roster }
 import ../rules/team { Person, PersonId }
 import ./clock

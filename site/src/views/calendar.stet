@@ -1,7 +1,7 @@
 // The month at a glance, with each night's call order and flags.
 import icons { Icon }
 import time { Date }
-import ../rules/cover
+import ../rules/flags
 import ../rules/months { dates_of }
 import ../rules/night { Night, Place }
 import ../rules/runs { long_runs }
@@ -50,7 +50,7 @@ pub view Calendar() {
 
 view Day(date: Date) {
   live night = store.current.night(date)
-  live flagged = cover.flagged(store.current, date, @night)
+  live flagged = flags.flagged(store.current, date, @night)
 
   <button
     class="plain day"

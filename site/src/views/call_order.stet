@@ -2,8 +2,8 @@
 import time { Date }
 import extra/sortable { Sortable }
 import widgets/menus
-import ../rules/cover
 import ../rules/duty { Duty }
+import ../rules/flags
 import ../rules/night { Place }
 import ../rules/tally { tally }
 import ../rules/team { Person, PersonId }
@@ -102,7 +102,7 @@ view Who(person: Person, date: Date) {
 // How busy the person's month is, and how the night would stand if they were chosen.
 view Forecast(person: PersonId, date: Date, place: Place) {
   live night = store.current.night(date).placing(person, place)
-  live flags = cover.flagged(store.current, date, @night).size
+  live flags = flags.flagged(store.current, date, @night).size
 
   <small class="muted">
     {tally(store.current, person, date.year_month()).nights.with_noun("night", "nights")}

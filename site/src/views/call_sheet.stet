@@ -2,8 +2,8 @@
 import fields
 import time { Date, YearMonth }
 import extra/data_table { Column }
-import ../rules/cover
 import ../rules/fallback { someone_to_try }
+import ../rules/flags
 import ../rules/months { dates_of }
 import ../rules/night { Place }
 import ../rules/roster { Roster }
@@ -92,7 +92,7 @@ view Contact(system: System, date: Date, place: Place) {
 }
 
 view FirstExpert(system: System, date: Date) {
-  outcome = cover.outcome(store.current, system, date, store.current.night(date))
+  outcome = flags.outcome(store.current, system, date, store.current.night(date))
 
   <span class.flagged={outcome.is_flagged()}>
     if outcome.is_flagged() {

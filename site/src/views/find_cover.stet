@@ -1,12 +1,12 @@
 // Who could take one person's place on a night.
 import icons { Icon }
 import widgets/toasts
+import ../rules/cover/replacement { Obstacle, Replacement }
+import ../rules/cover/stand_ins { StandIn, ruled_out, stand_ins }
 import ../rules/duty { Duty }
 import ../rules/exchange { Exchange }
 import ../rules/night { CallOrder }
 import ../rules/offers { cover_offers }
-import ../rules/replacement { Obstacle, Replacement }
-import ../rules/stand_ins { StandIn, ruled_out, stand_ins }
 import ../rules/team { PersonId }
 import ../state/selection
 import ../state/store

@@ -1,8 +1,8 @@
 // The walk down one night's call order, drawn to scale for each system.
 import icons { Icon }
 import time { Date }
-import ../rules/cover
 import ../rules/escalation { Outcome }
+import ../rules/flags
 import ../rules/team { Person, System }
 import ../state/store
 import ./words
@@ -36,7 +36,7 @@ pub view Rungs(date: Date, systems: [System]) {
     for system in systems {
       <Rung
         name={system.name}
-        outcome={cover.outcome(store.current, system, date, @night)}
+        outcome={flags.outcome(store.current, system, date, @night)}
         span={@span}
       />
     }

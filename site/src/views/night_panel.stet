@@ -1,19 +1,19 @@
 // The night that's open.
 import time { Date }
+import ../rules/flags
 import ../rules/night { Night }
 import ../rules/runs { long_runs }
 import ../state/selection
 import ../state/store
 import ./call_order { CallOrderEditor }
-import ./ladder { Ladder, Rungs }
 import ./exchanges { Exchanges }
 import ./find_cover { FindCover }
-import ../rules/cover
+import ./ladder { Ladder, Rungs }
 import ./words
 
 pub view NightPanel(date: Date) {
   live night = store.current.night(date)
-  live flagged = cover.flagged(store.current, date, @night)
+  live flagged = flags.flagged(store.current, date, @night)
   live in_time = store.current.systems.filter(system => not @flagged.has(system))
   live can_mend = date >= store.tonight and not @night.order.is_empty() and not @flagged.is_empty()
 

@@ -3,7 +3,7 @@ import fields
 import extra/data_table
 import widgets/dialog
 import widgets/toasts
-import ../rules/plan { Plan, Step }
+import ../rules/cover/plan { Plan, Step }
 import ../rules/roster { Roster }
 import ../state/selection
 import ../state/store

@@ -5,8 +5,8 @@ import ../rules/outlook { Outlook, has_month_end, outlook }
 import ../state/selection
 import ../state/store
 import ./calendar { Calendar }
-import ./coverage { Coverage }
 import ./first_steps { FirstSteps }
+import ./grid { Grid }
 import ./month_heading { MonthHeading }
 import ./night_panel { NightPanel }
 import ./plan_dialog { PlanButton }
@@ -36,7 +36,7 @@ pub view RosterScreen() {
       <Calendar/>
     </section>
     <NightPanel date={selection.date}/>
-    <Coverage/>
+    <Grid/>
   </div>
 }
 

@@ -1,9 +1,9 @@
-.coverage { padding: 0.8rem 1rem; border: 1px solid var(--border); border-radius: 12px; background: var(--card); }
+.calls-grid { padding: 0.8rem 1rem; border: 1px solid var(--border); border-radius: 12px; background: var(--card); }
 h3 { margin-bottom: 0.3rem; font-size: 0.9rem; }
 
-.coverage :global(table) { width: 100%; min-width: 42rem; table-layout: fixed; }
-.coverage :global(th), .coverage :global(td) { height: auto; padding: 1px; border: none; background: var(--card); box-shadow: none; font-size: 0.7rem; text-align: center; }
-.coverage :global(tr > :first-child) { width: 7rem; font-size: 0.8rem; line-height: 1.15; text-align: start; white-space: normal; overflow-wrap: anywhere; }
+.calls-grid :global(table) { width: 100%; min-width: 42rem; table-layout: fixed; }
+.calls-grid :global(th), .calls-grid :global(td) { height: auto; padding: 1px; border: none; background: var(--card); box-shadow: none; font-size: 0.7rem; text-align: center; }
+.calls-grid :global(tr > :first-child) { width: 7rem; font-size: 0.8rem; line-height: 1.15; text-align: start; white-space: normal; overflow-wrap: anywhere; }
 
 .square {
   --depth: 12%;

@@ -1,4 +1,4 @@
-import ./fixtures { id_of, march, put_on_call, send_away, starred_team }
+import ../fixtures { id_of, march, put_on_call, send_away, starred_team }
 
 // Carla's wait is too long for her to be called before Ana.
 fn start() -> Roster {

@@ -1,7 +1,7 @@
 // An absence is a place, from tonight on, that's held by a team member who's away that night.
 import time { Date, YearMonth }
-import ./duty { Duty, duties_in, is_held }
-import ./roster { Roster }
+import ../duty { Duty, duties_in, is_held }
+import ../roster { Roster }
 
 // They come by date, and then in call order.
 pub fn absences(roster: Roster, month: YearMonth, tonight: Date) -> List<Duty> {

@@ -1,6 +1,6 @@
-import ./fixtures { drawn_week, march, put_on_call, send_away, starred_team }
-import ./night { Place }
-import ./team { SystemId }
+import ../fixtures { drawn_week, march, put_on_call, send_away, starred_team }
+import ../night { Place }
+import ../team { SystemId }
 
 const month = march(1).year_month()
 

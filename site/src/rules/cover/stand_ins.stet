@@ -1,13 +1,13 @@
 // Finds who could stand in for someone, and says why the rest of the team can't.
 import time { Date }
-import ./cover { flagged, harms_nothing, is_harmless }
-import ./duty { Duty }
-import ./night { CallOrder, Night, Place, is_reordering }
+import ../duty { Duty }
+import ../flags { flagged, harms_nothing, is_harmless }
+import ../night { CallOrder, Night, Place, is_reordering }
+import ../roster { Roster, is_sound, works }
+import ../runs { run_through }
+import ../tally { tally }
+import ../team { Person, PersonId, System }
 import ./replacement { Obstacle, Replacement, can_stand_in, personal_obstacle }
-import ./roster { Roster, is_sound, works }
-import ./runs { run_through }
-import ./tally { tally }
-import ./team { Person, PersonId, System }
 
 pub data StandIn {
   replacement: Replacement,

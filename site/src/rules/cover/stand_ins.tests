@@ -1,5 +1,5 @@
-import ./duty { duties }
-import ./fixtures { drawn_week, march }
+import ../duty { duties }
+import ../fixtures { drawn_week, march }
 
 // This model is written from the rules' words, and shares no helper with the code. It gives the
 // minutes to each system's expert.

@@ -1,12 +1,12 @@
 // A stand-in takes someone's night, and gives up none.
 import time { Date }
-import ./cover { harms_nothing, is_harmless }
-import ./duty { Duty }
-import ./night { CallOrder, Night, is_reordering }
-import ./roster { Roster, differs_only_in_calls, is_sound, works }
-import ./runs { adds_to_no_long_run, run_through }
-import ./safety { is_safe_change }
-import ./team { Person, PersonId }
+import ../duty { Duty }
+import ../flags { harms_nothing, is_harmless }
+import ../night { CallOrder, Night, is_reordering }
+import ../roster { Roster, differs_only_in_calls, is_sound, works }
+import ../runs { adds_to_no_long_run, run_through }
+import ../safety { is_safe_change }
+import ../team { Person, PersonId }
 
 // `seen` is the night's call order as the lead saw it, and `order` is the one that it will have.
 pub data Replacement { duty: Duty, stand_in: PersonId, seen: CallOrder, order: CallOrder }

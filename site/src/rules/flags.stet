@@ -1,4 +1,4 @@
-// Checks each system against a night of the roster.
+// Which systems a night leaves flagged, and whether a change to it would harm any.
 import time { Date }
 import ./escalation { Outcome, Reach, first_expert }
 import ./night { Night, Place }

@@ -1,5 +1,5 @@
-import ./fixtures { march, put_on_call, send_away, starred_team }
-import ./night { Place }
+import ../fixtures { march, put_on_call, send_away, starred_team }
+import ../night { Place }
 
 fn places(roster: Roster, tonight: Int) -> List<(Int, Place)> {
   absences(roster, march(1).year_month(), march(tonight)).map(it => (it.date.day, it.place))

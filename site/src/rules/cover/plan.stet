@@ -1,14 +1,14 @@
 // Covers all of a month's absences on a copy of the roster, for the lead to accept or cancel.
 import time { Date, YearMonth }
+import ../duty { Duty, duties }
+import ../flags { flagged }
+import ../months { dates_of }
+import ../night { CallOrder, Night }
+import ../roster { Roster, differs_only_in_calls, is_sound, works }
+import ../safety { is_safe_change, one_more_change }
+import ../team { PersonId, System }
 import ./absences { absences }
-import ./cover { flagged }
-import ./duty { Duty, duties }
-import ./months { dates_of }
-import ./night { CallOrder, Night }
-import ./roster { Roster, differs_only_in_calls, is_sound, works }
-import ./safety { is_safe_change, one_more_change }
 import ./stand_ins { stand_ins }
-import ./team { PersonId, System }
 
 // An absence with no stand-in is uncovered.
 pub data Step { key absence: Duty, stand_in: PersonId? }

@@ -2,7 +2,7 @@
 import fields
 import time { Date, YearMonth }
 import extra/data_table { Column }
-import ../rules/cover
+import ../rules/flags
 import ../rules/months { dates_of }
 import ../rules/team { System, SystemId }
 import ../state/selection
@@ -19,11 +19,11 @@ fn columns_for(month: YearMonth) -> List<Column> {
   [data_table.column("name", "System", sortable: false)] + nights
 }
 
-pub view Coverage() {
+pub view Grid() {
   live rows = store.current.systems.map(system => Row { id: Int(system.id), name: system.name })
   live table = data_table.table(@rows, row => "{row.id}", columns_for(selection.month), every_row)
 
-  <section class="coverage">
+  <section class="calls-grid">
     <h3>"Unanswered calls before an expert"</h3>
     <data_table.Table
       table={@table}
@@ -52,7 +52,7 @@ pub view Coverage() {
 // The keyboard skips these, since the calendar opens the same nights.
 view Square(system: System, date: Date) {
   live night = store.current.night(date)
-  live outcome = cover.outcome(store.current, system, date, @night)
+  live outcome = flags.outcome(store.current, system, date, @night)
   live story = "{system.name}, {words.day(date)}: {words.reach(@outcome, store.current)}. {words.verdict(@outcome)}."
 
   <button

@@ -6,16 +6,16 @@ import ./pages { open_with }
 with test_tabs
 
 fn calls_in_row(tab: BrowserTab, row: Int) -> Text {
-  tab.texts(css(".coverage tbody button"))[row * 31..(row + 1) * 31].join("")
+  tab.texts(css(".calls-grid tbody button"))[row * 31..(row + 1) * 31].join("")
 }
 
 test "the grid has the unanswered calls for every system and night" {
   tab = open_tab("/")
-  expect tab.count(css(".coverage tbody button")) == 6 * 31
+  expect tab.count(css(".calls-grid tbody button")) == 6 * 31
   expect calls_in_row(tab, 0) == "1000200000×00000000000000000000"
   expect calls_in_row(tab, 2) == "×011202011×02011002011002011002"
-  expect tab.texts(css(".coverage button[data-verdict=late]")) == ["1", "2", "1"]
-  expect tab.count(css(".coverage button[data-verdict=no_expert]")) == 4
+  expect tab.texts(css(".calls-grid button[data-verdict=late]")) == ["1", "2", "1"]
+  expect tab.count(css(".calls-grid button[data-verdict=no_expert]")) == 4
 }
 
 test "a square opens its night" {
@@ -27,8 +27,8 @@ test "a square opens its night" {
 test "the grid's columns are the nights of the month that's open" {
   tab = open_tab("/")
   tab.click("Next month")
-  expect tab.texts(css(".coverage thead th"))[1..] == List.filled_by(30, at => "{at + 1}")
-  expect tab.count(css(".coverage button[data-verdict=no_expert]")) == 6 * 30
+  expect tab.texts(css(".calls-grid thead th"))[1..] == List.filled_by(30, at => "{at + 1}")
+  expect tab.count(css(".calls-grid button[data-verdict=no_expert]")) == 6 * 30
 }
 
 test "no system's name is cut short, on a desktop or a phone" {
@@ -43,7 +43,7 @@ test "no system's name is cut short, on a desktop or a phone" {
     tab.resize(width, 800)
     for row in 1..=4 {
       expect not tab.overflows_horizontally(
-        css(".coverage tbody tr:nth-child({row}) > :first-child")
+        css(".calls-grid tbody tr:nth-child({row}) > :first-child")
       )
     }
   }
