@@ -1,13 +1,13 @@
 // Two people trade places, either across two nights or within one.
 import time { Date, YearMonth }
 import ./duty { Duty, is_held }
-import ./flags { harms_nothing, is_harmless, outcome }
+import ./flags { harms_nothing, is_harmless }
 import ./night { CallOrder, Night, Place }
-import ./roster { Roster, differs_only_in_calls, is_sound, works }
+import ./roster { Roster, is_sound, works }
 import ./runs { Run, adds_to_no_long_run, is_run_through, length_decides, run_through, would_work }
 import ./safety { is_safe_change }
 import ./tally { move_keeps_tally, tally }
-import ./team { PersonId, System }
+import ./team { PersonId }
 
 // `here` is on the night that's being mended.
 pub data Exchange { here: Duty, there: Duty }
@@ -105,58 +105,21 @@ pub fn Exchange.is_allowed(self, roster: Roster, tonight: Date) -> Bool {
   @is_harmless_on(roster, @here.date) and @is_harmless_on(roster, @there.date)
 }
 
-spec fn is_flagged(roster: Roster, system: System, date: Date) -> Bool {
-  outcome(roster, system, date, roster.night(date)).is_flagged()
+// Each of the two people has the other's place, and every other place keeps its holder.
+spec fn is_traded(after: Roster, before: Roster, exchange: Exchange) -> Bool {
+  every date: Date {
+    every place: Place {
+      after.night(date).order.at(place) == holder_after(exchange, before, date, place)
+    }
+  }
 }
 
 // The exchange is checked again, since the roster may have changed after it was offered.
 pub fn Exchange.make(self, edit roster: Roster, tonight: Date) -> Bool {
   claim result == @is_allowed(old roster, tonight)
-  claim if not result { identical(roster, old roster) }
-  claim if result {
-    roster.night(@here.date).order.at(@here.place) == @there.person
-  }
-
-  claim if result {
-    roster.night(@there.date).order.at(@there.place) == @here.person
-  }
-
-  // Every other place keeps its holder.
-  claim every date: Date {
-    every place: Place {
-      (date, place) == (@here.date, @here.place)
-        or (date, place) == (@there.date, @there.place)
-        or roster.night(date).order.at(place) == (old roster).night(date).order.at(place)
-    }
-  }
-
-  claim differs_only_in_calls(roster, old roster)
+  claim if result { is_traded(roster, old roster, self) } else { identical(roster, old roster) }
+  claim is_safe_change(roster, old roster, tonight)
   claim if is_sound(old roster) { is_sound(roster) }
-  claim adds_to_no_long_run(roster, old roster)
-
-  // Whoever gains a night is on the team, and isn't away on it.
-  claim every date: Date {
-    every id: PersonId {
-      if works(roster, id, date) and not works(old roster, id, date) {
-        roster.person(id) is some(person) and not person.is_away(date)
-      }
-    }
-  }
-
-  // A system that's already late gets no later, and doesn't lose its expert.
-  claim every date: Date { harms_nothing(old roster, date, roster.night(date)) }
-
-  // It never raises a flag, for any system on any night.
-  claim every date: Date {
-    every system in roster.systems {
-      if is_flagged(roster, system, date) { is_flagged(old roster, system, date) }
-    }
-  }
-
-  // It never changes a night that's over.
-  claim every date: Date {
-    if date < tonight { roster.night(date) == (old roster).night(date) }
-  }
 
   // Nobody gains or loses a night in any month.
   claim every person: PersonId {
@@ -198,18 +161,10 @@ pub fn Exchange.make_as_cover(self, edit roster: Roster, seen: CallOrder, tonigh
     == (@is_allowed(old roster, tonight)
       and @gives_cover(old roster)
       and (old roster).night(@here.date).order == seen)
-  claim if not result { identical(roster, old roster) }
-  claim if result {
-    every date: Date {
-      every place: Place {
-        roster.night(date).order.at(place) == holder_after(self, old roster, date, place)
-      }
-    }
-  }
-
-  claim if result { not works(roster, @here.person, @here.date) }
+  claim if result { is_traded(roster, old roster, self) } else { identical(roster, old roster) }
   claim is_safe_change(roster, old roster, tonight)
   claim if is_sound(old roster) { is_sound(roster) }
+  claim if result { not works(roster, @here.person, @here.date) }
 
   if roster.night(@here.date).order != seen or not @gives_cover(roster) { return false }
   @make(edit roster, tonight)

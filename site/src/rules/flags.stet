@@ -1,7 +1,7 @@
 // Which systems a night leaves flagged, and whether a change to it would harm any.
 import time { Date }
 import ./escalation { Outcome, Reach, first_expert }
-import ./night { Night, Place }
+import ./night { CallOrder, Night, Place }
 import ./roster { Roster }
 import ./team { Person, System }
 
@@ -108,4 +108,12 @@ pub fn is_harmless(roster: Roster, date: Date, after: Night) -> Bool {
     earlier = outcome_among(called_before, system, date, before)
     outcome_among(called_after, system, date, after).is_no_worse_than(earlier)
   })
+}
+
+// A new flag always counts as harm.
+pub proof fn harmless_raises_no_flag(roster: Roster, date: Date, order: CallOrder) {
+  spec before = roster.night(date)
+  spec after = Night { ..before, order }
+  require harms_nothing(roster, date, after)
+  claim every system in flagged(roster, date, after) { flagged(roster, date, before).has(system) }
 }
