@@ -8,8 +8,8 @@ import widgets/toasts
 import widgets/tooltips
 import ./rules/cover/plan { Plan }
 import ./rules/cover/replacement { Replacement }
-import ./rules/draft
 import ./rules/exchange { Exchange }
+import ./rules/filling/month { fill_month }
 import ./rules/roster { Roster }
 import ./state/clock
 import ./state/selection { Screen }
@@ -33,7 +33,7 @@ spec fn is_tonight(night: Date, roster: Roster) -> Bool {
 }
 
 // These rules leave alone the nights before the one that they're given, so it mustn't be stale.
-claim before draft.fill_month(roster, _, night) { is_tonight(night, roster) }
+claim before fill_month(roster, _, night) { is_tonight(night, roster) }
 claim before Exchange.make(_, roster, night) { is_tonight(night, roster) }
 claim before Replacement.make(_, roster, night) { is_tonight(night, roster) }
 claim before Plan.accept(_, roster, night) { is_tonight(night, roster) }

@@ -88,6 +88,34 @@ pub fn run_through(roster: Roster, person: PersonId, date: Date, given_up: Date?
   Run { person, first, last }
 }
 
+pub spec fn works_after(roster: Roster, person: PersonId, date: Date, days: Int) -> Bool {
+  date.plus_days(days) is some(other) and works(roster, person, other)
+}
+
+// The date would be the last, the middle or the first of three.
+pub spec fn makes_three_in_a_row(roster: Roster, person: PersonId, date: Date) -> Bool {
+  (works_after(roster, person, date, -2) and works_after(roster, person, date, -1))
+    or (works_after(roster, person, date, -1) and works_after(roster, person, date, 1))
+    or (works_after(roster, person, date, 1) and works_after(roster, person, date, 2))
+}
+
+// How long the run would be, if the person had this night.
+pub fn nights_in_a_row(roster: Roster, person: PersonId, date: Date) -> Int {
+  claim result == run_through(roster, person, date).nights()
+  claim (result >= 2)
+    == (works_after(roster, person, date, -1) or works_after(roster, person, date, 1))
+  claim (result >= 3) == makes_three_in_a_row(roster, person, date)
+
+  run = run_through(roster, person, date)
+  spec before = date.day_number() - run.first.day_number()
+  spec after = run.last.day_number() - date.day_number()
+  prove (before >= 1) == works_after(roster, person, date, -1)
+  prove (after >= 1) == works_after(roster, person, date, 1)
+  prove (before >= 2) == (before >= 1 and works_after(roster, person, date, -2))
+  prove (after >= 2) == (after >= 1 and works_after(roster, person, date, 2))
+  run.nights()
+}
+
 // The runs over the limit that this night lies in.
 pub fn long_runs(roster: Roster, date: Date) -> List<Run> {
   claim every run in result { is_run_through(run, roster, date, none) }

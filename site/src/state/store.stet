@@ -6,9 +6,9 @@ import extra/undo
 import ../rules/backup { read_roster }
 import ../rules/cover/plan { Plan }
 import ../rules/cover/replacement { Replacement }
-import ../rules/draft
 import ../rules/example { example_roster }
 import ../rules/exchange { Exchange }
+import ../rules/filling/month as filling
 import ../rules/hours { Hours }
 import ../rules/night { CallOrder, Night, Place }
 import ../rules/roster { Roster }
@@ -97,7 +97,7 @@ pub fn make_exchange(exchange: Exchange) -> Bool {
 
 // Returns whether any place was filled.
 pub fn fill_month(month: YearMonth) -> Bool {
-  change_from_tonight((roster, earliest) => draft.fill_month(edit roster, month, earliest))
+  change_from_tonight((roster, earliest) => filling.fill_month(edit roster, month, earliest))
 }
 
 pub fn remove_person(seen: Person) {

@@ -1,6 +1,6 @@
 import icons { Icon }
 import widgets/toasts
-import ../rules/draft { is_held_back_by_limit }
+import ../rules/filling/month { is_held_back_by_limit }
 import ../rules/outlook { Outlook, has_month_end, outlook }
 import ../state/selection
 import ../state/store

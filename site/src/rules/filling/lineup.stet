@@ -1,5 +1,5 @@
 // Finds the best three callers for a night, out of every choice and order.
-import ./team { Limit, PersonId }
+import ../team { Limit, PersonId }
 
 // A system, by its position in the roster, and how soon it needs an expert on this night.
 pub data Need { system: Size, limit: Limit }
@@ -11,7 +11,7 @@ pub data Caller {
   // For each system, whether they can fix it on this night.
   fixes: List<Bool> = [],
   // These three are only set for someone whom filling would add.
-  is_overworked: Bool = false,
+  is_third_night: Bool = false,
   load: Size = 0,
   first_calls: Int = 0,
 }
@@ -25,12 +25,14 @@ pub fn Caller.misses(self, need: Need, rung_at: Int) -> Bool {
 fn Caller.is_same_person(self, other: Caller) -> Bool { @id is not none and @id == other.id }
 
 // Lower is better, and an earlier field outweighs the later ones.
-pub data Rank { overworked: Int, flags: Int, load: Int, first_calls: Int }
+pub data Rank { third_nights: Int, flags: Int, load: Int, first_calls: Int }
 pub Rank is Ordered
 
 fn rank(first: Caller, second: Caller, third: Caller, flags: Int) -> Rank {
   Rank {
-    overworked: Int(first.is_overworked) + Int(second.is_overworked) + Int(third.is_overworked),
+    third_nights: Int(first.is_third_night)
+      + Int(second.is_third_night)
+      + Int(third.is_third_night),
     flags,
     load: Int(first.load) + second.load + third.load,
     first_calls: first.first_calls,
@@ -98,7 +100,7 @@ pub spec fn is_taken_from(
 // A made-up third call, with all the skills of the real ones and the lightest of their loads.
 fn ideal(thirds: [Caller], systems: Size) -> Caller {
   claim every third in thirds {
-    result.load <= third.load and (third.is_overworked or not result.is_overworked)
+    result.load <= third.load and (third.is_third_night or not result.is_third_night)
   }
 
   claim every third in thirds {
@@ -110,7 +112,7 @@ fn ideal(thirds: [Caller], systems: Size) -> Caller {
   Caller {
     id: none,
     fixes: List.filled_by(systems, system => thirds.any(third => third.can_fix(system))),
-    is_overworked: thirds.all(third => third.is_overworked),
+    is_third_night: thirds.all(third => third.is_third_night),
     load: thirds.map(third => third.load).min() else 0,
   }
 }

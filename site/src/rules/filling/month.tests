@@ -1,10 +1,12 @@
 import random
-import ./fixtures {
+import ../fixtures {
   ana, bruno, carla, davi, id_of, january, march, put_on_call, roster_with, send_away, starred_team,
   trainee,
 }
-import ./flags { flagged }
-import ./team { Leave, Person, System, SystemId }
+import ../flags { flagged }
+import ../night { Place }
+import ../tally { tally }
+import ../team { Leave, Person, System, SystemId }
 
 const month = YearMonth { year: 2027, month: 1 }
 
