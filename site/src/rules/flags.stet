@@ -114,6 +114,8 @@ pub fn is_harmless(roster: Roster, date: Date, after: Night) -> Bool {
 pub proof fn harmless_raises_no_flag(roster: Roster, date: Date, order: CallOrder) {
   spec before = roster.night(date)
   spec after = Night { ..before, order }
+
   require harms_nothing(roster, date, after)
+
   claim every system in flagged(roster, date, after) { flagged(roster, date, before).has(system) }
 }

@@ -5,7 +5,7 @@ import ../roster { Roster, works }
 import ../runs { makes_three_in_a_row, nights_in_a_row, run_through, works_after }
 import ../tally { tally }
 import ../team { Person, PersonId }
-import ./lineup { Caller }
+import ./choices { Caller, Candidate }
 
 // A night that's next to another of the same person's weighs this many nights more.
 const back_to_back_weight = 3
@@ -22,27 +22,20 @@ pub spec fn is_rested(roster: Roster, id: PersonId, date: Date) -> Bool {
   not makes_three_in_a_row(roster, id, date) and (roster.run_limit > 1 or not is_next_to_another)
 }
 
-// The caller has the wait and the skills of whoever they stand for.
-pub spec fn is_true_to(caller: Caller, roster: Roster, date: Date) -> Bool {
-  real = caller_for(roster, caller.id, date)
-  caller.wait == real.wait and caller.fixes == real.fixes
-}
-
 // They could all be added to the night, and include everyone who's free and rested.
-pub spec fn are_candidates(free: [Caller], roster: Roster, date: Date) -> Bool {
-  every caller in free {
-    caller.id is some(id)
-      and is_available(roster.people, id, date)
-      and not works(roster, id, date)
-      and run_through(roster, id, date).nights() <= roster.run_limit
-      and caller.is_third_night == makes_three_in_a_row(roster, id, date)
-      and is_true_to(caller, roster, date)
+pub spec fn are_candidates(free: [Candidate], roster: Roster, date: Date) -> Bool {
+  every it in free {
+    is_available(roster.people, it.id, date)
+      and not works(roster, it.id, date)
+      and run_through(roster, it.id, date).nights() <= roster.run_limit
+      and it.is_third_night == makes_three_in_a_row(roster, it.id, date)
+      and it.caller == caller_for(roster, it.id, date)
   }
     and every id: PersonId {
       if is_available(roster.people, id, date)
           and is_rested(roster, id, date)
           and not works(roster, id, date) {
-        any caller in free { caller.id == id }
+        any it in free { it.id == id }
       }
     }
 }
@@ -52,7 +45,7 @@ fn is_free(person: Person, order: CallOrder, date: Date) -> Bool {
   not person.is_shadowing and not person.is_away(date) and not order.has(person.id)
 }
 
-pub fn candidates(roster: Roster, date: Date) -> List<Caller> {
+pub fn candidates(roster: Roster, date: Date) -> List<Candidate> {
   claim are_candidates(result, roster, date)
 
   order = roster.night(date).order
@@ -61,8 +54,9 @@ pub fn candidates(roster: Roster, date: Date) -> List<Caller> {
     in_a_row = nights_in_a_row(roster, person.id, date)
     if in_a_row > roster.run_limit { return none }
     so_far = tally(roster, person.id, date.year_month())
-    Caller {
-      ..caller_for(roster, person.id, date),
+    Candidate {
+      id: person.id,
+      caller: caller_for(roster, person.id, date),
       is_third_night: in_a_row >= 3,
       load: so_far.nights + (in_a_row - 1) * back_to_back_weight,
       first_calls: so_far.first,
@@ -79,7 +73,7 @@ pub fn is_anyone_held_back(roster: Roster, date: Date) -> Bool {
 }
 
 pub fn caller_for(roster: Roster, holder: PersonId?, date: Date) -> Caller {
-  id = holder else return Caller { id: none }
-  person = roster.person_or_leaver(id) else return Caller { id }
-  Caller { id, wait: person.wait, fixes: roster.systems.map(it => person.can_fix(it.id, date)) }
+  id = holder else return Caller {}
+  person = roster.person_or_leaver(id) else return Caller {}
+  Caller { wait: person.wait, fixes: roster.systems.map(it => person.can_fix(it.id, date)) }
 }
