@@ -29,7 +29,7 @@ claim before store.replace_roster(_) { dialog.confirm returned true }
 
 // The night comes from a reading of the clock that was made during this press.
 spec fn is_tonight(night: Date, roster: Roster) -> Bool {
-  any clock.read_clock() returned now { night == roster.hours.night_at(now.0, now.1) }
+  any clock.read_clock() returned now { night == roster.hours.night_at(now) }
 }
 
 // These rules leave alone the nights before the one that they're given, so it mustn't be stale.

@@ -1,13 +1,14 @@
 // The date and the hour, by this device's clock.
 import locale
-import time { Date, Hour }
+import time
+import ../rules/hours { LocalTime }
 
 pub var now = read_clock()
 
-fn read_clock() -> (Date, Hour) {
+fn read_clock() -> LocalTime {
   moment = Clock.now()
   local = moment + (locale.utc_offset(moment) else panic("this device has no time zone"))
-  (time.date(local), time.time_of_day(local).hour)
+  LocalTime { date: time.date(local), hour: time.time_of_day(local).hour }
 }
 
 pub fn read_again() { @now = read_clock() }

@@ -15,7 +15,7 @@ import ../rules/roster { Roster }
 import ../rules/team { Person, PersonId }
 import ./clock
 
-var first_visit = example_roster(Hours {}.night_at(clock.now.0, clock.now.1))
+var first_visit = example_roster(Hours {}.night_at(clock.now))
 
 // Earlier versions saved the roster here. It's only read, and stands in until the next change.
 live earlier = storage.slot("roster", @first_visit, from_text: read_roster)
@@ -41,7 +41,7 @@ live set_aside = storage.slot<Unreadable?>("unreadable", none, area: :unsent)
 
 pub live has_unreadable_text = @is_unreadable or @set_aside.value?.is_dismissed == false
 pub live current: Roster = @slot.value
-pub live tonight = @current.hours.night_at(clock.now.0, clock.now.1)
+pub live tonight = @current.hours.night_at(clock.now)
 
 pub const undo_steps = 100
 
@@ -87,30 +87,30 @@ pub fn assign(date: Date, place: Place, person: PersonId?) {
 fn change_from_tonight<E>(make_change: pure fn(edit Roster, Date) fails E) -> ignorable Bool
     fails E {
   clock.read_again()
-  (today, hour) = copy clock.now
-  change(roster => make_change(edit roster, roster.hours.night_at(today, hour)))
+  now = copy clock.now
+  change(roster => make_change(edit roster, roster.hours.night_at(now)))
 }
 
 pub fn make_exchange(exchange: Exchange) -> Bool {
-  change_from_tonight((roster, earliest) => { _ = exchange.make(edit roster, earliest) })
+  change_from_tonight((roster, tonight) => { _ = exchange.make(edit roster, tonight) })
 }
 
 // Returns whether any place was filled.
 pub fn fill_month(month: YearMonth) -> Bool {
-  change_from_tonight((roster, earliest) => filling.fill_month(edit roster, month, earliest))
+  change_from_tonight((roster, tonight) => filling.fill_month(edit roster, month, tonight))
 }
 
 pub fn remove_person(seen: Person) {
-  change_from_tonight((roster, earliest) => roster.remove_person(seen, earliest))
+  change_from_tonight((roster, tonight) => roster.remove_person(seen, tonight))
 }
 
 pub fn make_replacement(replacement: Replacement) -> Bool {
-  change_from_tonight((roster, earliest) => { _ = replacement.make(edit roster, earliest) })
+  change_from_tonight((roster, tonight) => { _ = replacement.make(edit roster, tonight) })
 }
 
 pub fn exchange_as_cover(exchange: Exchange, seen: CallOrder) -> Bool {
-  change_from_tonight((roster, earliest) => {
-    _ = exchange.make_as_cover(edit roster, seen, earliest)
+  change_from_tonight((roster, tonight) => {
+    _ = exchange.make_as_cover(edit roster, seen, tonight)
   })
 }
 
@@ -119,11 +119,11 @@ pub fn plan_cover(month: YearMonth) -> Plan {
   @slot.read_again()
   roster = copy @current
   clock.read_again()
-  Plan(roster, month, roster.hours.night_at(clock.now.0, clock.now.1))
+  Plan(roster, month, roster.hours.night_at(clock.now))
 }
 
 pub fn accept_plan(plan: Plan) -> Bool {
-  change_from_tonight((roster, earliest) => { _ = plan.accept(edit roster, earliest) })
+  change_from_tonight((roster, tonight) => { _ = plan.accept(edit roster, tonight) })
 }
 
 pub fn replace_roster(replacement: Roster) { change(roster => roster = replacement) }

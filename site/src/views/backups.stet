@@ -57,12 +57,12 @@ pub view BackupDialog() {
 }
 
 fn download() {
-  Files.download(File([json.encode(store.current)], "roster-{clock.now.0}.json"))
+  Files.download(File([json.encode(store.current)], "roster-{clock.now.date}.json"))
 }
 
 fn download_unreadable_text() {
   text = store.unreadable_text() else return
-  Files.download(File([text], "unreadable-roster-{clock.now.0}.txt"))
+  Files.download(File([text], "unreadable-roster-{clock.now.date}.txt"))
 }
 
 action restore(file: File) {

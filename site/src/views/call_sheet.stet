@@ -37,7 +37,7 @@ pub view CallSheet(system: System, month: YearMonth) {
     <header>
       <h3>{system.name}</h3>
       if store.current.is_example { <strong class="danger">"This team is made up."</strong> }
-      <p>"Call sheet for " <b>{words.month(month)}</b> ", as of {words.day(clock.now.0)}"</p>
+      <p>"Call sheet for " <b>{words.month(month)}</b> ", as of {words.day(clock.now.date)}"</p>
     </header>
     <p class="directions">
       "Call from left to right, and give each person their full wait. ★ marks someone who can fix it. "
