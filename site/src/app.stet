@@ -12,6 +12,7 @@ import ./rules/exchange { Exchange }
 import ./rules/filling/month { fill_month }
 import ./rules/roster { Roster }
 import ./state/clock
+import ./state/history
 import ./state/selection { Screen }
 import ./state/store
 import ./views/backups { BackupButton, BackupDialog, Notices }
@@ -96,7 +97,7 @@ view TopBar() {
         class="icon ghost"
         aria-label="Undo"
         data-tip="Undo"
-        disabled={not store.can_undo}
+        disabled={not history.can_undo}
         on.click={store.undo_change()}
       >
         <Icon name={icons.undo_2}/>
@@ -105,7 +106,7 @@ view TopBar() {
         class="icon ghost"
         aria-label="Redo"
         data-tip="Redo"
-        disabled={not store.can_redo}
+        disabled={not history.can_redo}
         on.click={store.redo_change()}
       >
         <Icon name={icons.redo_2}/>

@@ -48,10 +48,15 @@ pub fn outlook(roster: Roster, month: YearMonth, tonight: Date) -> Outlook {
     nights_left: dates.size,
     flagged_nights,
     flags: dates.sum(date => flagged(roster, date, roster.night(date)).size),
-    empty_places: dates.sum(date => roster.night(date).order.empty_places().size),
+    empty_places: empty_places(roster, month, tonight),
     long_run_nights: dates.count(date => not long_runs(roster, date).is_empty()),
     absences: absences(roster, month, tonight),
   }
+}
+
+pub fn empty_places(roster: Roster, month: YearMonth, tonight: Date) -> Int {
+  dates = dates_of(month).filter(date => date >= tonight)
+  dates.sum(date => roster.night(date).order.empty_places().size)
 }
 
 pub fn Outlook.next_flagged(self, after: Date) -> Date? { next_of(@flagged_nights, after) }

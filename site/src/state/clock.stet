@@ -11,7 +11,11 @@ fn read_clock() -> LocalTime {
   LocalTime { date: time.date(local), hour: time.time_of_day(local).hour }
 }
 
-pub fn read_again() { @now = read_clock() }
+// Brings `now` up to date, and returns it.
+pub fn read_again() -> ignorable LocalTime {
+  @now = read_clock()
+  @now
+}
 
 task keep_time {
   loop {

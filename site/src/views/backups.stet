@@ -9,6 +9,8 @@ import ../rules/backup { read_roster }
 import ../rules/example { example_roster }
 import ../rules/roster { Roster }
 import ../state/clock
+import ../state/history
+import ../state/rescue
 import ../state/selection
 import ../state/store
 
@@ -61,7 +63,7 @@ fn download() {
 }
 
 fn download_unreadable_text() {
-  text = store.unreadable_text() else return
+  text = rescue.newest_text() else return
   Files.download(File([text], "unreadable-roster-{clock.now.date}.txt"))
 }
 
@@ -69,7 +71,7 @@ action restore(file: File) {
   skip if running
 
   if await Files.read_text(file) is some(text) and read_roster(text) is some(roster) {
-    if await replace_roster(roster, "the backup") { store.dismiss_unreadable_text() }
+    if await replace_roster(roster, "the backup") { rescue.dismiss() }
   } else {
     toasts.show("That file isn't a backup of a roster, so nothing has changed.", kind: :error)
   }
@@ -78,7 +80,7 @@ action restore(file: File) {
 // Returns whether the lead agreed.
 fn replace_roster(replacement: Roster, description: Str) -> ignorable Bool {
   detail = "Its people, systems and nights will all go. Undo brings them back until you leave the "
-    + "page, make {store.undo_steps} more changes, or change anything in another tab."
+    + "page, make {history.max_steps} more changes, or change anything in another tab."
   if await dialog.confirm(
     "Replace this roster with {description}?",
     detail,
@@ -95,13 +97,13 @@ fn replace_roster(replacement: Roster, description: Str) -> ignorable Bool {
 }
 
 pub view Notices() {
-  if store.has_unreadable_text {
+  if rescue.has_text {
     <div class="notice alert danger" role="alert">
       <span>
         "The roster that was saved in this browser couldn't be read. If you have a backup, open it."
       </span>
       <button class="link" on.click={download_unreadable_text()}>"Download its text"</button>
-      <button class="link" on.click={store.dismiss_unreadable_text()}>"Dismiss"</button>
+      <button class="link" on.click={rescue.dismiss()}>"Dismiss"</button>
     </div>
   }
   if store.current.is_example {

@@ -6,6 +6,7 @@ import ../rules/exchange { Exchange }
 import ../rules/offers { Offer, offers }
 import ../rules/team { PersonId }
 import ../state/store
+import ../state/timed_edits
 import ./words
 
 const offers_at_a_time = 3
@@ -37,7 +38,7 @@ fn name(person: PersonId) -> Text { words.name_of(person, store.current) }
 
 fn accept(exchange: Exchange) {
   earlier = min(exchange.here.date, exchange.there.date)
-  if store.make_exchange(exchange) {
+  if timed_edits.make_exchange(exchange) {
     toasts.show(words.traded(exchange, store.current), kind: :success)
   } else if earlier < store.tonight {
     toasts.show(

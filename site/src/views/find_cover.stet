@@ -10,6 +10,7 @@ import ../rules/offers { cover_offers }
 import ../rules/team { PersonId }
 import ../state/selection
 import ../state/store
+import ../state/timed_edits
 import ./exchanges { OfferRow }
 import ./words
 
@@ -88,13 +89,13 @@ fn refuse() {
 }
 
 fn trade(exchange: Exchange, seen: CallOrder) {
-  if not store.exchange_as_cover(exchange, seen) { return refuse() }
+  if not timed_edits.exchange_as_cover(exchange, seen) { return refuse() }
   toasts.show(words.traded(exchange, store.current), kind: :success)
   close(exchange.here)
 }
 
 fn choose(replacement: Replacement) {
-  if not store.make_replacement(replacement) { return refuse() }
+  if not timed_edits.make_replacement(replacement) { return refuse() }
   covers = words.covers(replacement.stand_in, replacement.duty.person, store.current)
   toasts.show("{covers} on {words.day(replacement.duty.date)}.", kind: :success)
   close(replacement.duty)

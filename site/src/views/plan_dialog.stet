@@ -7,13 +7,14 @@ import ../rules/cover/plan { Plan, Step }
 import ../rules/roster { Roster }
 import ../state/selection
 import ../state/store
+import ../state/timed_edits
 import ./tables { every_row }
 import ./words
 
 var shown: Plan? = none
 
 pub view PlanButton() {
-  <button class="small" on.click={@shown = store.plan_cover(selection.month)}>
+  <button class="small" on.click={@shown = timed_edits.plan_cover(selection.month)}>
     "Cover all absences"
   </button>
 }
@@ -41,7 +42,7 @@ fn share(plan: Plan) -> Text {
 
 fn accept() {
   plan = @shown.take() else return
-  if store.accept_plan(plan) {
+  if timed_edits.accept_plan(plan) {
     toasts.show("Covered {share(plan)}.", kind: :success)
   } else {
     toasts.show(

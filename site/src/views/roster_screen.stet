@@ -4,6 +4,7 @@ import ../rules/filling/month { is_held_back_by_limit }
 import ../rules/outlook { Outlook, has_month_end, outlook }
 import ../state/selection
 import ../state/store
+import ../state/timed_edits
 import ./calendar { Calendar }
 import ./first_steps { FirstSteps }
 import ./grid { Grid }
@@ -41,22 +42,23 @@ pub view RosterScreen() {
 }
 
 fn fill() {
-  seen_tonight = copy store.tonight
-  has_filled = store.fill_month(selection.month)
-  if not has_filled and @ahead.empty_places == 0 and store.tonight > seen_tonight {
-    return toasts.show(
+  match timed_edits.fill_month(selection.month) {
+    :all_filled => toasts.show("Every place is filled.", kind: :success)
+    :left_empty(places) => toasts.show(nobody_is_free(places), kind: :warning)
+    :nights_ended => toasts.show(
       "Those places are on nights that have ended, so nothing was filled.",
       kind: :warning,
     )
   }
+}
 
-  if @ahead.empty_places == 0 { return toasts.show("Every place is filled.", kind: :success) }
-  var message = "Nobody is free for {@ahead.empty_places.with_noun("place", "places")}"
+fn nobody_is_free(places: Int) -> Text {
+  var message = "Nobody is free for {places.with_noun("place", "places")}"
   if is_held_back_by_limit(store.current, selection.month, store.tonight) {
     message += ", within the limit of {words.in_a_row(store.current.run_limit)}"
   }
 
-  toasts.show("{message}.", kind: :warning)
+  "{message}."
 }
 
 view Summary() {

@@ -1,8 +1,8 @@
 import test_tabs { BrowserTab, css, open_tab, wait }
 import ../rules/fixtures { put_on_call, send_away, starred_team }
 import ./pages {
-  choose, flagged_days, go_to, names_on, open_before_dawn, open_night, open_screen, open_with,
-  row_texts, set_run_limit, until_nearly_seven,
+  choose, flagged_days, go_to, is_saved, names_on, open_before_dawn, open_night, open_screen,
+  open_with, row_texts, save_elsewhere, set_run_limit, until_nearly_seven,
 }
 
 with test_tabs
@@ -120,6 +120,15 @@ test "filling says so if its only empty places were on a night that has just end
   tab.click("Fill 3 empty places")
   expect tab.is_disabled("Undo")
   expect tab.is_visible("Those places are on nights that have ended, so nothing was filled.")
+}
+
+test "filling doesn't blame the clock if another tab has just filled its places" {
+  var roster = copy six_experts
+  tab = open_with(roster, delay: 24h * 30)
+  put_on_call(edit roster, 31, ["Ana", "Bruno", "Carla"])
+  save_elsewhere(tab, roster, is_heard: false)
+  tab.click("Fill 3 empty places")
+  expect tab.is_visible("Every place is filled.") and is_saved(tab, roster)
 }
 
 test "filling mentions the limit just when that kept someone off a night" {

@@ -6,6 +6,7 @@ import widgets/dialog
 import widgets/toasts
 import ../rules/team { Person, RunLimit, System, SystemId }
 import ../state/store
+import ../state/timed_edits
 import ./person_form { PersonForm }
 import ./tables { RowButtons, every_row }
 import ./words
@@ -79,7 +80,7 @@ action remove(person: Person) {
 
   detail = "This empties their places from tonight on. Nights that are over keep them, and are still tallied."
   if await dialog.confirm("Remove {person.name}?", detail, accept: "Remove", is_destructive: true) {
-    store.remove_person(person) catch _ {
+    timed_edits.remove_person(person) catch _ {
       toasts.show("{words.outdated(person.name)} Nothing was removed.", kind: :warning)
     }
   }
