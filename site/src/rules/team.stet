@@ -8,9 +8,14 @@ pub type SystemId = distinct Int
 // A person or a system has this id until the roster gives it one.
 pub const unsaved_id = 0
 
+pub const shortest_wait = 1
+pub const tightest_limit = 0
+
 // No night lasts longer than a day, and so no wait or limit does.
-pub type Wait = Int where 1 <= it <= 1440, "Enter from 1 to 1440 minutes."
-pub type Limit = Int where 0 <= it <= 1440, "Enter from 0 to 1440 minutes."
+pub const minutes_in_a_day = 1440
+
+pub type Wait = Int where shortest_wait <= it <= minutes_in_a_day
+pub type Limit = Int where tightest_limit <= it <= minutes_in_a_day
 
 // The most nights in a row that anyone should have.
 pub type RunLimit = Int where 1 <= it <= 14

@@ -3,18 +3,29 @@ import text_search
 import time { Date }
 import unicode
 import widgets/combobox { MultiSelect, Option }
-import ../rules/names { name_problem }
-import ../rules/team { Leave, Person, PersonId, System, SystemId, Wait, unsaved_id }
+import ../rules/team {
+  Leave, Person, PersonId, System, SystemId, Wait, minutes_in_a_day, shortest_wait, unsaved_id,
+}
 import ../state/store
 import ./form_dialog { FormDialog }
-import ./words
+import ./forms { Problem, checked_name, save_edit }
 
 // A leave as it's being typed, which may still lack a date.
 type LeaveEntry { first: Date? = none, last: Date? = none }
 
-fn LeaveEntry.leave(self) -> Leave? {
-  (first, last) = (try @first, try @last)
-  if first <= last { Leave { first, last } } else { none }
+fn checked_leave(entry: LeaveEntry) -> Leave {
+  if entry.first is some(first) and entry.last is some(last) and first <= last {
+    return Leave { first, last }
+  }
+
+  fail Problem { message: "Time away needs a first night, and a last night that isn't before it." }
+}
+
+fn checked_wait(entry: Int?) -> Wait {
+  minutes = entry else fail Problem { message: "Enter how long to wait for them." }
+  Wait.of(minutes) else fail Problem {
+    message: "The wait must be from {shortest_wait} to {minutes_in_a_day} minutes.",
+  }
 }
 
 // Edits a person, or adds one if `person` is none.
@@ -29,43 +40,28 @@ pub view PersonForm(person: Person?, on.close) {
   var entries = (person?.leaves else []).map(it => LeaveEntry { first: it.first, last: it.last })
   var problem: Text? = none
 
-  live id = person?.id else PersonId(unsaved_id)
-
-  fn first_problem() -> Text? {
-    others = store.current.people.filter(other => other.id != @id)
-    if name_problem(@name, others.map(other => other.name)) is some(message) { return message }
-    minutes = @wait else return "Enter how long to wait for them."
-    if Wait.of(minutes) is none { return "The wait must be from 1 to 1440 minutes." }
-    if @entries.all(entry => entry.leave() is not none) { return none }
-    "Time away needs a first night, and a last night that isn't before it."
-  }
-
-  fn save() {
-    @problem = first_problem()
-    if @problem is not none { return }
+  fn check_and_save() {
+    seen = copy person
+    id = seen?.id else PersonId(unsaved_id)
+    others = store.current.people.filter(other => other.id != id)
     entered = Person {
-      id: @id,
-      name: unicode.trim(@name),
+      id,
+      name: checked_name(@name, others.map(other => other.name)),
       phone: unicode.trim(@phone),
-      wait: Wait(@wait else panic("the wait has been checked")),
+      wait: checked_wait(@wait),
       knows: @knows,
       is_shadowing: @is_shadowing,
-      leaves: @entries.filter_map(entry => entry.leave()),
+      leaves: @entries.map(entry => checked_leave(entry)),
     }
 
-    seen = copy person
-    store.change(roster => roster.save_person(entered, seen)) catch _ {
-      @problem = "{words.outdated(seen?.name else entered.name)} Cancel, and edit again."
-      return
-    }
-
+    save_edit(seen?.name else entered.name, roster => roster.save_person(entered, seen))
     on.close()
   }
 
   <FormDialog
     title={if person is none { "New person" } else { "Edit person" }}
     problem={@problem}
-    on.save={save()}
+    on.save={check_and_save() catch found { @problem = found.message }}
     on.close={on.close()}
   >
     <div class="fields">

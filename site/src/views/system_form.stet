@@ -1,9 +1,17 @@
-import unicode
-import ../rules/names { name_problem }
-import ../rules/team { Limit, System, SystemId, unsaved_id }
+import ../rules/team { Limit, System, SystemId, minutes_in_a_day, tightest_limit, unsaved_id }
 import ../state/store
 import ./form_dialog { FormDialog }
-import ./words
+import ./forms { Problem, checked_name, save_edit }
+
+fn checked_limit(minutes: Int) -> Limit {
+  Limit.of(minutes) else fail Problem {
+    message: "Each limit must be from {tightest_limit} to {minutes_in_a_day} minutes.",
+  }
+}
+
+fn checked_usual_limit(entry: Int?) -> Limit {
+  checked_limit(entry else fail Problem { message: "Enter the limit for a usual night." })
+}
 
 // Edits a system, or adds one if `system` is none.
 pub view SystemForm(system: System?, on.close) {
@@ -15,43 +23,26 @@ pub view SystemForm(system: System?, on.close) {
   var holiday_limit: Int? = system?.holiday_limit
   var problem: Text? = none
 
-  fn save() {
-    id = system?.id else SystemId(unsaved_id)
+  fn check_and_save() {
+    seen = copy system
+    id = seen?.id else SystemId(unsaved_id)
     others = store.current.systems.filter(other => other.id != id)
-    @problem = name_problem(@name, others.map(other => other.name))
-    if @problem is not none { return }
-    limit = @usual_limit else {
-      @problem = "Enter the limit for a usual night."
-      return
-    }
-
-    limits = [limit, @month_end_limit else limit, @holiday_limit else limit]
-    if limits.any(minutes => Limit.of(minutes) is none) {
-      @problem = "Each limit must be from 0 to 1440 minutes."
-      return
-    }
-
     entered = System {
       id,
-      name: unicode.trim(@name),
-      usual_limit: Limit(limit),
-      month_end_limit: @month_end_limit.map(minutes => Limit(minutes)),
-      holiday_limit: @holiday_limit.map(minutes => Limit(minutes)),
+      name: checked_name(@name, others.map(other => other.name)),
+      usual_limit: checked_usual_limit(@usual_limit),
+      month_end_limit: @month_end_limit.map(minutes => checked_limit(minutes)),
+      holiday_limit: @holiday_limit.map(minutes => checked_limit(minutes)),
     }
 
-    seen = copy system
-    store.change(roster => roster.save_system(entered, seen)) catch _ {
-      @problem = "{words.outdated(seen?.name else entered.name)} Cancel, and edit again."
-      return
-    }
-
+    save_edit(seen?.name else entered.name, roster => roster.save_system(entered, seen))
     on.close()
   }
 
   <FormDialog
     title={if system is none { "New system" } else { "Edit system" }}
     problem={@problem}
-    on.save={save()}
+    on.save={check_and_save() catch found { @problem = found.message }}
     on.close={on.close()}
   >
     <label>"Name" <input autocomplete="off" value={edit @name}/></label>
