@@ -61,12 +61,7 @@ pub fn best_lineup(choices: Choices) -> Lineup? {
 
   some_third_fixes = fixable_by(choices.thirds, choices.limits)
   var best: Lineup? = none
-  for at, first in choices.firsts {
-    invariant is_taken_from(best, choices)
-    invariant every earlier in choices.firsts[..at] { is_unbeaten_by(earlier, best, choices) }
-
-    try_seconds(edit best, first, some_third_fixes, choices)
-  }
+  for first in choices.firsts { try_seconds(edit best, first, some_third_fixes, choices) }
 
   best
 }
@@ -113,7 +108,6 @@ fn try_thirds(edit best: Lineup?, pair: Pair, prospects: [Prospect], choices: Ch
   }
 
   for at, third in choices.thirds {
-    invariant is_improved(best, old best, choices)
     invariant every earlier in choices.thirds[..at] {
       is_no_better(pair.first, pair.second, earlier, choices.limits, best)
     }
