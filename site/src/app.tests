@@ -1,10 +1,59 @@
 import json
-import test_tabs { BrowserTab, css, open_tab }
+import test_tabs { BrowserTab, css, open_blank_tab, open_tab, wait }
 import ./rules/example { example_roster }
 import ./rules/fixtures { march }
-import ./views/pages { go_to, open_screen, open_with, save_elsewhere, saved_text }
+import ./views/pages {
+  choose, go_to, open_screen, open_with, row_texts, save_elsewhere, saved_text,
+}
 
 with test_tabs
+
+// These are the first of a month, its last night before and after midnight, New Year's Eve and a
+// leap day.
+test "README.md's example runs as shown, whatever the date" {
+  set_time_limit(120s)
+  (delay, day, nights) = each(
+    (0s, 1, 31),
+    (24h * 30, 31, 31),
+    (24h * 30 + 18h, 31, 31),
+    (24h * 305, 31, 31),
+    (24h * 365, 29, 29),
+  )
+
+  tab = open_blank_tab()
+  wait(delay)
+  tab.visit("/")
+  for button in ["Start my own", "Replace"] { tab.click(button) }
+
+  go_to(tab, "Systems")
+  tab.click("Add a system")
+  tab.type("Name", "Pix")
+  tab.type("Usual night", "5")
+  tab.click("Save")
+
+  go_to(tab, "Team")
+  for name in ["Ana", "Bruno"] {
+    tab.click("Add a person")
+    tab.type("Name", name)
+    tab.click("Save")
+  }
+
+  tab.click("Ana knows Pix")
+
+  go_to(tab, "Roster")
+  choose(tab, "First call", "Bruno")
+  choose(tab, "Second call", "Ana")
+  expect tab.texts(css(".reach, .verdict")) == ["Ana, after 1 call and 10 min", "5 min late"]
+  expect row_texts(tab, ".offers li", ".success") == ["Clears Pix"]
+  tab.click("Swap order")
+  expect tab.texts(css(".reach, .verdict")) == ["Ana, on the first call", "5 min spare"]
+
+  go_to(tab, "Call sheets")
+  var rows = row_texts(tab, "tbody tr", "> :not(:first-child) :is(b, span)")
+  expect rows.remove(day - 1) == "★ Ana | Bruno | – | At once"
+  expect rows == List.filled(nights - 1, "– | – | – | ⚑ No expert | Try Ana")
+  tab.click("Print 1 sheet")
+}
 
 test "every screen fits a phone" {
   set_time_limit(120s)
