@@ -38,7 +38,7 @@ pub fn is_in_time(system: Size, rung_at: Int, limits: [Limit]) -> Bool {
 }
 
 pub fn Caller.misses(self, system: Size, rung_at: Int, limits: [Limit]) -> Bool {
-  not (is_in_time(system, rung_at, limits) and @can_fix(system))
+  not (@can_fix(system) and is_in_time(system, rung_at, limits))
 }
 
 pub fn Choice.holder(self) -> PersonId? {
